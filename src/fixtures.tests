@@ -1,0 +1,14 @@
+// Short ways to write times and logs in tests. Times are minutes after midnight on 1 March 2026.
+import ./spans { Span }
+import ./turbines { Event, EventLog, State }
+
+pub fn minute(n: Int) -> Moment { Moment.from_seconds(1_772_323_200) + n * 1m }
+
+pub fn minutes(start: Int, end: Int) -> Span { Span { start: minute(start), end: minute(end) } }
+
+pub fn event_log(end: Int, events: [(Int, Text, State)]) -> EventLog {
+  EventLog {
+    events: events.map(((at, turbine, state)) => Event { time: minute(at), turbine, state }),
+    end: minute(end),
+  }
+}

@@ -1,0 +1,39 @@
+// Stretches of time, and lists of them that are in order and don't overlap.
+
+// A span includes its start and leaves out its end, so back-to-back spans don't overlap.
+pub data Span { start: Moment, end: Moment } where start < end
+
+pub fn Span.contains(self, inner: Span) -> Bool { @start <= inner.start and inner.end <= @end }
+
+pub fn Span.overlaps(self, other: Span) -> Bool { @start < other.end and other.start < @end }
+
+// Returns the time that's in both lists.
+pub fn intersection(first: [Span], second: [Span]) -> List<Span> {
+  claim every span in result {
+    any outer in first { outer.contains(span) }
+  }
+
+  claim every span in result {
+    any outer in second { outer.contains(span) }
+  }
+
+  var shared = List<Span>(), i = 0, j = 0
+  while i < first.size and j < second.size {
+    invariant every span in shared {
+      any outer in first { outer.contains(span) }
+    }
+
+    invariant every span in shared {
+      any outer in second { outer.contains(span) }
+    }
+
+    (a, b) = (first[i], second[j])
+    if a.overlaps(b) {
+      shared.push(Span { start: max(a.start, b.start), end: min(a.end, b.end) })
+    }
+
+    if a.end <= b.end { i += 1 } else { j += 1 }
+  }
+
+  shared
+}

@@ -1,0 +1,80 @@
+// Rebuilds, from a log of state events, the periods in which turbines are known to be in a state.
+import ./spans { Span }
+
+pub type State = running | slowing | stopped | starting | unknown
+
+pub data Event { time: Moment, turbine: Text, state: State }
+
+// The events may be in any order. Nothing is known from `end` on.
+pub data EventLog { events: List<Event>, end: Moment }
+
+// The relevant turbines. With none, every period would count as both still and running.
+pub type Turbines = List<Text> where it.size > 0
+
+// The turbine reported this state by the start of the span, and no other from then to its end.
+pub spec fn is_known(log: EventLog, turbine: Text, state: State, span: Span) -> Bool {
+  span.end <= log.end and any event in log.events {
+    event.turbine == turbine
+      and event.state == state
+      and event.time <= span.start
+      and every other in log.events {
+        if other.turbine == turbine and event.time <= other.time < span.end { other.state == state }
+      }
+  }
+}
+
+// Returns, in order, the periods in which one turbine is known to be in a state.
+pub fn EventLog.periods_of(self, turbine: Text, state: State) -> List<Span> {
+  claim every period in result { is_known(self, turbine, state, period) }
+
+  events = @events
+    .filter(event => event.turbine == turbine and event.time < @end)
+    .sorted_by(event => event.time)
+
+  var periods = List<Span>(), since: Moment? = none, last_other: Moment? = none
+  for at, event in events {
+    invariant every period in periods { is_known(self, turbine, state, period) }
+    invariant every done in events[..at] {
+      if done.state != state { last_other is some(time) and done.time <= time }
+    }
+
+    invariant if last_other is some(time) { at > 0 and time <= events[at - 1].time }
+    invariant if since is some(start) {
+      (any done in events[..at] { done.state == state and done.time == start })
+        and if last_other is some(time) { time < start }
+    }
+
+    if event.state != state {
+      if since is some(start) and start < event.time {
+        periods.push(Span { start, end: event.time })
+      }
+
+      since = none
+      last_other = event.time
+    } else if since is none and last_other != event.time {
+      // An event that ties with a different state proves nothing, whichever row came first.
+      since = event.time
+    }
+  }
+
+  if since is some(start) { periods.push(Span { start, end: @end }) }
+  periods
+}
+
+// Returns, in order, the periods in which all these turbines are known to be in a state.
+pub fn EventLog.periods_of_all(self, turbines: Turbines, state: State) -> List<Span> {
+  claim every period in result {
+    every turbine in turbines { is_known(self, turbine, state, period) }
+  }
+
+  var periods = @periods_of(turbines[0], state)
+  for at in 1..turbines.size {
+    invariant every period in periods {
+      every turbine in turbines[..at] { is_known(self, turbine, state, period) }
+    }
+
+    periods = spans.intersection(periods, @periods_of(turbines[at], state))
+  }
+
+  periods
+}

@@ -1,0 +1,54 @@
+import ./fixtures { event_log, minutes }
+
+test "the farm is still from the last stop to the first start" {
+  log = event_log(100, [
+    (0, "A", :running),
+    (0, "B", :running),
+    (10, "A", :slowing),
+    (12, "A", :stopped),
+    (15, "B", :stopped),
+    (40, "B", :starting),
+    (42, "A", :running),
+    (45, "B", :running),
+  ])
+
+  expect log.periods_of_all(["A", "B"], :stopped) == [minutes(15, 40)]
+  expect log.periods_of_all(["A", "B"], :running) == [minutes(0, 10), minutes(45, 100)]
+  expect log.periods_of_all(["A"], :stopped) == [minutes(12, 42)]
+}
+
+test "a turbine that has reported nothing isn't known to be stopped" {
+  log = event_log(100, [(0, "A", :stopped), (30, "B", :stopped)])
+  expect log.periods_of_all(["A", "B"], :stopped) == [minutes(30, 100)]
+  expect log.periods_of_all(["A", "C"], :stopped).is_empty()
+}
+
+test "a repeated state continues a period, and an unknown one breaks it" {
+  log = event_log(50, [
+    (0, "A", :stopped),
+    (10, "A", :stopped),
+    (20, "A", :unknown),
+    (30, "A", :stopped),
+  ])
+
+  expect log.periods_of("A", :stopped) == [minutes(0, 20), minutes(30, 50)]
+}
+
+test "two states at one instant leave the turbine unknown, in either order" {
+  var log = event_log(50, [
+    (0, "A", :stopped),
+    (10, "A", :running),
+    (10, "A", :stopped),
+    (30, "A", :stopped),
+  ])
+
+  if each(false, true) { log.events.reverse() }
+  expect log.periods_of("A", :stopped) == [minutes(0, 10), minutes(30, 50)]
+  expect log.periods_of("A", :running).is_empty()
+}
+
+test "nothing is known past the end of the log" {
+  log = event_log(20, [(0, "A", :stopped), (30, "A", :running)])
+  expect log.periods_of("A", :stopped) == [minutes(0, 20)]
+  expect log.periods_of("A", :running).is_empty()
+}
