@@ -1,4 +1,5 @@
 // Short ways to write times and logs in tests. Times are minutes after midnight on 1 March 2026.
+import ./series { Reading, Series }
 import ./spans { Span }
 import ./turbines { Event, EventLog, State }
 
@@ -11,4 +12,14 @@ pub fn event_log(end: Int, events: [(Int, Text, State)]) -> EventLog {
     events: events.map(((at, turbine, state)) => Event { time: minute(at), turbine, state }),
     end: minute(end),
   }
+}
+
+// Each row has a start, an end and a value. Lines are numbered as if below a header.
+pub fn series_of<T: Copy>(rows: [(Int, Int, T)]) -> Series<T> {
+  var readings = List<Reading<T>>()
+  for at, (start, end, value) in rows {
+    readings.push(Reading { span: minutes(start, end), value, line: at + 2 })
+  }
+
+  Series.new(readings)
 }

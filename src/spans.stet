@@ -37,3 +37,10 @@ pub fn intersection(first: [Span], second: [Span]) -> List<Span> {
 
   shared
 }
+
+// Returns the positions of the items that overlap `span`, as a start and an end. The items have to
+// be in order and apart.
+pub inline fn find_overlapping<T>(items: [T], span: Span, span_of: fn(T) -> Span) -> (Int, Int) {
+  from = items.partition_point(item => span_of(item).end <= span.start)
+  (from, from + items[from..].partition_point(item => span_of(item).start < span.end))
+}

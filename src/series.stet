@@ -1,0 +1,72 @@
+// A log of measurements, each of which covers a span of time.
+import ./spans { Span }
+
+// `line` is where the reading is in its file.
+pub data Reading<T> { span: Span, value: T, line: Int }
+
+pub type Series<T> { pub readonly readings: List<Reading<T>> }
+  claim is_in_order(@readings)
+
+pub data Overlap { line: Int, other_line: Int }
+
+// Each reading ends before any later one starts.
+pub spec fn is_in_order<T>(readings: [Reading<T>]) -> Bool {
+  every j in 0..readings.size {
+    every i in 0..j { readings[i].span.end <= readings[j].span.start }
+  }
+}
+
+// Sorts the readings. It fails if two overlap, since the same time would then be counted twice.
+pub fn Series.new<T: Copy>(take readings: List<Reading<T>>) -> Series<T> {
+  claim if succeeds { is_permutation(result.readings, old readings) }
+
+  readings.sort_by(reading => reading.span.start)
+  for at in 0..readings.size {
+    invariant is_in_order(readings[..at])
+
+    if at > 0 and readings[at].span.start < readings[at - 1].span.end {
+      fail Overlap { line: readings[at].line, other_line: readings[at - 1].line }
+    }
+  }
+
+  Series { readings }
+}
+
+// Returns the readings that share any time with the span.
+pub fn Series.during(self, span: Span) -> [Reading<T>] {
+  claim every reading in result { @readings.has(reading) and reading.span.overlaps(span) }
+  claim every reading in @readings {
+    if reading.span.overlaps(span) { result.has(reading) }
+  }
+
+  (from, to) = spans.find_overlapping(@readings, span, reading => reading.span)
+  @readings[from..to]
+}
+
+// Every instant of the span is in one of the readings.
+pub spec fn is_covered<T>(readings: [Reading<T>], span: Span) -> Bool {
+  every time: Moment {
+    if span.start <= time < span.end {
+      any reading in readings { reading.span.start <= time < reading.span.end }
+    }
+  }
+}
+
+// Returns true if readings that are in order leave no gap in the span.
+pub fn covers<T>(readings: [Reading<T>], span: Span) -> Bool {
+  claim if result { is_covered(readings, span) }
+
+  var reached = span.start
+  for reading in readings {
+    invariant every time: Moment {
+      if span.start <= time < reached {
+        any done in readings { done.span.start <= time < done.span.end }
+      }
+    }
+
+    if reading.span.start > reached { return false }
+    reached = reading.span.end
+  }
+
+  reached >= span.end
+}
