@@ -3,9 +3,18 @@
 // A span includes its start and leaves out its end, so back-to-back spans don't overlap.
 pub data Span { start: Moment, end: Moment } where start < end
 
+pub fn Span.length(self) -> Duration { @end - @start }
+
 pub fn Span.contains(self, inner: Span) -> Bool { @start <= inner.start and inner.end <= @end }
 
 pub fn Span.overlaps(self, other: Span) -> Bool { @start < other.end and other.start < @end }
+
+// Returns how much time two overlapping spans share.
+pub fn Span.overlap(self, other: Span) -> Duration {
+  require @overlaps(other)
+
+  min(@end, other.end) - max(@start, other.start)
+}
 
 // Returns the time that's in both lists.
 pub fn intersection(first: [Span], second: [Span]) -> List<Span> {

@@ -1,0 +1,37 @@
+import ./fixtures { minutes, series_of }
+
+fn blowing(speed: Speed, direction: Direction? = none) -> Wind { Wind { speed, direction } }
+
+test "speeds are weighted by the time that they share with the span" {
+  log = series_of([(0, 10, blowing(4)), (10, 20, blowing(8))])
+  expect during(log, minutes(2, 3)) == blowing(4)
+  expect during(log, minutes(7, 11)) == blowing(5)
+  expect during(log, minutes(9, 12)) == blowing(6.67)
+}
+
+test "a single reading is its own mean" (wind: Wind) {
+  expect during(series_of([(0, 10, wind)]), minutes(3, 10)) == wind
+}
+
+test "the mean of directions goes through north" {
+  log = series_of([(0, 10, blowing(5, 340)), (10, 20, blowing(5, 10))])
+  expect during(log, minutes(0, 20)) == blowing(5, 355)
+}
+
+test "opposite winds have no mean" {
+  log = series_of([(0, 10, blowing(5, 90)), (10, 20, blowing(5, 270))])
+  expect during(log, each(minutes(0, 20), minutes(0, 16))) is none
+}
+
+test "a gap in the log leaves the wind unknown" {
+  log = series_of([(0, 10, blowing(5)), (11, 20, blowing(5))])
+  expect during(log, each(minutes(5, 15), minutes(-1, 5), minutes(15, 21))) is none
+}
+
+test "winds are similar up to the tolerance and no further" {
+  tolerance = Tolerance { speed: 0.5, angle: 30 }
+  expect is_similar(blowing(5, 350), blowing(5.5, 20), tolerance)
+  expect not is_similar(blowing(5, 350), blowing(5.51, 20), tolerance)
+  expect not is_similar(blowing(5, 350), blowing(5.5, 21), tolerance)
+  expect is_similar(blowing(5), blowing(4.5), tolerance)
+}
