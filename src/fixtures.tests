@@ -1,7 +1,10 @@
 // Short ways to write times and logs in tests. Times are minutes after midnight on 1 March 2026.
+import ./rain { Rain }
 import ./series { Reading, Series }
 import ./spans { Span }
+import ./surveys { Level, Survey }
 import ./turbines { Event, EventLog, State }
+import ./wind { Wind }
 
 pub fn minute(n: Int) -> Moment { Moment.from_seconds(1_772_323_200) + n * 1m }
 
@@ -22,4 +25,21 @@ pub fn series_of<T: Copy>(rows: [(Int, Int, T)]) -> Series<T> {
   }
 
   Series.new(readings)
+}
+
+// A dry hour at 6 m/s in which one turbine stops once. Each minute has a sound reading, of 45 dB
+// while it runs and 38 dB while it's stopped.
+pub fn survey_with_stop(stop: Int, restart: Int, log_end: Int = 60) -> Survey {
+  rows = List.filled_by(60, at => (at, at + 1, Level(if stop <= at < restart { 38 } else { 45 })))
+  Survey {
+    turbines: ["A"],
+    events: event_log(log_end, [
+      (0, "A", :running),
+      (stop, "A", :stopped),
+      (restart, "A", :running),
+    ]),
+    wind: series_of([(0, 60, Wind { speed: 6, direction: none })]),
+    rain: series_of([(0, 60, Rain.dry)]),
+    sound: series_of(rows),
+  }
 }

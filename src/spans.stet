@@ -53,3 +53,9 @@ pub inline fn find_overlapping<T>(items: [T], span: Span, span_of: fn(T) -> Span
   from = items.partition_point(item => span_of(item).end <= span.start)
   (from, from + items[from..].partition_point(item => span_of(item).start < span.end))
 }
+
+// Returns those of the spans that overlap `span`.
+pub fn overlapping(all: [Span], span: Span) -> [Span] {
+  (from, to) = find_overlapping(all, span, other => other)
+  all[from..to]
+}

@@ -2,10 +2,10 @@
 import ./series { Reading, Series }
 import ./spans { Span }
 
-type Hundredths = Decimal(2)
+pub type MetersPerSecond = Decimal(2)
 
-// In meters per second. The limit is above any gust on record, and below markers such as 999.
-pub type Speed = Hundredths where 0 <= it <= 150
+// The limit is above any gust on record, and below markers such as 999.
+pub type Speed = MetersPerSecond where 0 <= it <= 150
 
 // In degrees clockwise from north.
 pub type Direction = Int where 0 <= it < 360
@@ -45,7 +45,7 @@ fn mean_speed(readings: [Reading<Wind>], span: Span) -> Speed {
   }
 
   length = i128(span.length().micros())
-  Hundredths.units(Int((total + length / 2) / length))
+  MetersPerSecond.units(Int((total + length / 2) / length))
 }
 
 fn mean_direction(readings: [Reading<Wind>], span: Span) -> Direction? {

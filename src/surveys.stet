@@ -1,0 +1,107 @@
+// The four logs of a survey, and which of its sound readings are fit to use.
+import ./rain { Rain }
+import ./series { Reading, Series }
+import ./spans { Span }
+import ./turbines { EventLog, State, Turbines }
+import ./wind { Wind }
+
+pub type Decibels = Decimal(2)
+
+// The limits are beyond any outdoor sound, and inside markers such as -99 and 999.
+pub type Level = Decibels where -50 <= it <= 200
+
+pub data Survey {
+  turbines: Turbines,
+  events: EventLog,
+  wind: Series<Wind>,
+  rain: Series<Rain>,
+  sound: Series<Level>,
+}
+
+pub type Wait = Duration where it >= 0s
+
+// How much to cut from the start and from the end of each still or running period. A rotor takes
+// time to slow down or speed up after its event, and pumps and yaw motors run before one.
+pub data Trim { after_change: Wait, before_change: Wait }
+
+// A sound reading that's fit to use, and the wind during it.
+pub data Sample { reading: Reading<Level>, wind: Wind }
+
+pub type Rejection = trimmed | rain | rain_unknown | wind_unknown
+
+pub type Screening = usable(Sample) | rejected(Rejection)
+
+// Moments are clamped at their limits, far outside the years that a log can name.
+pub fn Trim.around(self, span: Span) -> Span {
+  claim result.start == span.start - @after_change and result.end == span.end + @before_change
+
+  Span { start: span.start - @after_change, end: span.end + @before_change }
+}
+
+// Every relevant turbine is known to be in the state throughout the span, and for the trimmed time
+// on each side of it.
+pub spec fn is_settled(survey: Survey, state: State, span: Span, trim: Trim) -> Bool {
+  every turbine in survey.turbines {
+    turbines.is_known(survey.events, turbine, state, trim.around(span))
+  }
+}
+
+// The sample is from the sound log, it was dry, and its wind is the wind log's.
+pub spec fn is_measured(survey: Survey, sample: Sample) -> Bool {
+  survey.sound.readings.has(sample.reading)
+    and rain.is_known_dry(survey.rain, sample.reading.span)
+    and wind.during(survey.wind, sample.reading.span) == sample.wind
+}
+
+// Each sample ends before any later one starts.
+pub spec fn is_in_order(samples: [Sample]) -> Bool {
+  every j in 0..samples.size {
+    every i in 0..j { samples[i].reading.span.end <= samples[j].reading.span.start }
+  }
+}
+
+// Returns, in order, the periods in which every relevant turbine is known to be in a state.
+pub fn Survey.periods(self, state: State) -> List<Span> { @events.periods_of_all(@turbines, state) }
+
+// Decides whether a reading can stand for one of these periods.
+pub fn Survey.screen(self, reading: Reading<Level>, periods: [Span], trim: Trim) -> Screening {
+  claim if result is :usable(sample) {
+    sample.reading == reading
+      and (any period in periods { period.contains(trim.around(reading.span)) })
+      and rain.is_known_dry(@rain, reading.span)
+      and wind.during(@wind, reading.span) == sample.wind
+  }
+
+  needed = trim.around(reading.span)
+  if not spans.overlapping(periods, needed).any(period => period.contains(needed)) {
+    return :rejected(:trimmed)
+  }
+
+  weather = rain.during(@rain, reading.span) else return :rejected(:rain_unknown)
+  if weather == :wet { return :rejected(:rain) }
+  mean_wind = wind.during(@wind, reading.span) else return :rejected(:wind_unknown)
+  :usable(Sample { reading, wind: mean_wind })
+}
+
+// Returns the readings that can stand for the farm in a state.
+pub fn Survey.samples(self, state: State, trim: Trim) -> List<Sample> {
+  claim every sample in result { is_settled(self, state, sample.reading.span, trim) }
+  claim every sample in result { is_measured(self, sample) }
+  claim is_in_order(result)
+
+  periods = @periods(state)
+  var samples = List<Sample>()
+  for at, reading in @sound.readings {
+    invariant every sample in samples { is_settled(self, state, sample.reading.span, trim) }
+    invariant every sample in samples { is_measured(self, sample) }
+    invariant every sample in samples {
+      at > 0 and sample.reading.span.end <= @sound.readings[at - 1].span.end
+    }
+
+    invariant is_in_order(samples)
+
+    if @screen(reading, periods, trim) is :usable(sample) { samples.push(sample) }
+  }
+
+  samples
+}
