@@ -1,10 +1,11 @@
 // Short ways to write times and logs in tests. Times are minutes after midnight on 1 March 2026.
+import ./pairing { Limits }
 import ./rain { Rain }
 import ./series { Reading, Series }
 import ./spans { Span }
-import ./surveys { Level, Survey }
+import ./surveys { Level, Survey, Trim }
 import ./turbines { Event, EventLog, State }
-import ./wind { Wind }
+import ./wind { Speed, Tolerance, Wind }
 
 pub fn minute(n: Int) -> Moment { Moment.from_seconds(1_772_323_200) + n * 1m }
 
@@ -42,4 +43,16 @@ pub fn survey_with_stop(stop: Int, restart: Int, log_end: Int = 60) -> Survey {
     rain: series_of([(0, 60, Rain.dry)]),
     sound: series_of(rows),
   }
+}
+
+pub fn limits(max_gap: Duration = 1h, trim: Duration = 0s) -> Limits {
+  Limits {
+    trim: Trim { after_change: trim, before_change: trim },
+    max_gap,
+    wind: Tolerance { speed: 0.5, angle: 30 },
+  }
+}
+
+pub fn wind_log(rows: [(Int, Int, Speed)]) -> Series<Wind> {
+  series_of(rows.map(((start, end, speed)) => (start, end, Wind { speed, direction: none })))
 }

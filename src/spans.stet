@@ -16,6 +16,11 @@ pub fn Span.overlap(self, other: Span) -> Duration {
   min(@end, other.end) - max(@start, other.start)
 }
 
+// Returns the time between two spans, which is 0 if they touch or overlap.
+pub fn Span.gap(self, other: Span) -> Duration {
+  max(max(other.start - @end, @start - other.end), 0s)
+}
+
 // Returns the time that's in both lists.
 pub fn intersection(first: [Span], second: [Span]) -> List<Span> {
   claim every span in result {

@@ -46,6 +46,15 @@ pub spec fn is_settled(survey: Survey, state: State, span: Span, trim: Trim) -> 
   }
 }
 
+// The farm is never known to be both still and running.
+pub proof fn states_are_apart(survey: Survey, still: Span, running: Span, trim: Trim) {
+  require is_settled(survey, :stopped, still, trim), is_settled(survey, :running, running, trim)
+  claim not still.overlaps(running)
+
+  prove turbines.is_known(survey.events, survey.turbines[0], :stopped, trim.around(still))
+  prove turbines.is_known(survey.events, survey.turbines[0], :running, trim.around(running))
+}
+
 // The sample is from the sound log, it was dry, and its wind is the wind log's.
 pub spec fn is_measured(survey: Survey, sample: Sample) -> Bool {
   survey.sound.readings.has(sample.reading)

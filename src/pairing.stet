@@ -1,0 +1,172 @@
+// Pairs each background sample with a comparable running one.
+import ./spans { Span }
+import ./surveys { Sample, Survey, Trim, Wait }
+import ./wind
+
+// `max_gap` is the most time between the end of one reading of a pair and the start of the other.
+pub data Limits { trim: Trim, max_gap: Wait, wind: wind.Tolerance }
+
+pub data Pair { background: Sample, running: Sample }
+
+pub spec fn is_comparable(pair: Pair, limits: Limits) -> Bool {
+  (background, running) = (pair.background.reading.span, pair.running.reading.span)
+  running.start - background.end <= limits.max_gap
+    and background.start - running.end <= limits.max_gap
+    and wind.is_within(pair.background.wind, pair.running.wind, limits.wind)
+}
+
+// No two pairs have background readings that share any time, or running readings that do.
+pub spec fn shares_nothing(pairs: [Pair]) -> Bool {
+  every j in 0..pairs.size {
+    every i in 0..j {
+      not pairs[i].background.reading.span.overlaps(pairs[j].background.reading.span)
+        and not pairs[i].running.reading.span.overlaps(pairs[j].running.reading.span)
+    }
+  }
+}
+
+// Returns the survey's pairs, in the order of their background readings.
+pub fn find_pairs(survey: Survey, limits: Limits) -> List<Pair> {
+  claim every pair in result {
+    surveys.is_settled(survey, :stopped, pair.background.reading.span, limits.trim)
+      and surveys.is_settled(survey, :running, pair.running.reading.span, limits.trim)
+  }
+
+  claim every pair in result {
+    surveys.is_measured(survey, pair.background) and surveys.is_measured(survey, pair.running)
+  }
+
+  claim every pair in result { is_comparable(pair, limits) }
+  claim shares_nothing(result)
+
+  // No stretch of sound is background in one pair and running in another.
+  claim every a in result {
+    every b in result {
+      not a.background.reading.span.overlaps(b.running.reading.span)
+    }
+  }
+
+  background = survey.samples(:stopped, limits.trim)
+  running = survey.samples(:running, limits.trim)
+  prove every a in background {
+    every b in running { not a.reading.span.overlaps(b.reading.span) }
+  } by {
+    surveys.states_are_apart(survey, a.reading.span, b.reading.span, limits.trim)
+  }
+
+  pair_up(background, running, limits)
+}
+
+spec fn is_paired_if_possible(
+  sample: Sample,
+  running: [Sample],
+  pairs: [Pair],
+  limits: Limits,
+) -> Bool {
+  (any pair in pairs { pair.background == sample }) or every other in running {
+    if is_comparable(Pair { background: sample, running: other }, limits) {
+      any pair in pairs { pair.running == other }
+    }
+  }
+}
+
+// Each background sample in turn takes the closest comparable running sample that's still free.
+fn pair_up(background: [Sample], running: [Sample], limits: Limits) -> List<Pair> {
+  proved require surveys.is_in_order(background), surveys.is_in_order(running)
+  claim every pair in result {
+    background.has(pair.background) and running.has(pair.running)
+  }
+
+  claim every pair in result { is_comparable(pair, limits) }
+  claim shares_nothing(result)
+
+  // Two samples that could have been paired are never both left over.
+  claim every sample in background { is_paired_if_possible(sample, running, result, limits) }
+
+  var pairs = List<Pair>(), is_used = List.filled(running.size, false)
+  for done, sample in background {
+    invariant is_used.size == running.size
+    invariant every pair in pairs { background[..done].has(pair.background) }
+    invariant every pair in pairs {
+      any at in 0..running.size { is_used[at] and running[at] == pair.running }
+    }
+
+    invariant every pair in pairs { is_comparable(pair, limits) }
+    invariant shares_nothing(pairs)
+    invariant every at in 0..running.size {
+      if is_used[at] {
+        any pair in pairs { pair.running == running[at] }
+      }
+    }
+
+    invariant every earlier in background[..done] {
+      is_paired_if_possible(earlier, running, pairs, limits)
+    }
+
+    at = find_partner(sample, running, is_used, limits) else continue
+    is_used[at] = true
+    pairs.push(Pair { background: sample, running: running[at] })
+  }
+
+  pairs
+}
+
+// Returns the position of the closest free running sample with a similar wind. The earlier one
+// wins a tie.
+fn find_partner(sample: Sample, running: [Sample], is_used: [Bool], limits: Limits) -> Int? {
+  require is_used.size == running.size
+  proved require surveys.is_in_order(running)
+  claim if result is some(at) {
+    0 <= at < running.size
+      and not is_used[at]
+      and is_comparable(Pair { background: sample, running: running[at] }, limits)
+  }
+
+  claim if result is none {
+    every at in 0..running.size {
+      is_used[at] or not is_comparable(Pair { background: sample, running: running[at] }, limits)
+    }
+  }
+
+  span = sample.reading.span
+  (from, to) = find_nearby(running, span, limits.max_gap)
+  var best: Int? = none
+  for at in from..to {
+    invariant if best is some(chosen) {
+      from <= chosen < to
+        and not is_used[chosen]
+        and wind.is_within(sample.wind, running[chosen].wind, limits.wind)
+    }
+
+    invariant if best is none {
+      every passed in from..at {
+        is_used[passed] or not wind.is_within(sample.wind, running[passed].wind, limits.wind)
+      }
+    }
+
+    if is_used[at] or not wind.is_similar(sample.wind, running[at].wind, limits.wind) { continue }
+    if best is some(chosen)
+        and span.gap(running[chosen].reading.span) <= span.gap(running[at].reading.span) {
+      break
+    }
+
+    best = at
+  }
+
+  best
+}
+
+// Returns the positions of the samples that are at most `max_gap` from the span, as a start and an
+// end.
+pub fn find_nearby(samples: [Sample], span: Span, max_gap: Wait) -> (Int, Int) {
+  claim 0 <= result.0 <= result.1 <= samples.size
+  claim if surveys.is_in_order(samples) {
+    every at in 0..samples.size {
+      (result.0 <= at < result.1) == (span.gap(samples[at].reading.span) <= max_gap)
+    }
+  }
+
+  from = samples.partition_point(other => span.start - other.reading.span.end > max_gap)
+  count = samples[from..].partition_point(other => other.reading.span.start - span.end <= max_gap)
+  (from, from + count)
+}
