@@ -1,0 +1,64 @@
+import ./fixtures { minutes }
+import ./series { Reading }
+import ./surveys { Sample }
+import ./wind { Speed, Wind }
+
+const criteria = Criteria { min_difference: 3, min_pairs: 3 }
+
+fn sample(level: Level, speed: Speed) -> Sample {
+  Sample {
+    reading: Reading { span: minutes(0, 1), value: level, line: 2 },
+    wind: Wind { speed, direction: none },
+  }
+}
+
+// Each row has a running level and a background level.
+fn bin_of(levels: [(Level, Level)]) -> Bin {
+  pairs = levels.map(((running, background)) => {
+    Pair { running: sample(running, 6), background: sample(background, 6) }
+  })
+
+  Bin { speed: 6, pairs }
+}
+
+fn turbine_level(levels: [(Level, Level)]) -> Text? {
+  if bin_of(levels).verdict(criteria) is :separated(level) { level.to_fixed(2) } else { none }
+}
+
+test "the background's energy is subtracted" {
+  expect turbine_level([(50, 40), (50, 40), (50, 40)]) == "49.54"
+  expect turbine_level([(44, 37), (45, 38), (46, 39)]) == "44.03"
+}
+
+test "a difference of exactly the minimum is enough, and any less isn't" {
+  expect turbine_level([(43.1, 40.1), (43.2, 40.2), (43.3, 40.3)]) == "40.18"
+  expect bin_of([(43.1, 40.1), (43.2, 40.2), (43.29, 40.3)]).verdict(criteria)
+    == :inconclusive(:small_difference)
+}
+
+test "a background that's louder than the turbines is inconclusive" {
+  expect bin_of([(40, 50), (40, 50), (40, 50)]).verdict(criteria)
+    == :inconclusive(:small_difference)
+}
+
+test "too few pairs are inconclusive, however large the difference" {
+  expect bin_of([(60, 30), (60, 30)]).verdict(criteria) == :inconclusive(:too_few_pairs)
+}
+
+test "one loud reading isn't taken for the turbines" {
+  expect bin_of([(40, 40), (40, 40), (40, 40), (75, 40)]).verdict(criteria)
+    == :inconclusive(:scattered)
+}
+
+test "the difference has to be more than twice its standard error" {
+  // Differences of 2 and 6 have a mean of 4 and a standard error of 2.
+  two_pairs = Criteria { ..criteria, min_pairs: 2 }
+  expect bin_of([(42, 40), (46, 40)]).verdict(two_pairs) == :inconclusive(:scattered)
+  expect bin_of([(42.01, 40), (46, 40)]).verdict(two_pairs) is :separated(_)
+}
+
+test "pairs are binned by the nearest whole speed" {
+  speeds: List<(Speed, Speed)> = [(8, 8), (5.4, 5.6), (5.4, 5.59), (6.49, 6.49), (0, 0.2)]
+  pairs = speeds.map(((a, b)) => Pair { running: sample(45, a), background: sample(38, b) })
+  expect bins(pairs).map(bin => (bin.speed, bin.pairs.size)) == [(0, 1), (5, 1), (6, 2), (8, 1)]
+}
