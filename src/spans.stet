@@ -64,3 +64,17 @@ pub fn overlapping(all: [Span], span: Span) -> [Span] {
   (from, to) = find_overlapping(all, span, other => other)
   all[from..to]
 }
+
+// Returns, in order, the time that's in any of the spans. These may overlap and be in any order.
+pub fn union(all: [Span]) -> List<Span> {
+  var merged = List<Span>()
+  for span in all.sorted_by(span => span.start) {
+    if edit merged.last() is some(last) and span.start <= last.end {
+      last.end = max(last.end, span.end)
+    } else {
+      merged.push(span)
+    }
+  }
+
+  merged
+}
