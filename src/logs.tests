@@ -1,0 +1,104 @@
+import tasks
+import ./fixtures { event_log, minute, minutes }
+
+const first = "2026-03-01T00:00:00Z,2026-03-01T00:10:00Z"
+const second = "2026-03-01T00:10:00Z,2026-03-01T00:20:00Z"
+
+const events = """
+  time,turbine,state
+  2026-03-01T01:20:00+01:00, T1 ,Stopped
+  2026-03-01 00:05:00Z,T2,running
+  """
+
+fn values<T: Copy>(log: Series<T>) -> List<T> { log.readings.map(reading => reading.value) }
+
+test "events may be in any zone, and the log ends just after its latest" {
+  expected = event_log(30, [(20, "T1", :stopped), (5, "T2", :running)])
+  expect parse_events(events, minute(30)) == expected
+  expect parse_events(events, none).end == minute(20) + 1us
+}
+
+test "a bad event is refused" {
+  header = "time,turbine,state\n"
+  expect parse_events(header, none) fails BadLog { line: 1, problem: "there are no events" }
+  expect parse_events("{header}2026-03-01T00:00:00Z,,stopped", none) fails BadLog {
+    line: 2,
+    problem: `turbine must be a name, not ""`,
+  }
+
+  expect parse_events("{header}2026-03-01T00:00:00Z,T1,idle", none) fails BadLog {
+    line: 2,
+    problem: `state must be one of running, slowing, stopped, starting, unknown, not "idle"`,
+  }
+
+  expect parse_events("{header}2026-03-01T00:00:00,T1,stopped", none) fails BadLog { line: 2, .. }
+}
+
+test "a spreadsheet's export is read" {
+  log = parse_sound(
+    "\u{feff}Start, End ,Peak,LEVEL\r\n{second},70,41.256\r\n,,,\r\n{first},70,40\r\n"
+  )
+  expect log.readings == [
+    Reading<Level> { span: minutes(0, 10), value: 40, line: 4 },
+    Reading<Level> { span: minutes(10, 20), value: 41.26, line: 2 },
+  ]
+}
+
+test "a blank value is a gap" {
+  expect values(parse_sound("start,end,level\n{first},\n{second},40")) == [40]
+  expect values(parse_rain("start,end,mm\n{first}, ")).is_empty()
+  expect values(parse_wind("start,end,speed,direction\n{first},5,\n{second},,90")).is_empty()
+}
+
+test "the least rain is rain" {
+  expect values(parse_rain("start,end,mm\n{first},0.0\n{second},0.0001")) == [:dry, :wet]
+}
+
+test "directions are optional, and 360 is north" {
+  expect values(parse_wind("start,end,speed\n{first},5.5"))
+    == [Wind { speed: 5.5, direction: none }]
+  expect values(parse_wind("start,end,speed,direction\n{first},5,360\n{second},5,359.7"))
+    .all(wind => wind.direction == 0)
+}
+
+test "a marker for a missing value isn't taken as a measurement" {
+  marker = each("-999", "NaN", "inf", "n/a")
+  expect parse_sound("start,end,level\n{first},{marker}") fails BadLog { line: 2, .. }
+  expect parse_rain("start,end,mm\n{first},{marker}") fails BadLog { line: 2, .. }
+  expect parse_wind("start,end,speed\n{first},{marker}") fails BadLog { line: 2, .. }
+  expect parse_wind("start,end,speed,direction\n{first},5,{marker}") fails BadLog { line: 2, .. }
+}
+
+test "a damaged table is refused" {
+  expect parse_sound("") fails BadLog { line: 1, problem: "there's no column called start" }
+  expect parse_sound("start,end,db\n") fails BadLog {
+    line: 1,
+    problem: "there's no column called level",
+  }
+
+  expect parse_sound("start,end,level\n{first},40\n{second}") fails BadLog { line: 3, .. }
+  expect parse_sound("start,end,level\n{first},40\n{first},40") fails BadLog {
+    line: 3,
+    problem: "its time overlaps line 2's",
+  }
+
+  expect parse_sound("start,end,level\n2026-03-01T00:00:00Z,2026-03-01T00:00:00Z,40") fails BadLog {
+    line: 2,
+    problem: `end must be after the start, not "2026-03-01T00:00:00Z"`,
+  }
+}
+
+test "no damage to a log makes a reader panic" (position: u16, new_byte: u8?) {
+  var input = concat([
+    "start,end,speed,direction,mm,level,time,turbine,state\n",
+    "{first},5.5,270,0.2,41.5,2026-03-01T00:00:00Z,T1,stopped\n",
+  ])
+
+  at = Int(position) % input.size
+  if new_byte is some(byte) { input[at] = byte } else { input.truncate(at) }
+  text = input.utf8_lossy()
+  { _ = parse_events(text, none) } catch _ {}
+  { _ = parse_wind(text) } catch _ {}
+  { _ = parse_rain(text) } catch _ {}
+  { _ = parse_sound(text) } catch _ {}
+}
