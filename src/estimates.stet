@@ -1,8 +1,8 @@
 // Estimates the turbines' own sound level at each wind speed.
 import ./pairing { Pair }
-import ./surveys { Decibels, Level }
+import ./surveys { Decibels }
 
-pub type MinDifference = Level where it > 0
+pub type MinDifference = Decibels where 0 < it <= 100
 
 // It takes two pairs to see any scatter.
 pub type MinPairs = Int where it >= 2

@@ -1,6 +1,6 @@
 import ./fixtures { minutes }
 import ./series { Reading }
-import ./surveys { Sample }
+import ./surveys { Level, Sample }
 import ./wind { Speed, Wind }
 
 const criteria = Criteria { min_difference: 3, min_pairs: 3 }

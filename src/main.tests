@@ -1,0 +1,83 @@
+// These tests run the real main on a simulated machine that holds the logs in example/.
+import server/scenarios { CommandResult, run_command, write_file }
+
+const example_events: Str = embed "../example/events.csv"
+const example_wind: Str = embed "../example/wind.csv"
+const example_rain: Str = embed "../example/rain.csv"
+const example_sound: Str = embed "../example/sound.csv"
+const example_report: Str = embed "../example/report.txt"
+
+const files = "--events events --wind wind --rain rain --sound sound"
+
+fn with_example(scene: fn()) {
+  scenarios.run(
+    main,
+    autostart: false,
+    files: [
+      ("events", example_events),
+      ("wind", example_wind),
+      ("rain", example_rain),
+      ("sound", example_sound),
+    ],
+    scene,
+  )
+}
+
+fn run(options: Str = "") -> CommandResult { run_command("{files} --turbines T1,T2,T3 {options}") }
+
+test "the example's report" with scenarios {
+  with_example(() => {
+    expect run() == CommandResult { stdout: example_report }
+    expect run_command("{files} --turbines T1 --turbines T2,T3,T1").stdout == example_report
+  })
+}
+
+test "each option changes the assessment" with scenarios {
+  with_example(() => {
+    expect run("--trim-after 33m").stdout.contains("too short to leave anything")
+    expect run("--trim-before 7m").stdout.contains("usable: 4 of 8 readings paired")
+    expect run("--max-gap 1m").stdout.contains("too far from any time when all turbines ran")
+    expect not run("--speed-tolerance 3").stdout.contains("in a similar wind")
+    expect run("--direction-tolerance 0").stdout.contains("6 with no running reading nearby in a")
+    expect run("--min-difference 6.5").stdout.contains("6.1  inconclusive: difference under 6.5 dB")
+    expect run("--min-pairs 7").stdout.contains("6.7  inconclusive: fewer than 7 pairs")
+    expect run("--events-until 2026-03-01T21:00:00Z").stdout
+      .contains("the end of the log  usable: 3 of 5 readings paired")
+  })
+}
+
+test "a survey with no stops says so" with scenarios {
+  with_example(() => {
+    write_file("events", "time,turbine,state\n2026-03-01T20:00:00Z,T1,running\n")
+    result = run_command("{files} --turbines T1")
+    expect result.exit_code == 0
+    expect result.stdout.contains("Nothing can be estimated")
+    expect result.stdout.contains("None of these turbines is known to have stopped")
+  })
+}
+
+test "a mistake in a log exits with 1, and says where" with scenarios {
+  with_example(() => {
+    expect run("--turbines T4") == CommandResult {
+      exit_code: 1,
+      stderr: "quiet: events: there are no events for turbine T4\n",
+    }
+
+    write_file("sound", example_sound + "2026-03-01T20:01:00Z,2026-03-01T20:02:00Z,40\n")
+    expect run()
+      == CommandResult { exit_code: 1, stderr: "quiet: sound:94: its time overlaps line 2's\n" }
+  })
+}
+
+test "a missing file or a bad option exits with 2" with scenarios {
+  with_example(() => {
+    expect run_command("--turbines T1 --events x --wind wind --rain rain --sound sound")
+      == CommandResult { exit_code: 2, stderr: "quiet: x: no such file or folder\n" }
+    expect run_command(files).exit_code == 2
+    for options in [
+      "--turbines T1,", "--sound sound", "--max-gap=-1m", "--min-difference 0", "--min-pairs 1",
+    ] {
+      expect run(options).exit_code == 2
+    }
+  })
+}

@@ -1,0 +1,124 @@
+// Words an assessment for a person to read.
+import time
+import unicode
+import ./estimates { Bin, Criteria, Doubt }
+import ./pairing { Pair }
+import ./stops { Holdouts, Loss, Outcome, Stop, Tally }
+
+pub fn contribution(pairs: [Pair], all_stops: [Stop], criteria: Criteria) -> Text {
+  title = "Turbine contribution by wind speed (levels in dB)\n"
+  if pairs.is_empty() {
+    return "{title}Nothing can be estimated, since no readings were paired.\n"
+  }
+
+  var rows: List<List<Text>> = [
+    ["m/s", "Stops", "Pairs", "Running", "Background", "Difference", "Turbines"],
+  ]
+
+  for bin in estimates.bins(pairs) {
+    stop_numbers = Set.of(bin.pairs.map(pair => stops.stop_number(all_stops, pair)))
+    rows.push([
+      "{bin.speed}",
+      "{stop_numbers.size}",
+      "{bin.pairs.size}",
+      tenths(bin.running_level()),
+      tenths(bin.background_level()),
+      tenths(bin.running_level() - bin.background_level()),
+      turbine_level(bin, criteria),
+    ])
+  }
+
+  title + unicode.format_table(rows, [:right, :right, :right, :right, :right, :right])
+}
+
+fn turbine_level(bin: Bin, criteria: Criteria) -> Text {
+  match bin.verdict(criteria) {
+    :separated(decibels) => tenths(decibels)
+    :inconclusive(doubt) => "inconclusive: {describe_doubt(doubt, criteria)}"
+  }
+}
+
+fn describe_doubt(doubt: Doubt, criteria: Criteria) -> Text {
+  match doubt {
+    :too_few_pairs => "fewer than {criteria.min_pairs} pairs"
+    :small_difference =>
+      "difference under {criteria.min_difference.text().without_trailing_zeros()} dB"
+    :scattered => "difference lost in the scatter"
+  }
+}
+
+fn tenths(decibels: F64) -> Text { decibels.round_to(1).to_fixed(1) }
+
+// `log_end` is the end of the event log.
+pub fn stop_list(all_stops: [Stop], log_end: Moment) -> Text {
+  if all_stops.is_empty() {
+    return "Stops\nNone of these turbines is known to have stopped.\n"
+  }
+
+  var rows: List<List<Text>> = [["No.", "From (UTC)", "To", "Outcome"]]
+  for at, stop in all_stops {
+    end = if stop.span.end == log_end { "the end of the log" } else { clock(stop.span.end) }
+    for line_number, line in describe_outcome(stop.outcome) {
+      rows.push(
+        if line_number == 0 {
+          ["{at + 1}", clock(stop.span.start), end, line]
+        } else {
+          ["", "", "", "  {line}"]
+        }
+      )
+    }
+  }
+
+  usable = all_stops.count(stop => stop.outcome is :measured(tally) and tally.paired > 0)
+  "Stops ({usable} usable of {all_stops.size})\n{unicode.format_table(rows, [:right])}"
+}
+
+// Returns a headline, and then any details.
+fn describe_outcome(outcome: Outcome) -> List<Text> {
+  match outcome {
+    :partial(holdouts) => describe_holdouts(holdouts)
+    :too_short => ["unusable: too short to leave anything after trimming"]
+    :no_sound => ["unusable: no sound readings"]
+    :measured(tally) => describe_tally(tally)
+  }
+}
+
+fn describe_holdouts(holdouts: Holdouts) -> List<Text> {
+  var lines: List<Text> = ["unusable: the turbines weren't all stopped at once"]
+  if not holdouts.running.is_empty() { lines.push("{holdouts.running.join(", ")} kept running") }
+  if not holdouts.unconfirmed.is_empty() {
+    lines.push("{holdouts.unconfirmed.join(", ")} not known to have stopped")
+  }
+
+  lines
+}
+
+fn describe_tally(tally: Tally) -> List<Text> {
+  total = tally.paired + tally.lost.values().sum()
+  verdict = if tally.paired > 0 { "usable" } else { "unusable" }
+  var lines: List<Text> = [
+    "{verdict}: {tally.paired} of {total.with_noun("reading", "readings")} paired",
+  ]
+
+  for lost in tally.lost.entry_list().sorted_by(lost => -lost.value) {
+    lines.push("{lost.value} {describe_loss(lost.key)}")
+  }
+
+  lines
+}
+
+table describe_loss(loss: Loss) -> Str {
+  :rejected(:trimmed)          => "trimmed as slowing or starting"
+  :rejected(:rain)             => "in rain"
+  :rejected(:rain_unknown)     => "with no rain record"
+  :rejected(:wind_unknown)     => "with no record of a steady wind"
+  :unpaired(:nothing_running)  => "too far from any time when all turbines ran"
+  :unpaired(:running_unusable) => "with no usable running reading nearby"
+  :unpaired(:wind_differs)     => "with no running reading nearby in a similar wind"
+  :unpaired(:running_taken)    => "with every comparable running reading already used"
+}
+
+fn clock(moment: Moment) -> Text {
+  of_day = time.time_of_day(moment)
+  "{time.date(moment)} {of_day.hour.zero_pad(2)}:{of_day.minute.zero_pad(2)}:{of_day.second.zero_pad(2)}"
+}
