@@ -1,3 +1,7 @@
+Turbines: T1, T2, T3, with states known until 2026-03-02 03:40:00 UTC
+Trimmed: 2 min after each change of state, and 1 min before
+Pairs: dry, at most 60 min apart, with wind within 0.5 m/s and 30 degrees
+
 Turbine contribution by wind speed (levels in dB)
 m/s  Stops  Pairs  Running  Background  Difference  Turbines
   5      1      6     37.3        30.6         6.7  36.3

@@ -78,6 +78,7 @@ fn assess(survey: Survey, options: Options) -> Text {
   pairs = pairing.find_pairs(survey, limits)
   all_stops = stops.find_stops(survey, pairs, limits)
   [
+    report.basis(survey, limits),
     report.contribution(pairs, all_stops, options.criteria()),
     report.stop_list(all_stops, survey.events.end),
   ].join("\n")

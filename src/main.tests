@@ -46,6 +46,22 @@ test "each option changes the assessment" with scenarios {
   })
 }
 
+test "the report says what it left out or couldn't check" with scenarios {
+  with_example(() => {
+    write_file("events", example_events + "2026-03-01T20:37:00Z,T1,running\n")
+    write_file("wind", example_wind.replace("direction", "bearing"))
+    printed = run_command("{files} --turbines T1,T2 --trim-after 90s").stdout
+    expect printed.lines().first_items(5) == [
+      "Turbines: T1, T2, with states known until 2026-03-02 03:40:00 UTC",
+      "Trimmed: 90 s after each change of state, and 1 min before",
+      "Pairs: dry, at most 60 min apart, with wind within 0.5 m/s (no directions were logged)",
+      "Caution: in the event log, but taken to be out of earshot: T3",
+      "Caution: T1 has conflicting events at 2026-03-01 20:37:00, and is unknown until its next",
+    ]
+    expect printed.contains("T1 not known to have stopped")
+  })
+}
+
 test "a survey with no stops says so" with scenarios {
   with_example(() => {
     write_file("events", "time,turbine,state\n2026-03-01T20:00:00Z,T1,running\n")

@@ -1,9 +1,51 @@
 // Words an assessment for a person to read.
+import printf
 import time
 import unicode
 import ./estimates { Bin, Criteria, Doubt }
-import ./pairing { Pair }
+import ./pairing { Limits, Pair }
 import ./stops { Holdouts, Loss, Outcome, Stop, Tally }
+import ./surveys { Survey }
+
+// States the limits that were used, and anything in the logs that the assessor might not expect.
+pub fn basis(survey: Survey, limits: Limits) -> Text {
+  (after, before) = (length(limits.trim.after_change), length(limits.trim.before_change))
+  lines: List<Text> = [
+    "Turbines: {survey.turbines.join(", ")}, with states known until {clock(survey.events.end)} UTC",
+    "Trimmed: {after} after each change of state, and {before} before",
+    "Pairs: dry, at most {length(limits.max_gap)} apart, with wind within {tolerance(survey, limits)}",
+  ]
+
+  (lines + cautions(survey)).map(line => "{printf.replace_control_chars(line)}\n").join("")
+}
+
+fn tolerance(survey: Survey, limits: Limits) -> Text {
+  speed = "{limits.wind.speed.text().without_trailing_zeros()} m/s"
+  if survey.wind.readings.any(reading => reading.value.direction is not none) {
+    "{speed} and {limits.wind.angle} degrees"
+  } else {
+    "{speed} (no directions were logged)"
+  }
+}
+
+fn cautions(survey: Survey) -> List<Text> {
+  var lines = List<Text>()
+  logged = Set.of(survey.events.events.map(event => event.turbine))
+  ignored = logged.difference(Set.of(survey.turbines)).keys().sorted()
+  if not ignored.is_empty() {
+    lines.push("Caution: in the event log, but taken to be out of earshot: {ignored.join(", ")}")
+  }
+
+  for turbine in survey.turbines {
+    for moment in survey.events.conflicts(turbine) {
+      lines.push(
+        "Caution: {turbine} has conflicting events at {clock(moment)}, and is unknown until its next"
+      )
+    }
+  }
+
+  lines
+}
 
 pub fn contribution(pairs: [Pair], all_stops: [Stop], criteria: Criteria) -> Text {
   title = "Turbine contribution by wind speed (levels in dB)\n"
@@ -121,4 +163,8 @@ table describe_loss(loss: Loss) -> Str {
 fn clock(moment: Moment) -> Text {
   of_day = time.time_of_day(moment)
   "{time.date(moment)} {of_day.hour.zero_pad(2)}:{of_day.minute.zero_pad(2)}:{of_day.second.zero_pad(2)}"
+}
+
+fn length(duration: Duration) -> Text {
+  if duration % 1m == 0s { "{duration / 1m} min" } else { "{duration.float_seconds()} s" }
 }

@@ -27,9 +27,7 @@ pub spec fn is_known(log: EventLog, turbine: Text, state: State, span: Span) -> 
 pub fn EventLog.periods_of(self, turbine: Text, state: State) -> List<Span> {
   claim every period in result { is_known(self, turbine, state, period) }
 
-  events = @events
-    .filter(event => event.turbine == turbine and event.time < @end)
-    .sorted_by(event => event.time)
+  events = @events_of(turbine)
 
   var periods = List<Span>(), since: Moment? = none, last_other: Moment? = none
   for at, event in events {
@@ -77,4 +75,23 @@ pub fn EventLog.periods_of_all(self, turbines: Turbines, state: State) -> List<S
   }
 
   periods
+}
+
+// Returns, in order, the instants at which a turbine is logged in more than one state.
+pub fn EventLog.conflicts(self, turbine: Text) -> List<Moment> {
+  events = @events_of(turbine)
+  var times = List<Moment>()
+  for at in 1..events.size {
+    (earlier, event) = (events[at - 1], events[at])
+    if earlier.time == event.time and earlier.state != event.state { times.push(event.time) }
+  }
+
+  times.dedup()
+  times
+}
+
+fn EventLog.events_of(self, turbine: Text) -> List<Event> {
+  @events
+    .filter(event => event.turbine == turbine and event.time < @end)
+    .sorted_by(event => event.time)
 }

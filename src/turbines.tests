@@ -1,4 +1,4 @@
-import ./fixtures { event_log, minutes }
+import ./fixtures { event_log, minute, minutes }
 
 test "the farm is still from the last stop to the first start" {
   log = event_log(100, [
@@ -45,6 +45,7 @@ test "two states at one instant leave the turbine unknown, in either order" {
   if each(false, true) { log.events.reverse() }
   expect log.periods_of("A", :stopped) == [minutes(0, 10), minutes(30, 50)]
   expect log.periods_of("A", :running).is_empty()
+  expect log.conflicts("A") == [minute(10)]
 }
 
 test "nothing is known past the end of the log" {
