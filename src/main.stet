@@ -4,6 +4,7 @@ import io
 import system
 import ./estimates { Criteria }
 import ./logs { BadLog }
+import ./pair_list
 import ./pairing { Limits }
 import ./report
 import ./stops
@@ -18,6 +19,7 @@ data Options {
   wind: cli.File,  // CSV with start, end, speed and perhaps direction
   rain: cli.File,  // CSV with start, end and mm
   sound: cli.File,  // CSV with start, end and level
+  pairs: Bool,  // print every pair as CSV, in place of the report
   events_until: Moment?,  // how far the event log is complete, if not just to its latest event
   trim_after: Wait = 2m,  // time left out after the turbines stop or start running
   trim_before: Wait = 1m,  // time left out before a turbine changes state
@@ -77,6 +79,8 @@ fn assess(survey: Survey, options: Options) -> Text {
   limits = options.limits()
   pairs = pairing.find_pairs(survey, limits)
   all_stops = stops.find_stops(survey, pairs, limits)
+  if options.pairs { return pair_list.to_csv(pairs, all_stops) }
+
   [
     report.basis(survey, limits),
     report.contribution(pairs, all_stops, options.criteria()),

@@ -1,4 +1,5 @@
 // These tests run the real main on a simulated machine that holds the logs in example/.
+import csv
 import server/scenarios { CommandResult, run_command, write_file }
 
 const example_events: Str = embed "../example/events.csv"
@@ -29,6 +30,27 @@ test "the example's report" with scenarios {
   with_example(() => {
     expect run() == CommandResult { stdout: example_report }
     expect run_command("{files} --turbines T1 --turbines T2,T3,T1").stdout == example_report
+  })
+}
+
+test "--pairs traces each pair to its lines in the sound log" with scenarios {
+  with_example(() => {
+    rows = csv.rows(run("--pairs").stdout, ',')
+    expect rows.size == 1 + 16
+    expect rows[0].first_items(4) == ["stop", "speed_bin", "background_line", "background_start"]
+    expect rows[1].join(",")
+      == "1,5,10,2026-03-01T20:40:00Z,2026-03-01T20:45:00Z,30.40,5.20,239,"
+        + "8,2026-03-01T20:30:00Z,2026-03-01T20:35:00Z,37.60,5.10,242"
+
+    for row in rows[1..] {
+      for cells in [row[2..6], row[8..12]] {
+        line = cells[0].to_int() else panic("a line is a number")
+        logged = example_sound.lines()[line - 1]
+
+        // The log has one decimal place, and this has two.
+        expect "{logged}0" == cells[1..].join(",")
+      }
+    }
   })
 }
 
