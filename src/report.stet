@@ -62,7 +62,7 @@ pub fn contribution(pairs: [Pair], all_stops: [Stop], criteria: Criteria) -> Tex
     rows.push([
       "{bin.speed}",
       "{stop_numbers.size}",
-      "{bin.pairs.size}",
+      bin.pairs.size.with_commas(),
       tenths(bin.running_level()),
       tenths(bin.background_level()),
       tenths(bin.running_level() - bin.background_level()),
@@ -139,11 +139,11 @@ fn describe_tally(tally: Tally) -> List<Text> {
   total = tally.paired + tally.lost.values().sum()
   verdict = if tally.paired > 0 { "usable" } else { "unusable" }
   var lines: List<Text> = [
-    "{verdict}: {tally.paired} of {total.with_noun("reading", "readings")} paired",
+    "{verdict}: {tally.paired.with_commas()} of {total.with_noun("reading", "readings")} paired",
   ]
 
   for lost in tally.lost.entry_list().sorted_by(lost => -lost.value) {
-    lines.push("{lost.value} {describe_loss(lost.key)}")
+    lines.push("{lost.value.with_commas()} {describe_loss(lost.key)}")
   }
 
   lines
