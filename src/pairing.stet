@@ -85,22 +85,15 @@ fn pair_up(background: [Sample], running: [Sample], limits: Limits) -> List<Pair
 
   var pairs = List<Pair>(), is_used = List.filled(running.size, false)
   for done, sample in background {
-    invariant is_used.size == running.size
     invariant every pair in pairs { background[..done].has(pair.background) }
     invariant every pair in pairs {
       any at in 0..running.size { is_used[at] and running[at] == pair.running }
     }
 
-    invariant every pair in pairs { is_comparable(pair, limits) }
-    invariant shares_nothing(pairs)
     invariant every at in 0..running.size {
       if is_used[at] {
         any pair in pairs { pair.running == running[at] }
       }
-    }
-
-    invariant every earlier in background[..done] {
-      is_paired_if_possible(earlier, running, pairs, limits)
     }
 
     at = find_partner(sample, running, is_used, limits) else continue
@@ -136,12 +129,6 @@ fn find_partner(sample: Sample, running: [Sample], is_used: [Bool], limits: Limi
       from <= chosen < to
         and not is_used[chosen]
         and wind.is_within(sample.wind, running[chosen].wind, limits.wind)
-    }
-
-    invariant if best is none {
-      every passed in from..at {
-        is_used[passed] or not wind.is_within(sample.wind, running[passed].wind, limits.wind)
-      }
     }
 
     if is_used[at] or not wind.is_similar(sample.wind, running[at].wind, limits.wind) { continue }

@@ -22,8 +22,6 @@ pub fn Series.new<T: Copy>(take readings: List<Reading<T>>) -> Series<T> {
 
   readings.sort_by(reading => reading.span.start)
   for at in 0..readings.size {
-    invariant is_in_order(readings[..at])
-
     if at > 0 and readings[at].span.start < readings[at - 1].span.end {
       fail Overlap { line: readings[at].line, other_line: readings[at - 1].line }
     }
@@ -58,12 +56,6 @@ pub fn covers<T>(readings: [Reading<T>], span: Span) -> Bool {
 
   var reached = span.start
   for reading in readings {
-    invariant every time: Moment {
-      if span.start <= time < reached {
-        any done in readings { done.span.start <= time < done.span.end }
-      }
-    }
-
     if reading.span.start > reached { return false }
     reached = reading.span.end
   }

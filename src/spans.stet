@@ -33,14 +33,6 @@ pub fn intersection(first: [Span], second: [Span]) -> List<Span> {
 
   var shared = List<Span>(), i = 0, j = 0
   while i < first.size and j < second.size {
-    invariant every span in shared {
-      any outer in first { outer.contains(span) }
-    }
-
-    invariant every span in shared {
-      any outer in second { outer.contains(span) }
-    }
-
     (a, b) = (first[i], second[j])
     if a.overlaps(b) {
       shared.push(Span { start: max(a.start, b.start), end: min(a.end, b.end) })

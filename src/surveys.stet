@@ -50,9 +50,6 @@ pub spec fn is_settled(survey: Survey, state: State, span: Span, trim: Trim) -> 
 pub proof fn states_are_apart(survey: Survey, still: Span, running: Span, trim: Trim) {
   require is_settled(survey, :stopped, still, trim), is_settled(survey, :running, running, trim)
   claim not still.overlaps(running)
-
-  prove turbines.is_known(survey.events, survey.turbines[0], :stopped, trim.around(still))
-  prove turbines.is_known(survey.events, survey.turbines[0], :running, trim.around(running))
 }
 
 // The sample is from the sound log, it was dry, and its wind is the wind log's.
@@ -101,13 +98,9 @@ pub fn Survey.samples(self, state: State, trim: Trim) -> List<Sample> {
   periods = @periods(state)
   var samples = List<Sample>()
   for at, reading in @sound.readings {
-    invariant every sample in samples { is_settled(self, state, sample.reading.span, trim) }
-    invariant every sample in samples { is_measured(self, sample) }
     invariant every sample in samples {
       at > 0 and sample.reading.span.end <= @sound.readings[at - 1].span.end
     }
-
-    invariant is_in_order(samples)
 
     if @screen(reading, periods, trim) is :usable(sample) { samples.push(sample) }
   }

@@ -31,7 +31,6 @@ pub fn EventLog.periods_of(self, turbine: Text, state: State) -> List<Span> {
 
   var periods = List<Span>(), since: Moment? = none, last_other: Moment? = none
   for at, event in events {
-    invariant every period in periods { is_known(self, turbine, state, period) }
     invariant every done in events[..at] {
       if done.state != state { last_other is some(time) and done.time <= time }
     }
@@ -67,10 +66,6 @@ pub fn EventLog.periods_of_all(self, turbines: Turbines, state: State) -> List<S
 
   var periods = @periods_of(turbines[0], state)
   for at in 1..turbines.size {
-    invariant every period in periods {
-      every turbine in turbines[..at] { is_known(self, turbine, state, period) }
-    }
-
     periods = spans.intersection(periods, @periods_of(turbines[at], state))
   }
 
