@@ -7,7 +7,12 @@ pub fn Span.length(self) -> Duration { @end - @start }
 
 pub fn Span.contains(self, inner: Span) -> Bool { @start <= inner.start and inner.end <= @end }
 
-pub fn Span.overlaps(self, other: Span) -> Bool { @start < other.end and other.start < @end }
+// The claims about rain and about reuse rest on this test, so it has a claim of its own.
+pub fn Span.overlaps(self, other: Span) -> Bool {
+  claim result == (max(@start, other.start) < min(@end, other.end))
+
+  @start < other.end and other.start < @end
+}
 
 // Returns how much time two overlapping spans share.
 pub fn Span.overlap(self, other: Span) -> Duration {
