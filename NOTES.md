@@ -13,6 +13,8 @@ SPEC.md is a short brief, so these were decided without asking.
   One ten-minute wind reading may describe ten one-minute sound readings.
 - **What are "similar", "nearby" and "too small"?** Within 0.5 m/s and 30 degrees, at most an hour
   apart, and under 3 dB or lost in the scatter between pairs. Options change the four numbers.
+- **How are levels averaged?** As decibels, with every pair counting equally, however long its
+  readings are. A standard that asks for an energy mean would give somewhat higher levels.
 
 ## Rules that must always hold
 1. A reading counts as background only if every relevant turbine is known to have been stopped
@@ -24,3 +26,20 @@ SPEC.md is a short brief, so these were decided without asking.
 4. No sound reading is used twice.
 5. A difference too small to separate is reported as inconclusive, and never as a turbine level.
 6. Every stop is in the report, either with its pairs or with the reason that it gave none.
+
+## Other rules
+- A stop is a period when all the named turbines were stopped. A turbine's stop that includes no such
+  period is listed as unusable, joined with any others like it that it overlaps or touches.
+- A reading that's unusable for several reasons is counted under the first of: trimming, rain, no
+  rain record, no wind, no partner.
+- The trims apply at every edge of a period, including the start and the end of the event log.
+- A named turbine with no events is an error. Names are case-sensitive, but states and column names
+  aren't.
+- The report cautions about turbines that are logged but not named, and about conflicting events.
+- A reading has no usable wind if its directions largely cancel out, which is when their mean as unit
+  vectors is shorter than 0.5. In a log with directions, a row with a blank one is a gap.
+- Speeds and levels are rounded to 0.01 as they're read, and directions to a degree. A speed outside
+  0 to 150, a level outside -50 to 200, a direction outside 0 to 360 or negative rain is an error.
+- A pair whose mean speed is halfway between two groups goes in the faster one.
+- Verdicts use unrounded means, so a difference that prints as 3.0 may still be under 3 dB.
+- Times are printed in UTC, and in the report to the second.
