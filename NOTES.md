@@ -38,6 +38,8 @@ SPEC.md is a short brief, so these were decided without asking.
 - The report cautions about turbines that are logged but not named, and about conflicting events.
 - A reading has no usable wind if its directions largely cancel out, which is when their mean as unit
   vectors is shorter than 0.5. In a log with directions, a row with a blank one is a gap.
+- A reading's mean speed is rounded to 0.01 m/s, and its mean direction to a degree. A half goes up,
+  or clockwise.
 - Speeds and levels are rounded to 0.01 as they're read, and directions to a degree. A speed outside
   0 to 150, a level outside -50 to 200, a direction outside 0 to 360 or negative rain is an error.
 - A pair whose mean speed is halfway between two groups goes in the faster one.

@@ -22,6 +22,10 @@ pub data Tolerance { speed: Speed, angle: Angle }
 // canceled out, and their mean describes no wind that blew.
 const min_steadiness = 0.5
 
+// Whole degrees and equal weights often give an exact tie. This is added before a tie is decided,
+// or the rounding of sines would decide it, and differently at each point of the compass.
+const rounding_allowance = 1e-9
+
 // Returns the mean wind, weighted by time. It's none if the log has a gap during the span, or if
 // the wind swung too widely to have one direction.
 pub fn during(log: Series<Wind>, span: Span) -> Wind? {
@@ -57,8 +61,9 @@ fn mean_direction(readings: [Reading<Wind>], span: Span) -> Direction? {
     north += share * angle.cos()
   }
 
-  if east.hypot(north) < min_steadiness { return none }
-  degrees = east.atan2(north).to_degrees().round().to_int() else panic("an angle is finite")
+  if east.hypot(north) + rounding_allowance < min_steadiness { return none }
+  bearing = east.atan2(north).to_degrees() + rounding_allowance
+  degrees = bearing.round().to_int() else panic("an angle is finite")
   degrees.floor_mod(360)
 }
 

@@ -35,3 +35,22 @@ test "winds are similar up to the tolerance and no further" {
   expect not is_similar(blowing(5, 350), blowing(5.5, 21), tolerance)
   expect is_similar(blowing(5), blowing(4.5), tolerance)
 }
+
+// The mean of a wind that turns clockwise halfway through.
+fn mean_of_turn(first: Direction, turn: Angle) -> Wind? {
+  log = series_of([(0, 10, blowing(5, first)), (10, 20, blowing(5, (first + turn) % 360))])
+  during(log, minutes(0, 20))
+}
+
+test "a mean of exactly the least steadiness is usable, from any side" {
+  for first in 0..360 {
+    expect mean_of_turn(first, 120) == blowing(5, (first + 60) % 360)
+    expect mean_of_turn(first, 121) is none
+  }
+}
+
+test "a mean halfway between two degrees rounds clockwise, from any side" {
+  for first in 0..360 {
+    expect mean_of_turn(first, 3) == blowing(5, (first + 2) % 360)
+  }
+}
