@@ -5,24 +5,24 @@ import ./fixtures { minute }
 import ./pairing { Limits }
 import ./rain { Rain }
 import ./stops { Loss, Tally }
-import ./surveys { Level, Survey, Trim }
+import ./surveys { Level, Sample, Survey, Trim }
 import ./turbines { State }
-import ./wind { MetersPerSecond, Speed }
+import ./wind { Direction, MetersPerSecond, Speed, Tolerance, Wind }
 
 const length = 120
 
-// Times are in minutes, and speeds in hundredths of a meter per second. A row has a start, an end
-// and a value.
+// Times are in minutes. A row has a start, an end and a value.
 data World {
   turbines: List<Text>,
   events: List<(Int, Text, State)>,
   log_end: Int,
-  wind: List<(Int, Int, Int)>,
+  wind: List<(Int, Int, Wind)>,
   rain: List<(Int, Int, Rain)>,
   sound: List<(Int, Int, Level)>,
   trim_after: Int,
   trim_before: Int,
   max_gap: Int,
+  tolerance: Tolerance,
 }
 
 fn random_world(seed: u32) -> World {
@@ -31,13 +31,17 @@ fn random_world(seed: u32) -> World {
     turbines: if rng.chance(0.3) { ["A"] } else { ["A", "B"] },
     events: random_events(edit rng),
     log_end: length - rng.below(20),
-    wind: random_spans(edit rng, 8).map(((start, end)) => (start, end, 500 + 25 * rng.below(6))),
+    wind: random_wind(edit rng),
     rain: random_spans(edit rng, 15)
       .map(((start, end)) => (start, end, if rng.chance(0.1) { Rain.wet } else { Rain.dry })),
     sound: random_spans(edit rng, 3).map(((start, end)) => (start, end, Level(40))),
     trim_after: rng.below(3),
     trim_before: rng.below(3),
     max_gap: rng.below(30),
+    tolerance: Tolerance {
+      speed: MetersPerSecond.units(25 * rng.between(1, 4)),
+      angle: 15 * rng.between(1, 4),
+    },
   }
 }
 
@@ -59,6 +63,23 @@ fn random_events(edit rng: random.Rng) -> List<(Int, Text, State)> {
 
   rng.shuffle(edit events)
   events
+}
+
+// A log has directions or it doesn't. They stay near one bearing, often north, but for a few
+// swings.
+fn random_wind(edit rng: random.Rng) -> List<(Int, Int, Wind)> {
+  has_directions = rng.chance(0.7)
+  bearing = if rng.chance(0.5) { 330 } else { rng.below(360) }
+  slowest = 25 * rng.below(50)
+  random_spans(edit rng, 8).map(((start, end)) => {
+    turn = if rng.chance(0.15) { 30 * rng.below(12) } else { 5 * rng.below(12) }
+    speed = MetersPerSecond.units(slowest + 25 * rng.below(6))
+    (
+      start,
+      end,
+      Wind { speed, direction: if has_directions { (bearing + turn) % 360 } else { none } },
+    )
+  })
 }
 
 // Returns spans that are back to back, but for a few gaps.
@@ -92,8 +113,41 @@ fn each_minute<T: Copy + Owned>(rows: [(Int, Int, T)], start: Int, end: Int) -> 
   List.filled_by(end - start, i => rows.first_where(row => row.0 <= start + i < row.1)?.2)
 }
 
-// A reading's mean wind speed, or why it's unfit to use.
-type Fitness = fit(speed: Int) | unfit(Loss)
+// Figures that are this close are equal but for the rounding of floats.
+const tie = 1e-10
+
+// Takes the wind at each minute, and returns none if it's too unsteady.
+fn mean_wind(winds: [Wind]) -> Wind? {
+  total = winds.sum(each => each.speed.units)
+  speed = MetersPerSecond.units((2 * total + winds.size) / (2 * winds.size))
+  directions = winds.filter_map(each => each.direction).map(degrees => F64(degrees))
+  if directions.is_empty() { return Wind { speed, direction: none } }
+
+  // The square of a sum of unit vectors is the sum of the cosines between every two.
+  square = directions.sum(a => directions.sum(b => (a - b).to_radians().cos()))
+  if square < 0.25 * F64(directions.size.pow(2)) - tie { return none }
+  for degrees in 0..360 {
+    if leans_clockwise(directions, F64(degrees) - 0.5)
+        and not leans_clockwise(directions, F64(degrees) + 0.5) {
+      return Wind { speed, direction: degrees }
+    }
+  }
+
+  panic("a steady wind has a direction")
+}
+
+fn leans_clockwise(directions: [F64], bearing: F64) -> Bool {
+  directions.sum(direction => (direction - bearing).to_radians().sin()) >= -tie
+}
+
+fn World.is_similar(self, a: Wind, b: Wind) -> Bool {
+  turn = (a.direction else 0) - (b.direction else 0)
+  (a.speed - b.speed).abs() <= @tolerance.speed
+    and [turn - 360, turn, turn + 360].any(way => way.abs() <= @tolerance.angle)
+}
+
+// A reading's mean wind, or why it's unfit to use.
+type Fitness = fit(Wind) | unfit(Loss)
 
 fn World.fitness(self, state: State, start: Int, end: Int) -> Fitness {
   if not @is_all(state, start - @trim_after, end + @trim_before) {
@@ -103,33 +157,40 @@ fn World.fitness(self, state: State, start: Int, end: Int) -> Fitness {
   weather = each_minute(@rain, start, end)
   if weather.has(:wet) { return :unfit(:rejected(:rain)) }
   if weather.has(none) { return :unfit(:rejected(:rain_unknown)) }
-  speeds = each_minute(@wind, start, end).filter_map(speed => speed)
-  if speeds.size < end - start { return :unfit(:rejected(:wind_unknown)) }
-  :fit((2 * speeds.sum() + speeds.size) / (2 * speeds.size))
+  winds = each_minute(@wind, start, end).filter_map(each => each)
+  if winds.size < end - start { return :unfit(:rejected(:wind_unknown)) }
+  :fit(mean_wind(winds) else return :unfit(:rejected(:wind_unknown)))
 }
 
-// A background reading is paired with the running one that starts at some minute, or it's lost.
-type Fate = paired(partner: Int) | lost(Loss)
+// A sound reading that's fit to use.
+data Fit { start: Int, end: Int, level: Level, wind: Wind }
 
-data Candidate { start: Int, gap: Int, speed: Int }
+fn World.fit_readings(self, state: State) -> List<Fit> {
+  @sound.filter_map(((start, end, level)) => {
+    if @fitness(state, start, end) is :fit(mean) {
+      Fit { start, end, level, wind: mean }
+    } else {
+      none
+    }
+  })
+}
 
-fn World.fate(self, start: Int, end: Int, used: Set<Int>) -> Fate {
-  speed = match @fitness(:stopped, start, end) {
-    :fit(speed) => speed
+// A background reading is paired with a running one, or it's lost.
+type Fate = paired(partner: Fit) | lost(Loss)
+
+fn World.fate(self, start: Int, end: Int, running: [Fit], used: Set<Int>) -> Fate {
+  mean = match @fitness(:stopped, start, end) {
+    :fit(mean) => mean
     :unfit(loss) => return :lost(loss)
   }
 
-  var nearby = List<Candidate>()
-  for (from, to, _) in @sound {
-    gap = max(from - end, start - to)
-    if gap <= @max_gap and @fitness(:running, from, to) is :fit(other) {
-      nearby.push(Candidate { start: from, gap, speed: other })
-    }
+  nearby = running.filter(other => gap(start, end, other) <= @max_gap)
+  similar = nearby.filter(other => @is_similar(mean, other.wind))
+  free = similar.filter(other => not used.has(other.start))
+  if free.min_by(other => (gap(start, end, other), other.start)) is some(best) {
+    return :paired(best)
   }
 
-  similar = nearby.filter(other => (other.speed - speed).abs() <= 50)
-  free = similar.filter(other => not used.has(other.start))
-  if free.min_by(other => (other.gap, other.start)) is some(best) { return :paired(best.start) }
   if not similar.is_empty() { return :lost(:unpaired(:running_taken)) }
   if not nearby.is_empty() { return :lost(:unpaired(:wind_differs)) }
   for at in start - @max_gap..end + @max_gap {
@@ -139,16 +200,27 @@ fn World.fate(self, start: Int, end: Int, used: Set<Int>) -> Fate {
   :lost(:unpaired(:nothing_running))
 }
 
+fn gap(start: Int, end: Int, other: Fit) -> Int { max(other.start - end, start - other.end) }
+
 // Returns each sound reading's fate as background, by its start.
 fn World.fates(self) -> Map<Int, Fate> {
+  running = @fit_readings(:running)
   var fates = Map<Int, Fate>(), used = Set<Int>()
   for (start, end, _) in @sound {
-    fate = @fate(start, end, used)
-    if fate is :paired(partner) { used.add(partner) }
+    fate = @fate(start, end, running, used)
+    if fate is :paired(partner) { used.add(partner.start) }
     fates[start] = fate
   }
 
   fates
+}
+
+// Returns each pair's background and running readings.
+fn World.pairs(self) -> List<(Fit, Fit)> {
+  fates = @fates()
+  @fit_readings(:stopped).filter_map(background => {
+    if fates[background.start] is :paired(running) { (background, running) } else { none }
+  })
 }
 
 fn World.still_periods(self) -> List<(Int, Int)> {
@@ -179,11 +251,10 @@ fn World.outcome(self, fates: Map<Int, Fate>, start: Int, end: Int) -> stops.Out
 }
 
 fn World.survey(self) -> Survey {
-  speeds = @wind.map(((start, end, speed)) => (start, end, Speed(MetersPerSecond.units(speed))))
   Survey {
     turbines: @turbines,
     events: fixtures.event_log(@log_end, @events),
-    wind: fixtures.wind_log(speeds),
+    wind: fixtures.series_of(@wind),
     rain: fixtures.series_of(@rain),
     sound: fixtures.series_of(@sound),
   }
@@ -191,17 +262,19 @@ fn World.survey(self) -> Survey {
 
 fn World.limits(self) -> Limits {
   trim = Trim { after_change: @trim_after * 1m, before_change: @trim_before * 1m }
-  Limits { ..fixtures.limits(max_gap: @max_gap * 1m), trim }
+  Limits { trim, max_gap: @max_gap * 1m, wind: @tolerance }
+}
+
+fn fit_of(sample: Sample) -> Fit {
+  (start, end) = (sample.reading.span.start - minute(0), sample.reading.span.end - minute(0))
+  Fit { start: start / 1m, end: end / 1m, level: sample.reading.value, wind: sample.wind }
 }
 
 test "the pairs and the stops are the model's" (seed: u32) {
   world = random_world(seed)
   fates = world.fates()
   pairs = pairing.find_pairs(world.survey(), world.limits())
-  expect pairs.map(pair => (pair.background.reading.span.start, pair.running.reading.span.start))
-    == fates.filter_map((start, fate) => {
-      if fate is :paired(partner) { (minute(start), minute(partner)) } else { none }
-    })
+  expect pairs.map(pair => (fit_of(pair.background), fit_of(pair.running))) == world.pairs()
 
   found = stops.find_stops(world.survey(), pairs, world.limits())
   expect found.filter(stop => stop.outcome is not :partial(_))
@@ -213,6 +286,27 @@ test "the pairs and the stops are the model's" (seed: u32) {
   for pair in pairs {
     expect found[stops.stop_number(found, pair) - 1].span.contains(pair.background.reading.span)
   }
+}
+
+test "the readings that are kept, and their mean winds, are the model's" (seed: u32) {
+  world = random_world(seed)
+  for state in [State.stopped, :running] {
+    expect world.survey().samples(state, world.limits().trim).map(sample => fit_of(sample))
+      == world.fit_readings(state)
+  }
+}
+
+type Minutes = Int where 1 <= it <= 4
+
+test "the mean of many winds is the model's" (rows: List<(Minutes, Speed, Direction)>) {
+  var log = List<(Int, Int, Wind)>(), winds = List<Wind>()
+  for (duration, speed, direction) in rows {
+    log.push((winds.size, winds.size + duration, Wind { speed, direction }))
+    winds.grow_by(duration, Wind { speed, direction })
+  }
+
+  if winds.is_empty() { return }
+  expect wind.during(fixtures.series_of(log), fixtures.minutes(0, winds.size)) == mean_wind(winds)
 }
 
 test "whenever a turbine stops, the report has a stop before it restarts" (seed: u32) {
@@ -238,4 +332,19 @@ test "the random surveys reach every fate" {
   }
 
   expect pair_count >= 100 and losses.size == 8
+}
+
+test "the random surveys pair winds across north, and lose some pairs to direction alone" {
+  var across_north = 0, lost_to_direction = 0
+  for seed in 0..100 {
+    world = random_world(u32(seed))
+    pairs = world.pairs()
+    across_north += pairs.count(
+      ((a, b)) => ((a.wind.direction else 0) - (b.wind.direction else 0)).abs() > 180
+    )
+    any_way = World { ..world, tolerance: Tolerance { ..world.tolerance, angle: 180 } }
+    lost_to_direction += any_way.pairs().size - pairs.size
+  }
+
+  expect across_north >= 10 and lost_to_direction >= 10
 }
