@@ -1,11 +1,13 @@
-// Compares the pairs and the stops with a slow model that looks at one minute at a time, on random
-// surveys. The model follows README.md's words, and calls none of the program's logic.
+// Compares the pairs, the estimates and the stops with a slow model that looks at one minute at a
+// time, on random surveys. The model follows README.md's words, and calls none of the program's
+// logic.
 import random
+import ./estimates { Criteria, Doubt, Verdict }
 import ./fixtures { minute }
 import ./pairing { Limits }
 import ./rain { Rain }
 import ./stops { Loss, Tally }
-import ./surveys { Level, Sample, Survey, Trim }
+import ./surveys { Decibels, Level, Sample, Survey, Trim }
 import ./turbines { State }
 import ./wind { Direction, MetersPerSecond, Speed, Tolerance, Wind }
 
@@ -23,18 +25,19 @@ data World {
   trim_before: Int,
   max_gap: Int,
   tolerance: Tolerance,
+  criteria: Criteria,
 }
 
 fn random_world(seed: u32) -> World {
   var rng = random.new(seed)
-  World {
+  var world = World {
     turbines: if rng.chance(0.3) { ["A"] } else { ["A", "B"] },
     events: random_events(edit rng),
     log_end: length - rng.below(20),
     wind: random_wind(edit rng),
     rain: random_spans(edit rng, 15)
       .map(((start, end)) => (start, end, if rng.chance(0.1) { Rain.wet } else { Rain.dry })),
-    sound: random_spans(edit rng, 3).map(((start, end)) => (start, end, Level(40))),
+    sound: [],
     trim_after: rng.below(3),
     trim_before: rng.below(3),
     max_gap: rng.below(30),
@@ -42,7 +45,25 @@ fn random_world(seed: u32) -> World {
       speed: MetersPerSecond.units(25 * rng.between(1, 4)),
       angle: 15 * rng.between(1, 4),
     },
+    criteria: Criteria {
+      min_difference: Decibels.units(50 * rng.between(1, 8)),
+      min_pairs: rng.between(2, 4),
+    },
   }
+
+  world.sound = random_sound(edit rng, world)
+  world
+}
+
+// It's usually louder while turbine A runs. The noise may be absent, or may drown that difference.
+fn random_sound(edit rng: random.Rng, world: World) -> List<(Int, Int, Level)> {
+  background = 100 * rng.between(-5, 60)
+  rise = 50 * rng.between(-2, 16)
+  noise = [0, 100, 1500][rng.below(3)]
+  random_spans(edit rng, 3).map(((start, end)) => {
+    steady = if world.state("A", start) == :running { background + rise } else { background }
+    (start, end, Level(Decibels.units(steady + rng.between(-noise, noise))))
+  })
 }
 
 // The turbines mostly stop and restart together, but miss some events and log some stray ones.
@@ -223,6 +244,40 @@ fn World.pairs(self) -> List<(Fit, Fit)> {
   })
 }
 
+// The pairs at one wind speed, and their mean levels.
+data Group { speed: Int, pairs: List<(Fit, Fit)>, background: F64, running: F64 }
+
+fn World.groups(self) -> List<Group> {
+  all_pairs = @pairs()
+  var groups = List<Group>()
+  for speed in 0..=150 {
+    pairs = all_pairs.filter(((a, b)) => {
+      100 * speed - 50 <= (a.wind.speed.units + b.wind.speed.units) / 2 < 100 * speed + 50
+    })
+
+    if pairs.is_empty() { continue }
+    background = average(pairs.map(pair => F64(pair.0.level)))
+    running = average(pairs.map(pair => F64(pair.1.level)))
+    groups.push(Group { speed, pairs, background, running })
+  }
+
+  groups
+}
+
+fn average(numbers: [F64]) -> F64 { numbers.sum() / F64(numbers.size) }
+
+fn Group.verdict(self, criteria: Criteria) -> Verdict {
+  if @pairs.size < criteria.min_pairs { return :inconclusive(:too_few_pairs) }
+  rise = @running - @background
+  if rise < F64(criteria.min_difference) - tie { return :inconclusive(:small_difference) }
+
+  deviations = @pairs.map(((background, running)) => F64(running.level - background.level) - rise)
+  variance = deviations.sum(deviation => deviation * deviation) / F64(@pairs.size - 1)
+  standard_error = (variance / F64(@pairs.size)).sqrt()
+  if rise <= 2.0 * standard_error + tie { return :inconclusive(:scattered) }
+  :separated(10.0 * (10.0.pow(@running / 10.0) - 10.0.pow(@background / 10.0)).log10())
+}
+
 fn World.still_periods(self) -> List<(Int, Int)> {
   var periods = List<(Int, Int)>(), start = 0
   for at in 0..=length {
@@ -288,6 +343,23 @@ test "the pairs and the stops are the model's" (seed: u32) {
   }
 }
 
+test "the groups, their mean levels and their verdicts are the model's" (seed: u32) {
+  world = random_world(seed)
+  groups = world.groups()
+  bins = estimates.bins(pairing.find_pairs(world.survey(), world.limits()))
+  expect bins.map(bin => bin.speed) == groups.map(group => group.speed)
+  for at, bin in bins {
+    group = groups[at]
+    expect bin.pairs.map(pair => (fit_of(pair.background), fit_of(pair.running))) == group.pairs
+    expect (bin.background_level() - group.background).abs() <= tie
+    expect (bin.running_level() - group.running).abs() <= tie
+    match (bin.verdict(world.criteria), group.verdict(world.criteria)) {
+      (:separated(found), :separated(expected)) => expect (found - expected).abs() <= tie
+      (found, expected) => expect found == expected
+    }
+  }
+}
+
 test "the readings that are kept, and their mean winds, are the model's" (seed: u32) {
   world = random_world(seed)
   for state in [State.stopped, :running] {
@@ -347,4 +419,18 @@ test "the random surveys pair winds across north, and lose some pairs to directi
   }
 
   expect across_north >= 10 and lost_to_direction >= 10
+}
+
+test "the random surveys reach every verdict" {
+  var counts = Map<Doubt?, Int>()
+  for seed in 0..100 {
+    world = random_world(u32(seed))
+    for group in world.groups() {
+      counts.increment(
+        if group.verdict(world.criteria) is :inconclusive(doubt) { doubt } else { none }
+      )
+    }
+  }
+
+  expect counts.size == 4 and counts.all((_, count) => count >= 3)
 }
