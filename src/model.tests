@@ -6,12 +6,15 @@ import ./estimates { Criteria, Doubt, Verdict }
 import ./fixtures { minute }
 import ./pairing { Limits }
 import ./rain { Rain }
-import ./stops { Loss, Tally }
+import ./stops { Holdouts, Loss, Outcome, Stop, Tally }
 import ./surveys { Decibels, Level, Sample, Survey, Trim }
 import ./turbines { State }
 import ./wind { Direction, MetersPerSecond, Speed, Tolerance, Wind }
 
 const length = 120
+
+// A survey names the first few of these, so the last is always out of earshot.
+const names: List<Text> = ["A", "B", "C", "D"]
 
 // Times are in minutes. A row has a start, an end and a value.
 data World {
@@ -31,7 +34,7 @@ data World {
 fn random_world(seed: u32) -> World {
   var rng = random.new(seed)
   var world = World {
-    turbines: if rng.chance(0.3) { ["A"] } else { ["A", "B"] },
+    turbines: names.first_items(rng.between(1, 3)),
     events: random_events(edit rng),
     log_end: length - rng.below(20),
     wind: random_wind(edit rng),
@@ -66,14 +69,16 @@ fn random_sound(edit rng: random.Rng, world: World) -> List<(Int, Int, Level)> {
   })
 }
 
-// The turbines mostly stop and restart together, but miss some events and log some stray ones.
+// The turbines stop and restart together. In half the logs, they miss some events and log some
+// stray ones.
 fn random_events(edit rng: random.Rng) -> List<(Int, Text, State)> {
+  is_tidy = rng.chance(0.5)
   var events = List<(Int, Text, State)>(), at = 0, is_running = rng.chance(0.5)
   while at < length {
-    for name in ["A", "B", "C"] {
+    for name in names {
       state: State = if is_running { :running } else { :stopped }
-      if rng.chance(0.9) { events.push((at + rng.below(3), name, state)) }
-      if rng.chance(0.2) {
+      if is_tidy or rng.chance(0.9) { events.push((at + rng.below(3), name, state)) }
+      if not is_tidy and rng.chance(0.2) {
         events.push((at + rng.below(8), name, State.all[rng.below(5)]))
       }
     }
@@ -278,18 +283,47 @@ fn Group.verdict(self, criteria: Criteria) -> Verdict {
   :separated(10.0 * (10.0.pow(@running / 10.0) - 10.0.pow(@background / 10.0)).log10())
 }
 
-fn World.still_periods(self) -> List<(Int, Int)> {
-  var periods = List<(Int, Int)>(), start = 0
+// Returns the start and the end of each unbroken run of minutes that pass a test.
+fn runs(passes: fn(Int) -> Bool) -> List<(Int, Int)> {
+  var found = List<(Int, Int)>(), start = 0
   for at in 0..=length {
-    if @is_all(:stopped, at, at + 1) { continue }
-    if start < at { periods.push((start, at)) }
+    if passes(at) { continue }
+    if start < at { found.push((start, at)) }
     start = at + 1
   }
 
-  periods
+  found
 }
 
-fn World.outcome(self, fates: Map<Int, Fate>, start: Int, end: Int) -> stops.Outcome {
+fn World.still_periods(self) -> List<(Int, Int)> { runs(at => @is_all(:stopped, at, at + 1)) }
+
+fn World.partial_periods(self) -> List<(Int, Int)> {
+  var partial_minutes = Set<Int>()
+  for turbine in @turbines {
+    for (start, end) in runs(at => @state(turbine, at) == :stopped) {
+      stopped = List.filled_by(end - start, i => start + i)
+      if not stopped.any(at => @is_all(:stopped, at, at + 1)) { partial_minutes.extend(stopped) }
+    }
+  }
+
+  runs(at => partial_minutes.has(at))
+}
+
+fn World.holdouts(self, start: Int, end: Int) -> Holdouts {
+  var found = Holdouts {}
+  for turbine in @turbines {
+    states = List.filled_by(end - start, i => @state(turbine, start + i))
+    if states.all(state => state == :running) {
+      found.running.push(turbine)
+    } else if not states.has(:stopped) {
+      found.unconfirmed.push(turbine)
+    }
+  }
+
+  found
+}
+
+fn World.outcome(self, fates: Map<Int, Fate>, start: Int, end: Int) -> Outcome {
   if end - start <= @trim_after + @trim_before { return :too_short }
   readings = @sound.filter(row => row.0 < end and start < row.1)
   if readings.is_empty() { return :no_sound }
@@ -303,6 +337,15 @@ fn World.outcome(self, fates: Map<Int, Fate>, start: Int, end: Int) -> stops.Out
   }
 
   :measured(tally)
+}
+
+// Returns each stop's start, end and outcome.
+fn World.stops(self) -> List<(Int, Int, Outcome)> {
+  fates = @fates()
+  complete = @still_periods().map(((start, end)) => (start, end, @outcome(fates, start, end)))
+  partial =
+    @partial_periods().map(((start, end)) => (start, end, Outcome.partial(@holdouts(start, end))))
+  (complete + partial).sorted_by(stop => stop.0)
 }
 
 fn World.survey(self) -> Survey {
@@ -327,16 +370,12 @@ fn fit_of(sample: Sample) -> Fit {
 
 test "the pairs and the stops are the model's" (seed: u32) {
   world = random_world(seed)
-  fates = world.fates()
   pairs = pairing.find_pairs(world.survey(), world.limits())
   expect pairs.map(pair => (fit_of(pair.background), fit_of(pair.running))) == world.pairs()
 
   found = stops.find_stops(world.survey(), pairs, world.limits())
-  expect found.filter(stop => stop.outcome is not :partial(_))
-    == world.still_periods().map(((start, end)) => stops.Stop {
-      span: fixtures.minutes(start, end),
-      outcome: world.outcome(fates, start, end),
-    })
+  expect found == world.stops()
+    .map(((start, end, outcome)) => Stop { span: fixtures.minutes(start, end), outcome })
 
   for pair in pairs {
     expect found[stops.stop_number(found, pair) - 1].span.contains(pair.background.reading.span)
@@ -433,4 +472,17 @@ test "the random surveys reach every verdict" {
   }
 
   expect counts.size == 4 and counts.all((_, count) => count >= 3)
+}
+
+test "the random surveys reach every kind of partial stop" {
+  var kinds = Set<(Bool, Bool)>()
+  for seed in 0..100 {
+    world = random_world(u32(seed))
+    for (start, end) in world.partial_periods() {
+      holdouts = world.holdouts(start, end)
+      kinds.add((holdouts.running.is_empty(), holdouts.unconfirmed.is_empty()))
+    }
+  }
+
+  expect kinds.size == 4
 }
