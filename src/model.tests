@@ -14,10 +14,10 @@ import ./wind { Direction, MetersPerSecond, Speed, Tolerance, Wind }
 const length = 120
 
 // A survey names the first few of these, so the last is always out of earshot.
-const names: List<Text> = ["A", "B", "C", "D"]
+pub const names: List<Text> = ["A", "B", "C", "D"]
 
 // Times are in minutes. A row has a start, an end and a value.
-data World {
+pub data World {
   turbines: List<Text>,
   events: List<(Int, Text, State)>,
   log_end: Int,
@@ -31,7 +31,7 @@ data World {
   criteria: Criteria,
 }
 
-fn random_world(seed: u32) -> World {
+pub fn random_world(seed: u32) -> World {
   var rng = random.new(seed)
   var world = World {
     turbines: names.first_items(rng.between(1, 3)),
@@ -189,7 +189,7 @@ fn World.fitness(self, state: State, start: Int, end: Int) -> Fitness {
 }
 
 // A sound reading that's fit to use.
-data Fit { start: Int, end: Int, level: Level, wind: Wind }
+pub data Fit { start: Int, end: Int, level: Level, wind: Wind }
 
 fn World.fit_readings(self, state: State) -> List<Fit> {
   @sound.filter_map(((start, end, level)) => {
@@ -242,7 +242,7 @@ fn World.fates(self) -> Map<Int, Fate> {
 }
 
 // Returns each pair's background and running readings.
-fn World.pairs(self) -> List<(Fit, Fit)> {
+pub fn World.pairs(self) -> List<(Fit, Fit)> {
   fates = @fates()
   @fit_readings(:stopped).filter_map(background => {
     if fates[background.start] is :paired(running) { (background, running) } else { none }
@@ -250,9 +250,9 @@ fn World.pairs(self) -> List<(Fit, Fit)> {
 }
 
 // The pairs at one wind speed, and their mean levels.
-data Group { speed: Int, pairs: List<(Fit, Fit)>, background: F64, running: F64 }
+pub data Group { speed: Int, pairs: List<(Fit, Fit)>, background: F64, running: F64 }
 
-fn World.groups(self) -> List<Group> {
+pub fn World.groups(self) -> List<Group> {
   all_pairs = @pairs()
   var groups = List<Group>()
   for speed in 0..=150 {
@@ -271,7 +271,7 @@ fn World.groups(self) -> List<Group> {
 
 fn average(numbers: [F64]) -> F64 { numbers.sum() / F64(numbers.size) }
 
-fn Group.verdict(self, criteria: Criteria) -> Verdict {
+pub fn Group.verdict(self, criteria: Criteria) -> Verdict {
   if @pairs.size < criteria.min_pairs { return :inconclusive(:too_few_pairs) }
   rise = @running - @background
   if rise < F64(criteria.min_difference) - tie { return :inconclusive(:small_difference) }
@@ -340,7 +340,7 @@ fn World.outcome(self, fates: Map<Int, Fate>, start: Int, end: Int) -> Outcome {
 }
 
 // Returns each stop's start, end and outcome.
-fn World.stops(self) -> List<(Int, Int, Outcome)> {
+pub fn World.stops(self) -> List<(Int, Int, Outcome)> {
   fates = @fates()
   complete = @still_periods().map(((start, end)) => (start, end, @outcome(fates, start, end)))
   partial =

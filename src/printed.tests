@@ -1,0 +1,233 @@
+// Writes each random survey as CSV, runs the real main on it, and compares what it prints with the
+// model. This covers the way in and the way out, which no claim does.
+import random
+import server/scenarios { run_command }
+import ./estimates { Criteria }
+import ./main
+import ./model { Fit, Group, World }
+import ./stops { Loss, Outcome }
+
+// Minute 0 is 22:30 UTC, so a survey runs past midnight.
+fn clock(minute: Int) -> Text {
+  of_day = 22 * 60 + 30 + minute
+  "2026-03-0{1 + of_day / 1440} {(of_day / 60 % 24).zero_pad(2)}:{(of_day % 60).zero_pad(2)}:00"
+}
+
+fn stamp(minute: Int) -> Text { clock(minute).replace(" ", "T") + "Z" }
+
+// The rows are shuffled, though the same way each time.
+fn csv_text(header: Str, take rows: List<Text>) -> Text {
+  var rng = random.new(1)
+  rng.shuffle(edit rows)
+  "{header}\n{rows.join("\n")}\n"
+}
+
+fn series_csv<T>(columns: Str, rows: [(Int, Int, T)], cells: fn(T) -> Text) -> Text {
+  csv_text("start,end,{columns}", rows.map(row => "{stamp(row.0)},{stamp(row.1)},{cells(row.2)}"))
+}
+
+// A turbine with no events is refused, so each also has one from before the survey.
+fn events_csv(world: World) -> Text {
+  logged = world.events.map(((at, turbine, state)) => "{stamp(at)},{turbine},{state.name}")
+  csv_text("time,turbine,state", logged + model.names.map(name => "{stamp(-1)},{name},unknown"))
+}
+
+fn has_directions(world: World) -> Bool { world.wind.any(row => row.2.direction is not none) }
+
+fn wind_csv(world: World) -> Text {
+  series_csv(if has_directions(world) { "speed,direction" } else { "speed" }, world.wind, mean => {
+    if mean.direction is some(degrees) { "{mean.speed},{degrees}" } else { "{mean.speed}" }
+  })
+}
+
+fn sound_csv(world: World) -> Text { series_csv("level", world.sound, level => level.text()) }
+
+fn printed(world: World, extra_option: Str = "") -> Text {
+  arguments: List<Text> = [
+    "--events events --wind wind --rain rain --sound sound --turbines {world.turbines.join(",")}",
+    "--events-until {stamp(world.log_end)} --max-gap {world.max_gap}m",
+    "--trim-after {world.trim_after}m --trim-before {world.trim_before}m",
+    "--speed-tolerance {world.tolerance.speed} --direction-tolerance {world.tolerance.angle}",
+    "--min-difference {world.criteria.min_difference} --min-pairs {world.criteria.min_pairs}",
+    extra_option,
+  ]
+
+  scenarios.write_file("events", events_csv(world))
+  scenarios.write_file("wind", wind_csv(world))
+  scenarios.write_file("rain", series_csv("mm", world.rain, rain => if rain == :wet {
+    "0.1"
+  } else {
+    "0"
+  }))
+
+  scenarios.write_file("sound", sound_csv(world))
+  result = run_command(arguments.join(" "))
+  expect result.exit_code == 0 and result.stderr == ""
+  result.stdout
+}
+
+// Returns the lines of one part of the report. The example's report tests how columns line up.
+fn section(report: Str, at: Int) -> List<Text> {
+  sections = report.split_text("\n\n").list()
+  expect sections.size == 3
+  sections[at].lines().map(line => line.words().list().join(" "))
+}
+
+fn expected_basis(world: World) -> List<Text> {
+  speed = F64(world.tolerance.speed)
+  angle = if has_directions(world) {
+    "and {world.tolerance.angle} degrees"
+  } else {
+    "(no directions were logged)"
+  }
+
+  ignored = model.names[world.turbines.size..]
+  var lines: List<Text> = [
+    "Turbines: {world.turbines.join(", ")}, with states known until {clock(world.log_end)} UTC",
+    "Trimmed: {world.trim_after} min after each change of state, and {world.trim_before} min before",
+    "Pairs: dry, at most {world.max_gap} min apart, with wind within {speed} m/s {angle}",
+    "Caution: in the event log, but taken to be out of earshot: {ignored.join(", ")}",
+  ]
+
+  for turbine in world.turbines {
+    for at in 0..world.log_end {
+      events = world.events.filter(event => event.0 == at and event.1 == turbine)
+      if Set.of(events.map(event => event.2)).size > 1 {
+        lines.push(
+          "Caution: {turbine} has conflicting events at {clock(at)}, and is unknown until its next"
+        )
+      }
+    }
+  }
+
+  lines
+}
+
+fn stop_number(all_stops: [(Int, Int, Outcome)], background: Fit) -> Int {
+  all_stops.count(stop => stop.0 <= background.start)
+}
+
+// A level is printed to the nearest tenth, and an exact half may go either way.
+fn is_rounded(word: Str, level: F64) -> Bool {
+  word.to_float() is some(shown)
+    and word == shown.to_fixed(1)
+    and (shown - level).abs() <= 0.05 + 1e-9
+}
+
+fn expect_row(row: Str, group: Group, criteria: Criteria, all_stops: [(Int, Int, Outcome)]) {
+  words = row.words().list()
+  stop_count = Set.of(group.pairs.map(pair => stop_number(all_stops, pair.0))).size
+  expect words[..3].join(" ") == "{group.speed} {stop_count} {group.pairs.size}"
+  expect is_rounded(words[3], group.running)
+  expect is_rounded(words[4], group.background)
+  expect is_rounded(words[5], group.running - group.background)
+
+  last = words[6..].join(" ")
+  match group.verdict(criteria) {
+    :separated(level) => expect is_rounded(last, level)
+    :inconclusive(:too_few_pairs) =>
+      expect last == "inconclusive: fewer than {criteria.min_pairs} pairs"
+    :inconclusive(:small_difference) =>
+      expect last == "inconclusive: difference under {F64(criteria.min_difference)} dB"
+    :inconclusive(:scattered) => expect last == "inconclusive: difference lost in the scatter"
+  }
+}
+
+table loss_words(loss: Loss) -> Str {
+  :rejected(:trimmed)          => "trimmed as slowing or starting"
+  :rejected(:rain)             => "in rain"
+  :rejected(:rain_unknown)     => "with no rain record"
+  :rejected(:wind_unknown)     => "with no record of a steady wind"
+  :unpaired(:nothing_running)  => "too far from any time when all turbines ran"
+  :unpaired(:running_unusable) => "with no usable running reading nearby"
+  :unpaired(:wind_differs)     => "with no running reading nearby in a similar wind"
+  :unpaired(:running_taken)    => "with every comparable running reading already used"
+}
+
+fn expected_outcome(outcome: Outcome) -> List<Text> {
+  match outcome {
+    :too_short => ["unusable: too short to leave anything after trimming"]
+    :no_sound => ["unusable: no sound readings"]
+    :partial(holdouts) => {
+      var lines: List<Text> = ["unusable: the turbines weren't all stopped at once"]
+      if holdouts.running.size > 0 { lines.push("{holdouts.running.join(", ")} kept running") }
+      if holdouts.unconfirmed.size > 0 {
+        lines.push("{holdouts.unconfirmed.join(", ")} not known to have stopped")
+      }
+
+      lines
+    }
+    :measured(tally) => {
+      losses = tally.lost.map((loss, count) => (loss, count)).sorted_by(((_, count)) => -count)
+      total = tally.paired + losses.sum(((_, count)) => count)
+      word = if tally.paired == 0 { "unusable" } else { "usable" }
+      var lines: List<Text> = [
+        "{word}: {tally.paired} of {total} reading{if total == 1 { "" } else { "s" }} paired",
+      ]
+      for (loss, count) in losses { lines.push("{count} {loss_words(loss)}") }
+      lines
+    }
+  }
+}
+
+fn expected_stops(world: World) -> List<Text> {
+  all_stops = world.stops()
+  if all_stops.is_empty() {
+    return ["Stops", "None of these turbines is known to have stopped."]
+  }
+
+  usable = Set.of(world.pairs().map(pair => stop_number(all_stops, pair.0))).size
+  var lines: List<Text> = [
+    "Stops ({usable} usable of {all_stops.size})",
+    "No. From (UTC) To Outcome",
+  ]
+  for at, (start, end, outcome) in all_stops {
+    until = if end == world.log_end { "the end of the log" } else { clock(end) }
+    reasons = expected_outcome(outcome)
+    lines.push("{at + 1} {clock(start)} {until} {reasons[0]}")
+    lines.extend(reasons[1..])
+  }
+
+  lines
+}
+
+test "the printed report is the model's" (seed: u32) with scenarios {
+  world = model.random_world(seed)
+  scenarios.run(main.main, autostart: false, () => {
+    report = printed(world)
+    expect section(report, 0) == expected_basis(world)
+    expect section(report, 2) == expected_stops(world)
+
+    rows = section(report, 1)[1..]
+    groups = world.groups()
+    if groups.is_empty() {
+      expect rows == ["Nothing can be estimated, since no readings were paired."]
+    } else {
+      expect rows[0] == "m/s Stops Pairs Running Background Difference Turbines"
+      expect rows.size == 1 + groups.size
+      for at, group in groups {
+        expect_row(rows[1 + at], group, world.criteria, world.stops())
+      }
+    }
+  })
+}
+
+fn expected_cells(fit: Fit, sound: Str) -> Text {
+  row = "{stamp(fit.start)},{stamp(fit.end)},{fit.level}"
+  line = 1 + (sound.lines().find(row) else panic("a paired reading is in the log"))
+  "{line},{row},{fit.wind.speed},{fit.wind.direction.map(degrees => "{degrees}") else ""}"
+}
+
+test "the printed pairs are the model's" (seed: u32) with scenarios {
+  world = model.random_world(seed)
+  (all_stops, groups, sound) = (world.stops(), world.groups(), sound_csv(world))
+  expected = world.pairs().map(((background, running)) => {
+    group = groups.first_where(group => group.pairs.has((background, running)))
+      else panic("a pair is in a group")
+    "{stop_number(all_stops, background)},{group.speed},{expected_cells(background, sound)},{expected_cells(running, sound)}"
+  })
+
+  scenarios.run(main.main, autostart: false, () => {
+    expect printed(world, "--pairs").lines()[1..].map(line => Text(line)) == expected
+  })
+}
