@@ -219,7 +219,9 @@ fn World.fate(self, start: Int, end: Int, running: [Fit], used: Set<Int>) -> Fat
 
   if not similar.is_empty() { return :lost(:unpaired(:running_taken)) }
   if not nearby.is_empty() { return :lost(:unpaired(:wind_differs)) }
-  for at in start - @max_gap..end + @max_gap {
+
+  // The first of these minutes ends, and the last starts, exactly at the limit.
+  for at in start - @max_gap - 1..=end + @max_gap {
     if @is_all(:running, at, at + 1) { return :lost(:unpaired(:running_unusable)) }
   }
 

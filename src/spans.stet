@@ -62,6 +62,12 @@ pub fn overlapping(all: [Span], span: Span) -> [Span] {
   all[from..to]
 }
 
+// Returns true if one of the spans is at most `max_gap` from `span`.
+pub fn is_any_near(all: [Span], span: Span, max_gap: Duration) -> Bool {
+  at = all.partition_point(other => span.start - other.end > max_gap)
+  at < all.size and span.gap(all[at]) <= max_gap
+}
+
 // Returns, in order, the time that's in any of the spans. These may overlap and be in any order.
 pub fn union(all: [Span]) -> List<Span> {
   var merged = List<Span>()

@@ -114,7 +114,6 @@ fn Comparison.miss(self, sample: Sample) -> Miss {
   }
 
   if not nearby.is_empty() { return :wind_differs }
-  reach = Span { start: span.start - @limits.max_gap, end: span.end + @limits.max_gap }
-  if spans.overlapping(@running_periods, reach).is_empty() { return :nothing_running }
+  if not spans.is_any_near(@running_periods, span, @limits.max_gap) { return :nothing_running }
   :running_unusable
 }

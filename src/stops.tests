@@ -58,6 +58,17 @@ test "rain on both sides of a dry stop leaves nothing to compare with" {
   expect stops_of(survey)[0].outcome == measured(0, [(:unpaired(:running_unusable), 10)])
 }
 
+test "a reading that rain kept from pairing at exactly the limit isn't called too far" {
+  var survey = survey_with_stop(10, 30)
+  chosen = limits(max_gap: 2m)
+  expect stops_of(survey, chosen)[0].outcome is :measured(dry) and dry.paired == 5
+
+  // Three readings at each end are within 2 minutes of a running one.
+  survey.rain = series_of<Rain>([(0, 10, :wet), (10, 30, :dry), (30, 60, :wet)])
+  expect stops_of(survey, chosen)[0].outcome
+    == measured(0, [(:unpaired(:running_unusable), 6), (:unpaired(:nothing_running), 14)])
+}
+
 test "a partial stop names the turbines that weren't known to stop" {
   survey = farm([(10, "A", :stopped), (12, "C", :unknown), (20, "A", :running)])
   outcome: Outcome = :partial(Holdouts { running: ["B"], unconfirmed: ["C"] })
