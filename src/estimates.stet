@@ -1,4 +1,6 @@
 // Estimates the turbines' own sound level at each wind speed.
+part proofs/estimates
+
 import ./pairing { Pair }
 import ./surveys { Decibels }
 
@@ -17,16 +19,41 @@ pub type Verdict = separated(decibels: F64) | inconclusive(Doubt)
 // The pairs whose wind speed is nearest to a whole number of meters per second.
 pub data Bin { speed: Int, pairs: List<Pair> }
 
-// A pair is binned by the mean of its two wind speeds, and a half rounds up.
+// The mean of the pair's two wind speeds rounds to this many meters per second. A half rounds up.
+spec fn is_nearest(speed: Int, pair: Pair) -> Bool {
+  200 * speed - 100
+    <= pair.background.wind.speed.units + pair.running.wind.speed.units
+    < 200 * speed + 100
+}
+
 pub fn bin_speed(pair: Pair) -> Int {
-  claim 200 * result - 100 <= (pair.background.wind.speed + pair.running.wind.speed).units
-  claim (pair.background.wind.speed + pair.running.wind.speed).units < 200 * result + 100
+  claim is_nearest(result, pair)
 
   (pair.background.wind.speed.units + pair.running.wind.speed.units + 100) / 200
 }
 
 // Returns the bins that have pairs, slowest first.
 pub fn bins(pairs: [Pair]) -> List<Bin> {
+  // Each bin has just the pairs at its speed, in their order. No two have the same speed.
+  claim every bin in result {
+    bin.pairs.size > 0 and bin.pairs == pairs.filter(pair => is_nearest(bin.speed, pair))
+  }
+
+  claim every j in 0..result.size {
+    every i in 0..j { result[i].speed < result[j].speed }
+  }
+
+  // Every pair is in exactly one bin.
+  claim every pair in pairs {
+    any bin in result { bin.pairs.has(pair) }
+  }
+
+  claim every j in 0..result.size {
+    every i in 0..j {
+      every pair in result[i].pairs { not result[j].pairs.has(pair) }
+    }
+  }
+
   speeds = Set.of(pairs.map(pair => bin_speed(pair))).keys().sorted()
   speeds.map(speed => Bin { speed, pairs: pairs.filter(pair => bin_speed(pair) == speed) })
 }
@@ -46,6 +73,7 @@ pub fn Bin.verdict(self, criteria: Criteria) -> Verdict {
   claim if result is :separated(_) {
     @pairs.size >= criteria.min_pairs
       and excess(@pairs) >= criteria.min_difference.units * @pairs.size
+      and not is_within_scatter(@pairs)
   }
 
   // Turbines are never blamed for a sound that was at least as loud without them.
@@ -53,12 +81,20 @@ pub fn Bin.verdict(self, criteria: Criteria) -> Verdict {
     result is :inconclusive(_)
   }
 
-  // Neither of these reasons is given unless it's true.
+  // Nor are they blamed on the strength of one pair, however loud.
+  claim if @pairs.count(pair => rise(pair) > 0) <= 1 { result is :inconclusive(_) }
+
+  // No reason is given unless it's true, so a group that passes every check gets a level.
   claim (result is :inconclusive(:too_few_pairs)) == (@pairs.size < criteria.min_pairs)
   claim if result is :inconclusive(:small_difference) {
     excess(@pairs) < criteria.min_difference.units * @pairs.size
   }
 
+  claim if result is :inconclusive(:scattered) {
+    excess(@pairs) >= criteria.min_difference.units * @pairs.size and is_within_scatter(@pairs)
+  }
+
+  proof lone_rise_is_within_scatter(@pairs)
   if @pairs.size < criteria.min_pairs { return :inconclusive(:too_few_pairs) }
   if @pairs.sum(pair => difference(pair).units) < criteria.min_difference.units * @pairs.size {
     return :inconclusive(:small_difference)
@@ -74,11 +110,35 @@ spec fn excess(pairs: [Pair]) -> Int {
     - pairs.sum(pair => pair.background.reading.value.units)
 }
 
+// How much louder a pair's running reading is, in hundredths of a dB.
+spec fn rise(pair: Pair) -> Int {
+  pair.running.reading.value.units - pair.background.reading.value.units
+}
+
+// The sum of the squares of how far each pair's rise is from `total / count`, times count².
+spec fn spread(pairs: [Pair], total: Int, count: Int) -> Int {
+  pairs.sum(pair => (count * rise(pair) - total) * (count * rise(pair) - total))
+}
+
+// The mean rise is no further from 0 than twice its standard error. For n pairs, the mean is
+// excess / n, and the square of its standard error is spread / (n³ × (n − 1)).
+spec fn is_within_scatter(pairs: [Pair]) -> Bool {
+  (total, count) = (excess(pairs), pairs.size)
+  total * total * count * (count - 1) <= 4 * spread(pairs, total, count)
+}
+
 // Returns true if the mean difference is no more than twice its standard error.
 fn is_lost_in_scatter(pairs: [Pair]) -> Bool {
+  claim result == is_within_scatter(pairs)
+
+  proof scatter_from_sums(pairs)
   count = i128(pairs.size)
   sum = i128(pairs.sum(pair => difference(pair).units))
   squares = i128(pairs.sum(pair => difference(pair).units.pow(2)))
+  prove sum == excess(pairs)
+  prove squares == square_sum(pairs) by {
+    sum_same(pairs, pair => difference(pair).units.pow(2), pair => rise(pair) * rise(pair))
+  }
 
   // This is mean² <= 4 × variance / count, multiplied out so that nothing is rounded.
   sum * sum * (count - 1) <= 4 * (count * squares - sum * sum)
