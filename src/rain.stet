@@ -7,7 +7,7 @@ pub type Rain = dry | wet
 
 // Returns none if no rain was recorded, but the log has a gap during the span.
 pub fn during(log: Series<Rain>, span: Span) -> Rain? {
-  claim if result == :dry { is_known_dry(log, span) }
+  claim (result == :dry) == is_known_dry(log, span)
   claim (result == :wet)
     == any record in log.readings { record.span.overlaps(span) and record.value == :wet }
 

@@ -32,6 +32,7 @@ pub fn Series.new<T: Copy>(take readings: List<Reading<T>>) -> Series<T> {
 
 // Returns the readings that share any time with the span.
 pub fn Series.during(self, span: Span) -> [Reading<T>] {
+  claim is_in_order(result)
   claim every reading in result { @readings.has(reading) and reading.span.overlaps(span) }
   claim every reading in @readings {
     if reading.span.overlaps(span) { result.has(reading) }
@@ -44,21 +45,34 @@ pub fn Series.during(self, span: Span) -> [Reading<T>] {
 // Every instant of the span is in one of the readings.
 pub spec fn is_covered<T>(readings: [Reading<T>], span: Span) -> Bool {
   every time: Moment {
-    if span.start <= time < span.end {
-      any reading in readings { reading.span.start <= time < reading.span.end }
-    }
+    if span.start <= time < span.end { is_logged(readings, time) }
   }
 }
 
-// Returns true if readings that are in order leave no gap in the span.
+pub spec fn is_logged<T>(readings: [Reading<T>], time: Moment) -> Bool {
+  any reading in readings { reading.span.start <= time < reading.span.end }
+}
+
+// Returns true if the readings during a span leave no gap in it.
 pub fn covers<T>(readings: [Reading<T>], span: Span) -> Bool {
-  claim if result { is_covered(readings, span) }
+  proved require is_in_order(readings), every reading in readings { reading.span.overlaps(span) }
+  claim result == is_covered(readings, span)
 
   var reached = span.start
-  for reading in readings {
+  for at, reading in readings {
+    invariant reached == if at == 0 { span.start } else { readings[at - 1].span.end }
+    invariant every time: Moment {
+      if span.start <= time < reached { is_logged(readings, time) }
+    }
+
+    prove if reading.span.start > reached {
+      span.start <= reached < span.end and not is_logged(readings, reached)
+    }
+
     if reading.span.start > reached { return false }
     reached = reading.span.end
   }
 
+  prove if reached < span.end { span.start <= reached and not is_logged(readings, reached) }
   reached >= span.end
 }
