@@ -52,11 +52,12 @@ pub proof fn states_are_apart(survey: Survey, still: Span, running: Span, trim: 
   claim not still.overlaps(running)
 }
 
-// The sample is from the sound log, it was dry, and its wind is the wind log's.
+// The sample is from the sound log, it was dry, and its wind is the mean of the wind log's.
 pub spec fn is_measured(survey: Survey, sample: Sample) -> Bool {
   survey.sound.readings.has(sample.reading)
     and rain.is_known_dry(survey.rain, sample.reading.span)
     and wind.during(survey.wind, sample.reading.span) == sample.wind
+    and wind.is_mean(survey.wind, sample.reading.span, sample.wind)
 }
 
 // Each sample ends before any later one starts.

@@ -1,4 +1,6 @@
 // The wind during a span of time, and whether two winds are similar.
+part proofs/wind
+
 import ./series { Reading, Series }
 import ./spans { Span }
 
@@ -29,12 +31,20 @@ const rounding_allowance = 1e-9
 // Returns the mean wind, weighted by time. It's none if the log has a gap during the span, or if
 // the wind swung too widely to have one direction.
 pub fn during(log: Series<Wind>, span: Span) -> Wind? {
-  claim if result is not none { series.is_covered(log.readings, span) }
+  claim if result is some(mean) { is_mean(log, span, mean) }
+
+  // Without a gap, only directions can leave a span with no mean.
+  claim if result is none and series.is_covered(log.readings, span) {
+    any record in log.readings {
+      record.span.overlaps(span) and record.value.direction is not none
+    }
+  }
 
   readings = log.during(span)
   if not series.covers(readings, span) { return none }
 
   speed = mean_speed(readings, span)
+  proof mean_is_between(readings, span, speed)
   if readings.all(reading => reading.value.direction is none) {
     return Wind { speed, direction: none }
   }
@@ -42,9 +52,52 @@ pub fn during(log: Series<Wind>, span: Span) -> Wind? {
   Wind { speed, direction: try mean_direction(readings, span) }
 }
 
+// The log covers the span, and this wind is a fair mean of its records there.
+pub spec fn is_mean(log: Series<Wind>, span: Span, mean: Wind) -> Bool {
+  records = log.during(span)
+  series.is_covered(log.readings, span)
+    and is_weighted_mean(records, span, mean.speed)
+    and (any record in records { record.value.speed <= mean.speed })
+    and (any record in records { record.value.speed >= mean.speed })
+    and match mean.direction {
+      some(direction) => is_between_records(records, direction)
+      none => every record in records { record.value.direction is none }
+    }
+}
+
+// How many microseconds of the span a record describes.
+spec fn weight(record: Reading<Wind>, span: Span) -> Int {
+  min(record.span.end, span.end).micros() - max(record.span.start, span.start).micros()
+}
+
+spec fn weighted_speeds(records: [Reading<Wind>], span: Span) -> Int {
+  records.sum(record => record.value.speed.units * weight(record, span))
+}
+
+// The speed is within half a hundredth of the mean of the records' speeds, weighted by time.
+spec fn is_weighted_mean(records: [Reading<Wind>], span: Span, speed: Speed) -> Bool {
+  length = span.end.micros() - span.start.micros()
+  -length < 2 * (speed.units * length - weighted_speeds(records, span)) <= length
+}
+
+// The direction is on the shorter arc between two that were logged, which may be the same one.
+spec fn is_between_records(records: [Reading<Wind>], direction: Direction) -> Bool {
+  any first in records {
+    any second in records {
+      first.value.direction is some(from)
+        and second.value.direction is some(to)
+        and (direction - from + 360) % 360 + (to - direction + 360) % 360 < 180
+    }
+  }
+}
+
 fn mean_speed(readings: [Reading<Wind>], span: Span) -> Speed {
+  claim is_weighted_mean(readings, span, result)
+
   var total = i128(0)
-  for reading in readings {
+  for at, reading in readings {
+    invariant total == weighted_speeds(readings[..at], span)
+
     total += i128(reading.value.speed.units) * span.overlap(reading.span).micros()
   }
 
@@ -53,6 +106,8 @@ fn mean_speed(readings: [Reading<Wind>], span: Span) -> Speed {
 }
 
 fn mean_direction(readings: [Reading<Wind>], span: Span) -> Direction? {
+  claim if result is some(mean) { is_between_records(readings, mean) }
+
   var east = 0.0, north = 0.0
   for reading in readings {
     angle = F64(try reading.value.direction).to_radians()
@@ -64,7 +119,39 @@ fn mean_direction(readings: [Reading<Wind>], span: Span) -> Direction? {
   if east.hypot(north) + rounding_allowance < min_steadiness { return none }
   bearing = east.atan2(north).to_degrees() + rounding_allowance
   degrees = bearing.round().to_int() else panic("an angle is finite")
-  degrees.floor_mod(360)
+  mean = degrees.floor_mod(360)
+
+  // The prover can't follow sines, so this is checked on every call.
+  if not is_flanked(readings, mean) { panic("a mean direction lies between two that were logged") }
+  mean
+}
+
+// Returns true if the nearest logged directions on each side are less than half a circle apart.
+fn is_flanked(readings: [Reading<Wind>], mean: Direction) -> Bool {
+  claim result == is_between_records(readings, mean)
+
+  var behind = 360, ahead = 360
+  for at, reading in readings {
+    invariant every done in readings[..at] {
+      if done.value.direction is some(logged) {
+        behind <= (mean - logged + 360) % 360 and ahead <= (logged - mean + 360) % 360
+      }
+    }
+
+    invariant behind == 360 or any done in readings {
+      done.value.direction is some(logged) and behind == (mean - logged + 360) % 360
+    }
+
+    invariant ahead == 360 or any done in readings {
+      done.value.direction is some(logged) and ahead == (logged - mean + 360) % 360
+    }
+
+    direction = reading.value.direction else continue
+    behind = min(behind, (mean - direction + 360) % 360)
+    ahead = min(ahead, (direction - mean + 360) % 360)
+  }
+
+  behind + ahead < 180
 }
 
 pub fn is_similar(a: Wind, b: Wind, tolerance: Tolerance) -> Bool {

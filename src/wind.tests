@@ -54,3 +54,19 @@ test "a mean halfway between two degrees rounds clockwise, from any side" {
     expect mean_of_turn(first, 3) == blowing(5, (first + 2) % 360)
   }
 }
+
+test "the check on a mean direction refuses one that's outside those logged" {
+  log = series_of([(0, 10, blowing(5, 350)), (10, 20, blowing(5, 20))])
+  expect is_flanked(log.readings, each<Direction>(350, 0, 20))
+  expect not is_flanked(log.readings, each<Direction>(349, 21, 185))
+}
+
+test "no two directions fail that check, however unevenly they're weighted" {
+  for first in [0, 45, 179, 359] {
+    for second in 0..360 {
+      log = series_of([(0, 100_000, blowing(5, first)), (100_000, 200_000, blowing(5, second))])
+      for end in [100_001, 133_333, 200_000] { _ = during(log, minutes(0, end)) }
+      expect during(log, minutes(0, 100_001)) == blowing(5, first)
+    }
+  }
+}
