@@ -5,7 +5,12 @@ pub data Span { start: Moment, end: Moment } where start < end
 
 pub fn Span.length(self) -> Duration { @end - @start }
 
-pub fn Span.contains(self, inner: Span) -> Bool { @start <= inner.start and inner.end <= @end }
+// The claims about periods rest on this test, so it has a claim of its own.
+pub fn Span.contains(self, inner: Span) -> Bool {
+  claim result == (max(@start, inner.start) == inner.start and min(@end, inner.end) == inner.end)
+
+  @start <= inner.start and inner.end <= @end
+}
 
 // The claims about rain and about reuse rest on this test, so it has a claim of its own.
 pub fn Span.overlaps(self, other: Span) -> Bool {
@@ -26,8 +31,26 @@ pub fn Span.gap(self, other: Span) -> Duration {
   max(max(other.start - @end, @start - other.end), 0s)
 }
 
+// Each span ends before any later one starts, with some time between them.
+pub spec fn are_apart(all: [Span]) -> Bool {
+  every j in 0..all.size {
+    every i in 0..j { all[i].end < all[j].start }
+  }
+}
+
+// One of the spans contains all of `inner`.
+pub spec fn encloses(all: [Span], inner: Span) -> Bool {
+  any outer in all { outer.contains(inner) }
+}
+
 // Returns the time that's in both lists.
 pub fn intersection(first: [Span], second: [Span]) -> List<Span> {
+  proved require are_apart(first), are_apart(second)
+  claim are_apart(result)
+  claim every span: Span {
+    if encloses(first, span) and encloses(second, span) { encloses(result, span) }
+  }
+
   claim every span in result {
     any outer in first { outer.contains(span) }
   }
@@ -38,6 +61,25 @@ pub fn intersection(first: [Span], second: [Span]) -> List<Span> {
 
   var shared = List<Span>(), i = 0, j = 0
   while i < first.size and j < second.size {
+    invariant are_apart(shared)
+    invariant every span in shared {
+      (i < first.size and span.end < first[i].start)
+        or (j < second.size and span.end < second[j].start)
+        or i == first.size
+        or j == second.size
+    }
+
+    invariant every x in 0..first.size {
+      every y in 0..second.size {
+        if (x < i or y < j) and first[x].overlaps(second[y]) {
+          any span in shared {
+            span.start == max(first[x].start, second[y].start)
+              and span.end == min(first[x].end, second[y].end)
+          }
+        }
+      }
+    }
+
     (a, b) = (first[i], second[j])
     if a.overlaps(b) {
       shared.push(Span { start: max(a.start, b.start), end: min(a.end, b.end) })

@@ -1,4 +1,6 @@
 // Rebuilds, from a log of state events, the periods in which turbines are known to be in a state.
+part proofs/turbines
+
 import ./spans { Span }
 
 pub type State = running | slowing | stopped | starting | unknown
@@ -26,6 +28,12 @@ pub spec fn is_known(log: EventLog, turbine: Text, state: State, span: Span) -> 
 // Returns, in order, the periods in which one turbine is known to be in a state.
 pub fn EventLog.periods_of(self, turbine: Text, state: State) -> List<Span> {
   claim every period in result { is_known(self, turbine, state, period) }
+  claim spans.are_apart(result)
+
+  // No known time is left out, and no period is cut in two.
+  claim every span: Span {
+    if is_known(self, turbine, state, span) { spans.encloses(result, span) }
+  }
 
   events = @events_of(turbine)
 
@@ -39,6 +47,16 @@ pub fn EventLog.periods_of(self, turbine: Text, state: State) -> List<Span> {
     invariant if since is some(start) {
       (any done in events[..at] { done.state == state and done.time == start })
         and if last_other is some(time) { time < start }
+    }
+
+    invariant spans.are_apart(periods)
+    invariant every period in periods { last_other is some(time) and period.end <= time }
+    invariant every period in periods { is_contradicted(events, state, period.end) }
+    invariant if last_other is some(time) { is_contradicted(events, state, time) }
+    invariant every done in events[..at] {
+      is_contradicted(events, state, done.time)
+        or (since is some(start) and start <= done.time)
+        or any period in periods { period.start <= done.time < period.end }
     }
 
     if event.state != state {
@@ -55,6 +73,7 @@ pub fn EventLog.periods_of(self, turbine: Text, state: State) -> List<Span> {
   }
 
   if since is some(start) { periods.push(Span { start, end: @end }) }
+  proof known_time_is_in_periods(self, turbine, state, events, periods)
   periods
 }
 
@@ -62,6 +81,13 @@ pub fn EventLog.periods_of(self, turbine: Text, state: State) -> List<Span> {
 pub fn EventLog.periods_of_all(self, turbines: Turbines, state: State) -> List<Span> {
   claim every period in result {
     every turbine in turbines { is_known(self, turbine, state, period) }
+  }
+
+  claim spans.are_apart(result)
+  claim every span: Span {
+    if every turbine in turbines { is_known(self, turbine, state, span) } {
+      spans.encloses(result, span)
+    }
   }
 
   var periods = @periods_of(turbines[0], state)
