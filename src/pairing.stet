@@ -15,6 +15,13 @@ pub spec fn is_comparable(pair: Pair, limits: Limits) -> Bool {
     and wind.is_within(pair.background.wind, pair.running.wind, limits.wind)
 }
 
+// The logs allow these two readings to be a pair.
+pub spec fn is_allowed(survey: Survey, pair: Pair, limits: Limits) -> Bool {
+  surveys.is_usable(survey, :stopped, pair.background, limits.trim)
+    and surveys.is_usable(survey, :running, pair.running, limits.trim)
+    and is_comparable(pair, limits)
+}
+
 // No two pairs have background readings that share any time, or running readings that do.
 pub spec fn shares_nothing(pairs: [Pair]) -> Bool {
   every j in 0..pairs.size {
@@ -43,6 +50,15 @@ pub fn find_pairs(survey: Survey, limits: Limits) -> List<Pair> {
   claim every a in result {
     every b in result {
       not a.background.reading.span.overlaps(b.running.reading.span)
+    }
+  }
+
+  // Two readings that could have been paired are never both left over.
+  claim every possible: Pair {
+    if is_allowed(survey, possible, limits) {
+      any pair in result {
+        pair.background == possible.background or pair.running == possible.running
+      }
     }
   }
 

@@ -100,6 +100,12 @@ pub inline fn find_overlapping<T>(items: [T], span: Span, span_of: fn(T) -> Span
 
 // Returns those of the spans that overlap `span`.
 pub fn overlapping(all: [Span], span: Span) -> [Span] {
+  proved require are_apart(all)
+  claim every other in result { all.has(other) and other.overlaps(span) }
+  claim every other in all {
+    if other.overlaps(span) { result.has(other) }
+  }
+
   (from, to) = find_overlapping(all, span, other => other)
   all[from..to]
 }

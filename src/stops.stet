@@ -51,9 +51,12 @@ pub fn stop_number(stops: [Stop], pair: Pair) -> Int {
 }
 
 type History { turbine: Text, stopped: List<Span>, running: List<Span> }
+  claim spans.are_apart(@stopped) and spans.are_apart(@running)
 
 // A turbine's stop is partial if the farm was never still during it. Those that overlap are joined.
 fn partial_stops(survey: Survey, still: [Span]) -> List<Stop> {
+  proved require spans.are_apart(still)
+
   histories = survey.turbines.map(turbine => History {
     turbine,
     stopped: survey.events.periods_of(turbine, :stopped),

@@ -60,6 +60,11 @@ pub spec fn is_measured(survey: Survey, sample: Sample) -> Bool {
     and wind.is_mean(survey.wind, sample.reading.span, sample.wind)
 }
 
+// The sample can stand for the farm in a state.
+pub spec fn is_usable(survey: Survey, state: State, sample: Sample, trim: Trim) -> Bool {
+  is_settled(survey, state, sample.reading.span, trim) and is_measured(survey, sample)
+}
+
 // Each sample ends before any later one starts.
 pub spec fn is_in_order(samples: [Sample]) -> Bool {
   every j in 0..samples.size {
@@ -70,11 +75,34 @@ pub spec fn is_in_order(samples: [Sample]) -> Bool {
 // Returns, in order, the periods in which every relevant turbine is known to be in a state.
 pub fn Survey.periods(self, state: State) -> List<Span> { @events.periods_of_all(@turbines, state) }
 
+// This is a true reason why a reading over the span can't stand for one of the periods.
+pub spec fn is_spoiled(
+  survey: Survey,
+  span: Span,
+  periods: [Span],
+  trim: Trim,
+  rejection: Rejection,
+) -> Bool {
+  match rejection {
+    :trimmed => not spans.encloses(periods, trim.around(span))
+    :rain => any record in survey.rain.readings {
+      record.span.overlaps(span) and record.value == :wet
+    }
+    :rain_unknown => not series.is_covered(survey.rain.readings, span)
+    :wind_unknown => wind.during(survey.wind, span) is none
+  }
+}
+
 // Decides whether a reading can stand for one of these periods.
 pub fn Survey.screen(self, reading: Reading<Level>, periods: [Span], trim: Trim) -> Screening {
+  proved require spans.are_apart(periods)
+  claim if result is :rejected(rejection) {
+    is_spoiled(self, reading.span, periods, trim, rejection)
+  }
+
   claim if result is :usable(sample) {
     sample.reading == reading
-      and (any period in periods { period.contains(trim.around(reading.span)) })
+      and spans.encloses(periods, trim.around(reading.span))
       and rain.is_known_dry(@rain, reading.span)
       and wind.during(@wind, reading.span) == sample.wind
   }
@@ -96,11 +124,22 @@ pub fn Survey.samples(self, state: State, trim: Trim) -> List<Sample> {
   claim every sample in result { is_measured(self, sample) }
   claim is_in_order(result)
 
+  // No usable reading is left out.
+  claim every sample: Sample {
+    if is_usable(self, state, sample, trim) { result.has(sample) }
+  }
+
   periods = @periods(state)
   var samples = List<Sample>()
   for at, reading in @sound.readings {
     invariant every sample in samples {
       at > 0 and sample.reading.span.end <= @sound.readings[at - 1].span.end
+    }
+
+    invariant every sample: Sample {
+      if @sound.readings[..at].has(sample.reading) and is_usable(self, state, sample, trim) {
+        samples.has(sample)
+      }
     }
 
     if @screen(reading, periods, trim) is :usable(sample) { samples.push(sample) }
