@@ -43,6 +43,15 @@ pub spec fn encloses(all: [Span], inner: Span) -> Bool {
   any outer in all { outer.contains(inner) }
 }
 
+// Every part of `whole` shares some time with one of the spans.
+pub spec fn is_filled(all: [Span], whole: Span) -> Bool {
+  every part: Span {
+    if whole.overlaps(part) {
+      any span in all { span.overlaps(part) }
+    }
+  }
+}
+
 // Returns the time that's in both lists.
 pub fn intersection(first: [Span], second: [Span]) -> List<Span> {
   proved require are_apart(first), are_apart(second)
@@ -118,8 +127,18 @@ pub fn is_any_near(all: [Span], span: Span, max_gap: Duration) -> Bool {
 
 // Returns, in order, the time that's in any of the spans. These may overlap and be in any order.
 pub fn union(all: [Span]) -> List<Span> {
+  claim are_apart(result)
+  claim every span in all { encloses(result, span) }
+  claim every span in result { is_filled(all, span) }
+
+  ordered = all.sorted_by(span => span.start)
   var merged = List<Span>()
-  for span in all.sorted_by(span => span.start) {
+  for at, span in ordered {
+    invariant are_apart(merged)
+    invariant every joined in merged { at > 0 and joined.start <= ordered[at - 1].start }
+    invariant every done in ordered[..at] { encloses(merged, done) }
+    invariant every joined in merged { is_filled(all, joined) }
+
     if edit merged.last() is some(last) and span.start <= last.end {
       last.end = max(last.end, span.end)
     } else {

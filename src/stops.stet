@@ -1,8 +1,11 @@
 // Lists every stop, and explains what became of it. Nothing here changes which readings are paired.
+part proofs/stops
+
 import ./pairing { Limits, Pair }
 import ./series { Reading }
 import ./spans { Span }
 import ./surveys { Level, Rejection, Sample, Survey }
+import ./turbines
 import ./wind
 
 pub data Stop { span: Span, outcome: Outcome }
@@ -29,8 +32,69 @@ type Comparison {
   limits: Limits,
 }
 
+spec fn is_still(survey: Survey, span: Span) -> Bool {
+  every turbine in survey.turbines { turbines.is_known(survey.events, turbine, :stopped, span) }
+}
+
+// The turbine is known to be stopped for some of the span.
+spec fn stops_during(survey: Survey, turbine: Text, span: Span) -> Bool {
+  any other: Span {
+    other.overlaps(span) and turbines.is_known(survey.events, turbine, :stopped, other)
+  }
+}
+
+// In every part of the span some turbine is known to be stopped, but in none are they all.
+spec fn is_partial(survey: Survey, span: Span) -> Bool {
+  every part: Span {
+    if span.overlaps(part) {
+      not is_still(survey, part)
+        and any turbine in survey.turbines { stops_during(survey, turbine, part) }
+    }
+  }
+}
+
+// These are all the turbines that ran throughout the span, and all the others with no known stop.
+spec fn are_holdouts(survey: Survey, span: Span, named: Holdouts) -> Bool {
+  every turbine: Text {
+    is_relevant = survey.turbines.has(turbine)
+    kept_running = turbines.is_known(survey.events, turbine, :running, span)
+    named.running.has(turbine) == (is_relevant and kept_running)
+      and named.unconfirmed.has(turbine)
+        == (is_relevant and not kept_running and not stops_during(survey, turbine, span))
+  }
+}
+
 // Returns the stops in order. They don't overlap.
 pub fn find_stops(survey: Survey, pairs: [Pair], limits: Limits) -> List<Stop> {
+  claim every j in 0..result.size {
+    every i in 0..j { result[i].span.end <= result[j].span.start }
+  }
+
+  // The complete stops are just the time when every turbine is known to be stopped.
+  claim every span: Span {
+    is_still(survey, span)
+      == any stop in result { stop.outcome is not :partial(_) and stop.span.contains(span) }
+  }
+
+  // Each turbine's own stop either has a complete stop in it, or is inside a partial one.
+  claim every turbine in survey.turbines {
+    every period in survey.events.periods_of(turbine, :stopped) {
+      any stop in result {
+        if stop.outcome is :partial(_) {
+          stop.span.contains(period)
+        } else {
+          period.contains(stop.span)
+        }
+      }
+    }
+  }
+
+  claim every stop in result {
+    if stop.outcome is :partial(named) {
+      is_partial(survey, stop.span) and are_holdouts(survey, stop.span, named)
+    }
+  }
+
   comparison = Comparison {
     running_periods: survey.periods(:running),
     running_samples: survey.samples(:running, limits.trim),
@@ -56,6 +120,22 @@ type History { turbine: Text, stopped: List<Span>, running: List<Span> }
 // A turbine's stop is partial if the farm was never still during it. Those that overlap are joined.
 fn partial_stops(survey: Survey, still: [Span]) -> List<Stop> {
   proved require spans.are_apart(still)
+  proved require every span: Span { is_still(survey, span) == spans.encloses(still, span) }
+  claim every j in 0..result.size {
+    every i in 0..j { result[i].span.end < result[j].span.start }
+  }
+
+  claim every turbine in survey.turbines {
+    every period in survey.events.periods_of(turbine, :stopped) {
+      (any span in still { span.overlaps(period) })
+        or any stop in result { stop.span.contains(period) }
+    }
+  }
+
+  claim every stop in result { is_partial(survey, stop.span) }
+  claim every stop in result {
+    stop.outcome is :partial(named) and are_holdouts(survey, stop.span, named)
+  }
 
   histories = survey.turbines.map(turbine => History {
     turbine,
@@ -63,13 +143,46 @@ fn partial_stops(survey: Survey, still: [Span]) -> List<Stop> {
     running: survey.events.periods_of(turbine, :running),
   })
 
-  alone = histories
-    .flat_map(history => history.stopped)
-    .filter(span => spans.overlapping(still, span).is_empty())
-  spans.union(alone).map(span => Stop { span, outcome: :partial(holdouts(histories, span)) })
+  prove are_histories(survey, histories)
+
+  alone = stops_alone(histories, still)
+  joined = spans.union(alone)
+  proof lone_stops_are_joined(survey, histories, still, alone, joined)
+  prove every span in joined { is_partial(survey, span) } by {
+    joined_stop_is_partial(survey, histories, still, alone, span)
+  }
+
+  prove every span in joined {
+    every named: Holdouts {
+      if follow_histories(named, histories, span) { are_holdouts(survey, span, named) }
+    }
+  } by {
+    holdouts_are_true(survey, histories, span)
+  }
+
+  joined.map(span => Stop { span, outcome: :partial(holdouts(histories, span)) })
+}
+
+// Returns the turbines' own stops during which the farm was never still.
+fn stops_alone(histories: [History], still: [Span]) -> List<Span> {
+  proved require spans.are_apart(still)
+  claim are_stops_alone(histories, still, result)
+
+  periods = histories.flat_map(history => history.stopped)
+  prove every history in histories {
+    every period in history.stopped { periods.has(period) }
+  }
+
+  prove every period in periods {
+    spans.overlapping(still, period).is_empty() == every span in still { not span.overlaps(period) }
+  }
+
+  periods.filter(span => spans.overlapping(still, span).is_empty())
 }
 
 fn holdouts(histories: [History], span: Span) -> Holdouts {
+  claim follow_histories(result, histories, span)
+
   var found = Holdouts {}
   for history in histories {
     if spans.overlapping(history.running, span).any(period => period.contains(span)) {
@@ -83,6 +196,8 @@ fn holdouts(histories: [History], span: Span) -> Holdouts {
 }
 
 fn Comparison.outcome(self, survey: Survey, still: Span) -> Outcome {
+  claim result is not :partial(_)
+
   if still.length() <= @limits.trim.after_change + @limits.trim.before_change { return :too_short }
   readings = survey.sound.during(still)
   if readings.is_empty() { return :no_sound }
