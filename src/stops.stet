@@ -4,7 +4,7 @@ part proofs/stops
 import ./pairing { Limits, Pair }
 import ./series { Reading }
 import ./spans { Span }
-import ./surveys { Level, Rejection, Sample, Survey }
+import ./surveys { Level, Rejection, Sample, Survey, Trim }
 import ./turbines
 import ./wind
 
@@ -64,8 +64,26 @@ spec fn are_holdouts(survey: Survey, span: Span, named: Holdouts) -> Bool {
   }
 }
 
+// The outcome of a complete stop accounts for every sound reading during it.
+spec fn is_accounted_for(survey: Survey, pairs: [Pair], trim: Trim, stop: Stop) -> Bool {
+  readings = survey.sound.during(stop.span)
+  match stop.outcome {
+    :partial(_) => true
+    :too_short => stop.span.end - stop.span.start <= trim.after_change + trim.before_change
+    :no_sound => readings.size == 0
+    :measured(tally) => readings.size > 0
+      and tally.paired == readings.count(reading => is_paired(pairs, reading))
+      and tally.paired + tally.lost.values().sum() == readings.size
+  }
+}
+
+spec fn is_paired(pairs: [Pair], reading: Reading<Level>) -> Bool {
+  any pair in pairs { pair.background.reading == reading }
+}
+
 // Returns the stops in order. They don't overlap.
 pub fn find_stops(survey: Survey, pairs: [Pair], limits: Limits) -> List<Stop> {
+  proved require every pair in pairs { survey.sound.readings.has(pair.background.reading) }
   claim every j in 0..result.size {
     every i in 0..j { result[i].span.end <= result[j].span.start }
   }
@@ -95,6 +113,8 @@ pub fn find_stops(survey: Survey, pairs: [Pair], limits: Limits) -> List<Stop> {
     }
   }
 
+  claim every stop in result { is_accounted_for(survey, pairs, limits.trim, stop) }
+
   comparison = Comparison {
     running_periods: survey.periods(:running),
     running_samples: survey.samples(:running, limits.trim),
@@ -103,12 +123,23 @@ pub fn find_stops(survey: Survey, pairs: [Pair], limits: Limits) -> List<Stop> {
   }
 
   still = survey.periods(:stopped)
+  prove every reading in survey.sound.readings {
+    comparison.paired_starts.has(reading.span.start) == is_paired(pairs, reading)
+  }
+
+  prove every span in still {
+    survey.sound.during(span).count(reading => comparison.paired_starts.has(reading.span.start))
+      == survey.sound.during(span).count(reading => is_paired(pairs, reading))
+  }
+
   complete = still.map(span => Stop { span, outcome: comparison.outcome(survey, span) })
   (complete + partial_stops(survey, still)).sorted_by(stop => stop.span.start)
 }
 
 // Returns the number, from 1, of the stop that a pair's background reading is from.
 pub fn stop_number(stops: [Stop], pair: Pair) -> Int {
+  claim 1 <= result <= stops.size and stops[result - 1].span.overlaps(pair.background.reading.span)
+
   (from, to) = spans.find_overlapping(stops, pair.background.reading.span, stop => stop.span)
   if to != from + 1 { panic("a background reading is inside exactly one stop") }
   from + 1
@@ -196,14 +227,26 @@ fn holdouts(histories: [History], span: Span) -> Holdouts {
 }
 
 fn Comparison.outcome(self, survey: Survey, still: Span) -> Outcome {
-  claim result is not :partial(_)
+  spec during = survey.sound.during(still)
+  claim match result {
+    :partial(_) => false
+    :too_short => still.end - still.start <= @limits.trim.after_change + @limits.trim.before_change
+    :no_sound => during.size == 0
+    :measured(tally) => during.size > 0
+      and tally.paired == during.count(reading => @paired_starts.has(reading.span.start))
+      and tally.paired + tally.lost.values().sum() == during.size
+  }
 
   if still.length() <= @limits.trim.after_change + @limits.trim.before_change { return :too_short }
   readings = survey.sound.during(still)
   if readings.is_empty() { return :no_sound }
 
   var tally = Tally {}
-  for reading in readings {
+  for at, reading in readings {
+    invariant tally.paired == readings[..at].count(done => @paired_starts.has(done.span.start))
+    invariant tally.paired + tally.lost.values().sum() == at
+    invariant every _, count in tally.lost { 0 < count <= at }
+
     if @loss(survey, reading, still) is some(loss) {
       tally.lost.increment(loss)
     } else {
@@ -216,6 +259,8 @@ fn Comparison.outcome(self, survey: Survey, still: Span) -> Outcome {
 
 // Returns none if the reading is in a pair.
 fn Comparison.loss(self, survey: Survey, reading: Reading<Level>, still: Span) -> Loss? {
+  claim (result is none) == @paired_starts.has(reading.span.start)
+
   if @paired_starts.has(reading.span.start) { return none }
   match survey.screen(reading, [still], @limits.trim) {
     :rejected(rejection) => :rejected(rejection)
