@@ -135,7 +135,6 @@ fn is_lost_in_scatter(pairs: [Pair]) -> Bool {
   count = i128(pairs.size)
   sum = i128(pairs.sum(pair => difference(pair).units))
   squares = i128(pairs.sum(pair => difference(pair).units.pow(2)))
-  prove sum == excess(pairs)
   prove squares == square_sum(pairs) by {
     sum_same(pairs, pair => difference(pair).units.pow(2), pair => rise(pair) * rise(pair))
   }

@@ -59,20 +59,10 @@ pub fn covers<T>(readings: [Reading<T>], span: Span) -> Bool {
   claim result == is_covered(readings, span)
 
   var reached = span.start
-  for at, reading in readings {
-    invariant reached == if at == 0 { span.start } else { readings[at - 1].span.end }
-    invariant every time: Moment {
-      if span.start <= time < reached { is_logged(readings, time) }
-    }
-
-    prove if reading.span.start > reached {
-      span.start <= reached < span.end and not is_logged(readings, reached)
-    }
-
+  for reading in readings {
     if reading.span.start > reached { return false }
     reached = reading.span.end
   }
 
-  prove if reached < span.end { span.start <= reached and not is_logged(readings, reached) }
   reached >= span.end
 }

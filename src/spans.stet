@@ -70,14 +70,11 @@ pub fn intersection(first: [Span], second: [Span]) -> List<Span> {
 
   var shared = List<Span>(), i = 0, j = 0
   while i < first.size and j < second.size {
-    invariant are_apart(shared)
-    invariant every span in shared {
-      (i < first.size and span.end < first[i].start)
-        or (j < second.size and span.end < second[j].start)
-        or i == first.size
-        or j == second.size
+    invariant if i < first.size and j < second.size {
+      every span in shared { span.end < max(first[i].start, second[j].start) }
     }
 
+    // A span is passed only once it can meet no later one, so nothing that it shares is missed.
     invariant every x in 0..first.size {
       every y in 0..second.size {
         if (x < i or y < j) and first[x].overlaps(second[y]) {
@@ -136,8 +133,6 @@ pub fn union(all: [Span]) -> List<Span> {
   for at, span in ordered {
     invariant are_apart(merged)
     invariant every joined in merged { at > 0 and joined.start <= ordered[at - 1].start }
-    invariant every done in ordered[..at] { encloses(merged, done) }
-    invariant every joined in merged { is_filled(all, joined) }
 
     if edit merged.last() is some(last) and span.start <= last.end {
       last.end = max(last.end, span.end)

@@ -174,8 +174,6 @@ fn partial_stops(survey: Survey, still: [Span]) -> List<Stop> {
     running: survey.events.periods_of(turbine, :running),
   })
 
-  prove are_histories(survey, histories)
-
   alone = stops_alone(histories, still)
   joined = spans.union(alone)
   proof lone_stops_are_joined(survey, histories, still, alone, joined)

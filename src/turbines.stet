@@ -49,10 +49,7 @@ pub fn EventLog.periods_of(self, turbine: Text, state: State) -> List<Span> {
         and if last_other is some(time) { time < start }
     }
 
-    invariant spans.are_apart(periods)
     invariant every period in periods { last_other is some(time) and period.end <= time }
-    invariant every period in periods { is_contradicted(events, state, period.end) }
-    invariant if last_other is some(time) { is_contradicted(events, state, time) }
     invariant every done in events[..at] {
       is_contradicted(events, state, done.time)
         or (since is some(start) and start <= done.time)

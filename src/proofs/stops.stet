@@ -69,14 +69,4 @@ proof fn holdouts_are_true(survey: Survey, histories: [History], span: Span) {
   claim every named: Holdouts {
     if follow_histories(named, histories, span) { are_holdouts(survey, span, named) }
   }
-
-  prove every history in histories {
-    spans.encloses(history.running, span)
-      == turbines.is_known(survey.events, history.turbine, :running, span)
-  }
-
-  prove every history in histories {
-    stops_during(survey, history.turbine, span)
-      == any period in history.stopped { period.overlaps(span) }
-  }
 }

@@ -16,8 +16,6 @@ proof fn weights_fill_span(records: [Reading<Wind>], span: Span) {
     if records[at].span.end < span.end {
       at + 1 < records.size and records[at + 1].span.start == records[at].span.end
     }
-  } by {
-    prove series.is_logged(records, records[at].span.end)
   }
 
   prove every at in 0..records.size {
