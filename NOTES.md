@@ -32,6 +32,8 @@ SPEC.md is a short brief, so these were decided without asking.
   period is listed as unusable, joined with any others like it that it overlaps or touches.
 - A reading that's unusable for several reasons is counted under the first of: trimming, rain, no
   rain record, no wind, no partner.
+- A reading is "too far from any time when all turbines ran" only if every running period, before
+  trimming, is more than `--max-gap` from it.
 - The trims apply at every edge of a period, including the start and the end of the event log.
 - A named turbine with no events is an error. Names are case-sensitive, but states and column names
   aren't.

@@ -61,24 +61,46 @@ Times need a zone, as in `2026-03-01T22:00:00Z` or `2026-03-01 23:00:00+01:00`.
 
 ## What's proved, and what's tested
 
-Proved, for any logs once they've been read:
+Proved, for any logs once they've been read, of the results that are handed on to be printed:
 
-- During a pair's background reading, and the trimmed time around it, every named turbine is known
-  to be stopped. During its running reading, and likewise around it, every one is known to be running.
-- Both readings are from the sound log. Dry rain records cover both, and no wet one touches either.
-- The two are within the allowed gap, wind records cover both, and their mean winds are within the
-  tolerances. Working out a mean wind is only tested.
-- No sound reading is used twice, and no two that are used overlap.
-- Of the readings that step 2 keeps, two that could have been paired are never both left over.
-- A group with too few pairs, or too small a mean difference, is always judged inconclusive.
+- **Periods.** The still periods are exactly the time when every named turbine is known to be
+  stopped, with none cut in two. The same goes for the running periods.
+- **States.** During a pair's background reading, and the trimmed time around it, every named turbine
+  is known to be stopped. During its running reading, and likewise around it, every one is known to
+  be running.
+- **Rain.** Dry rain records cover both readings, and no wet one overlaps either.
+- **Wind.** Wind records cover both readings, and the two mean winds are within the tolerances. A
+  mean speed is those records' time-weighted mean, to the nearest 0.01 m/s, and is never outside their
+  range. A mean has a direction if any of the records do.
+- **Pairs.** Both readings are from the sound log, and within the allowed gap. No sound reading is
+  used twice, and no two that are used overlap.
+- **Nothing is wasted.** Two sound readings that meet all these rules together are never both left
+  over. That takes the program's word for a mean direction, and for whether it's steady enough.
+- **Groups.** Each pair is in exactly one group, the one nearest to its mean wind speed.
+- **Verdicts.** A group gets a level if, and only if, it passes all three checks of step 5. Otherwise
+  its reason is the first check that it fails. A group never gets a level if just one of its pairs,
+  or none, was louder with the turbines running.
+- **Stops.** They're in order and don't overlap. Every still period is listed as a stop. Each
+  turbine's own stop either includes one of those, or lies inside a listed partial stop.
+- **Partial stops.** Throughout one, some turbine is known to be stopped, but never all of them. It
+  names exactly the turbines that ran throughout, and the others that aren't known to have stopped.
+- **A stop's readings.** A stop is called too short, or without sound, only if it is. For any other
+  still period, the count of paired readings is right, and the counts of reasons add up to the rest.
 
-Only tested:
+Checked on every call, and not proved:
 
-- That step 2 keeps every reading that it should, that the closest partner is chosen, and that every
-  stop is listed with the right reason. These are compared with a slow model on random surveys,
-  except for the turbines that a partial stop names, which have worked examples.
-- The grouping, the mean levels, the standard error and the subtraction. Besides worked examples, the
-  built program has to find a known turbine level in a simulated month.
-- Reading the logs and the options, and printing the report and the pairs.
+- A mean direction lies on the shorter arc between two directions that were logged during the
+  reading. If one didn't, the program would crash and print no report.
 
-It hasn't been tried on a real survey's logs.
+Only tested, by worked examples and against a slow model on random surveys:
+
+- The exact mean direction, and whether the wind was too unsteady to have one.
+- That the closest partner is chosen, and which reason an unpaired reading is counted under.
+- Exactly where a partial stop starts and ends.
+- A group's mean levels, and the subtraction that gives the turbines' level. The built program also
+  has to find a known level in a simulated month.
+- Reading the logs and the options, and printing the report and the pairs. Each random survey is
+  written as CSV, and what main prints is compared with the model. Its times are whole minutes.
+  Refusing a bad log or option has only examples, and a test that damaged logs cause no crash.
+
+It isn't proved that the program never crashes, and it hasn't been tried on a real survey's logs.
