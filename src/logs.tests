@@ -50,6 +50,14 @@ test "a blank value is a gap" {
   expect values(parse_wind("start,end,speed,direction\n{first},5,\n{second},,90")).is_empty()
 }
 
+test "a dry row doesn't paper over a blank one" {
+  day = "2026-03-01T00:00:00Z,2026-03-02T00:00:00Z"
+  expect parse_rain("start,end,mm\n{day},0\n{second},") fails BadLog {
+    line: 3,
+    problem: "its time overlaps line 2's",
+  }
+}
+
 test "the least rain is rain" {
   expect values(parse_rain("start,end,mm\n{first},0.0\n{second},0.0001")) == [:dry, :wet]
 }
