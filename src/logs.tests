@@ -96,6 +96,44 @@ test "a damaged table is refused" {
   }
 }
 
+// There are few minutes to choose from, so that rows often meet.
+type Start = Int where 0 <= it < 12
+type Length = Int where 1 <= it <= 3
+data Row { start: Start, length: Length, is_blank: Bool }
+type Rows = List<Row> where it.size <= 5
+
+fn Row.has(self, at: Int) -> Bool { @start <= at < @start + @length }
+
+// Each line has the cells of all three logs.
+fn table_of(rows: [Row]) -> Text {
+  var text = "start,end,speed,direction,mm,level\n"
+  for row in rows {
+    cells = if row.is_blank { ",,," } else { "5,90,0,40" }
+    text.add("{minute(row.start)},{minute(row.start + row.length)},{cells}\n")
+  }
+
+  text
+}
+
+fn expect_only_what_was_logged<T: Owned>(rows: [Row], parse: fn(Str) -> Series<T> fails BadLog) {
+  if rows.any(row => rows.count(other => other.has(row.start)) > 1) {
+    expect parse(table_of(rows)) fails BadLog { .. }
+    return
+  }
+
+  log = parse(table_of(rows))
+  for at in 0..15 {
+    expect log.during(minutes(at, at + 1)).size
+      == rows.count(row => row.has(at) and not row.is_blank)
+  }
+}
+
+test "a log is refused if two rows share any time, and else has just its values" (rows: Rows) {
+  expect_only_what_was_logged(rows, parse_wind)
+  expect_only_what_was_logged(rows, parse_rain)
+  expect_only_what_was_logged(rows, parse_sound)
+}
+
 test "no damage to a log makes a reader panic" (position: u16, new_byte: u8?) {
   var input = concat([
     "start,end,speed,direction,mm,level,time,turbine,state\n",
