@@ -25,7 +25,7 @@ pairs as CSV instead, each with its lines in the sound log. `--help` lists all t
 
 It exits with 0 after any report, even an inconclusive one, with 1 for a mistake in a log, with 2 for
 a bad option or an unreadable file, and with 3 if the output couldn't be written. A month of
-one-second sound readings takes about 3 seconds and 250 MB.
+one-second sound readings takes about 3 seconds and 300 MB.
 
 ## The logs
 
@@ -43,7 +43,7 @@ Times need a zone, as in `2026-03-01T22:00:00Z` or `2026-03-01 23:00:00+01:00`.
 - Nothing is known after the event log's latest row, unless `--events-until TIME` says how far the
   log is complete.
 - In the other logs, a missing row or a blank value is a gap. A gap in the rain log isn't dry
-  weather. Rows that overlap in time are refused.
+  weather. Rows that overlap in time are refused, even if one is blank.
 
 ## The method
 

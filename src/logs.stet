@@ -68,16 +68,14 @@ fn parse_series<T: Copy + Owned>(
   column: Str,
   parse_value: fn(csv.Reader) -> T? fails BadLog,
 ) -> Series<T> {
-  var readings = List<Reading<T>>()
+  var rows = List<Reading<T?>>()
   for_each_row(text, ["start", "end", column], row => {
     (start, end) = (parse_time(row, "start"), parse_time(row, "end"))
     if end <= start { fail invalid(row, "end", "after the start") }
-    if parse_value(row) is some(value) {
-      readings.push(Reading { span: Span { start, end }, value, line: row.line })
-    }
+    rows.push(Reading { span: Span { start, end }, value: parse_value(row), line: row.line })
   })
 
-  Series.new(readings) catch overlap {
+  series.without_blanks(rows) catch overlap {
     fail BadLog { line: overlap.line, problem: "its time overlaps line {overlap.other_line}'s" }
   }
 }

@@ -30,6 +30,19 @@ pub fn Series.new<T: Copy>(take readings: List<Reading<T>>) -> Series<T> {
   Series { readings }
 }
 
+// Leaves a gap for each row with no value. Those may not overlap any other either, or one row would
+// say that a time was measured, and another that it wasn't.
+pub fn without_blanks<T: Copy>(take rows: List<Reading<T?>>) -> Series<T> {
+  all = Series.new(rows)
+  Series {
+    readings: all.readings.filter_map(row => Reading {
+      span: row.span,
+      value: try row.value,
+      line: row.line,
+    }),
+  }
+}
+
 // Returns the readings that share any time with the span.
 pub fn Series.during(self, span: Span) -> [Reading<T>] {
   claim is_in_order(result)
