@@ -44,6 +44,11 @@ test "a spreadsheet's export is read" {
   ]
 }
 
+test "a logger's export with a flag after each value is read" {
+  expect values(parse_wind("start,end,speed,flag,direction,flag\n{first},5,ok,90,ok"))
+    == [Wind { speed: 5, direction: 90 }]
+}
+
 test "a blank value is a gap" {
   expect values(parse_sound("start,end,level\n{first},\n{second},40")) == [40]
   expect values(parse_rain("start,end,mm\n{first}, ")).is_empty()
