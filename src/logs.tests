@@ -139,6 +139,57 @@ test "a log is refused if two rows share any time, and else has just its values"
   expect_only_what_was_logged(rows, parse_sound)
 }
 
+const other_names: List<Text> = ["flag", "Flag", " flag", "", " ", "speed 2", "°"]
+
+// A column that's put into a table, and what its cells hold.
+data Extra { position: u8, name: u8, cell: Text }
+
+// The table has the columns of all four logs.
+fn table_with(extras: [Extra], extra_names: [Text]) -> Text {
+  var names: List<Text> = [
+    "start", "end", "speed", "direction", "mm", "level", "time", "turbine", "state",
+  ]
+  var cells = "{first},5,90,0,40,2026-03-01T00:00:00Z,T1,stopped".split(',').map(each => Text(each))
+  for extra in extras {
+    at = Int(extra.position) % (names.size + 1)
+    names.insert(at, extra_names[Int(extra.name) % extra_names.size])
+    cells.insert(at, extra.cell)
+  }
+
+  var writer = csv.Writer.for_programs(',')
+  writer.write_row(names)
+  writer.write_row(cells)
+  writer.take_text()
+}
+
+test "other columns change nothing, whatever they hold or are called" (extras: List<Extra>) {
+  (plain, wide) = (table_with([], []), table_with(extras, other_names))
+  expect parse_events(wide, none) == parse_events(plain, none)
+  expect parse_wind(wide).readings == parse_wind(plain).readings
+  expect parse_rain(wide).readings == parse_rain(plain).readings
+  expect parse_sound(wide).readings == parse_sound(plain).readings
+}
+
+test "a repeated column is refused by just the logs that read it" {
+  name = each("start", "end", "speed", "direction", "mm", "level", "time", "turbine", "state")
+  text = table_with([Extra { position: each<u8>(0, 9), name: 0, cell: "1" }], [name.upper_ascii()])
+  expect refuses_header(() => { _ = parse_events(text, none) })
+    == ["time", "turbine", "state"].has(name)
+  expect refuses_header(() => { _ = parse_wind(text) })
+    == ["start", "end", "speed", "direction"].has(name)
+  expect refuses_header(() => { _ = parse_rain(text) }) == ["start", "end", "mm"].has(name)
+  expect refuses_header(() => { _ = parse_sound(text) }) == ["start", "end", "level"].has(name)
+}
+
+fn refuses_header(parse: fn() fails BadLog) -> Bool {
+  parse() catch e {
+    expect e.line == 1
+    return true
+  }
+
+  false
+}
+
 test "no damage to a log makes a reader panic" (position: u16, new_byte: u8?) {
   var input = concat([
     "start,end,speed,direction,mm,level,time,turbine,state\n",
