@@ -10,22 +10,27 @@ import ./wind { Direction, MetersPerSecond, Speed, Wind }
 
 pub data BadLog { line: Int, problem: Text }
 
+// A row has a cell for each name in the header.
+type NamedRow { names: [Text], cells: [Text], line: Int }
+
 // The log is complete up to `until`, or else through the instant of its latest event.
 pub fn parse_events(text: Str, until: Moment?) -> EventLog {
   var events = List<Event>()
-  for_each_row(text, ["time", "turbine", "state"], row => events.push(parse_event(row)))
+  for_each_row(text, ["time", "turbine", "state"], [], row => events.push(parse_event(row)))
   latest = events.max_by(event => event.time)?.time
     else fail BadLog { line: 1, problem: "there are no events" }
   EventLog { events, end: until else (latest + 1us) }
 }
 
-pub fn parse_wind(text: Str) -> Series<Wind> { parse_series(text, "speed", parse_wind_row) }
+pub fn parse_wind(text: Str) -> Series<Wind> {
+  parse_series(text, "speed", ["direction"], parse_wind_row)
+}
 
-pub fn parse_rain(text: Str) -> Series<Rain> { parse_series(text, "mm", parse_rain_row) }
+pub fn parse_rain(text: Str) -> Series<Rain> { parse_series(text, "mm", [], parse_rain_row) }
 
-pub fn parse_sound(text: Str) -> Series<Level> { parse_series(text, "level", parse_level) }
+pub fn parse_sound(text: Str) -> Series<Level> { parse_series(text, "level", [], parse_level) }
 
-fn parse_event(row: csv.Reader) -> Event {
+fn parse_event(row: NamedRow) -> Event {
   turbine = cell(row, "turbine")
   if turbine.is_empty() { fail invalid(row, "turbine", "a name") }
   state = State.from_name(cell(row, "state").lower_ascii())
@@ -33,7 +38,7 @@ fn parse_event(row: csv.Reader) -> Event {
   Event { time: parse_time(row, "time"), turbine, state }
 }
 
-fn parse_wind_row(row: csv.Reader) -> Wind? {
+fn parse_wind_row(row: NamedRow) -> Wind? {
   speed = try parse_number(row, "speed")
   rounded = round_speed(speed) else fail invalid(row, "speed", "from 0 to 150 m/s")
   if not row.names.has("direction") { return Wind { speed: rounded, direction: none } }
@@ -43,13 +48,13 @@ fn parse_wind_row(row: csv.Reader) -> Wind? {
   Wind { speed: rounded, direction }
 }
 
-fn parse_rain_row(row: csv.Reader) -> Rain? {
+fn parse_rain_row(row: NamedRow) -> Rain? {
   amount = try parse_number(row, "mm")
   if amount < 0.0 { fail invalid(row, "mm", "0 or more") }
   if amount > 0.0 { :wet } else { :dry }
 }
 
-fn parse_level(row: csv.Reader) -> Level? {
+fn parse_level(row: NamedRow) -> Level? {
   decibels = try parse_number(row, "level")
   level = round_level(decibels) else fail invalid(row, "level", "from -50 to 200 dB")
   level
@@ -66,10 +71,11 @@ fn round_direction(degrees: F64) -> Direction? { (try degrees.round().to_int(0, 
 fn parse_series<T: Copy + Owned>(
   text: Str,
   column: Str,
-  parse_value: fn(csv.Reader) -> T? fails BadLog,
+  optional: [Str],
+  parse_value: fn(NamedRow) -> T? fails BadLog,
 ) -> Series<T> {
   var rows = List<Reading<T?>>()
-  for_each_row(text, ["start", "end", column], row => {
+  for_each_row(text, ["start", "end", column], optional, row => {
     (start, end) = (parse_time(row, "start"), parse_time(row, "end"))
     if end <= start { fail invalid(row, "end", "after the start") }
     rows.push(Reading { span: Span { start, end }, value: parse_value(row), line: row.line })
@@ -80,39 +86,60 @@ fn parse_series<T: Copy + Owned>(
   }
 }
 
-fn for_each_row(text: Str, columns: [Str], handle: fn(csv.Reader) fails BadLog) {
+// This reads the header itself, since csv.named_reader refuses any name that's repeated, even that
+// of a column that nothing reads.
+fn for_each_row(text: Str, required: [Str], optional: [Str], handle: fn(NamedRow) fails BadLog) {
   {
-    var reader = csv.named_reader(text, ',')
-    reader.rename_columns(name => name.trim().lower_ascii())
-    if columns.first_where(column => not reader.names.has(column)) is some(missing) {
-      fail BadLog { line: 1, problem: "there's no column called {missing}" }
-    }
-
+    var reader = csv.reader(text, ',')
+    _ = reader.next()
+    names = reader.row.map(name => name.trim().lower_ascii())
+    check_header(names, required, optional, reader.line)
     while reader.next() {
-      if not reader.row.all(text_in_cell => text_in_cell.is_blank()) { handle(reader) }
+      if reader.row.size != names.size {
+        fail csv.ParseError { line: reader.line, kind: :wrong_cell_count }
+      }
+
+      if not reader.row.all(text_in_cell => text_in_cell.is_blank()) {
+        handle(NamedRow { names, cells: reader.row, line: reader.line })
+      }
     }
   } catch csv.ParseError(e) {
     fail BadLog { line: e.line, problem: "{e.kind.message()}" }
   }
 }
 
-fn parse_time(row: csv.Reader, column: Str) -> Moment {
+fn check_header(names: [Text], required: [Str], optional: [Str], line: Int) {
+  for column in required {
+    if not names.has(column) {
+      fail BadLog { line, problem: "there's no column called {column}" }
+    }
+  }
+
+  for column in required + optional {
+    if names.count(name => name == column) > 1 {
+      fail BadLog { line, problem: "there's more than one column called {column}" }
+    }
+  }
+}
+
+fn parse_time(row: NamedRow, column: Str) -> Moment {
   time.parse(cell(row, column))
     else fail invalid(row, column, "a time with its zone, such as 2026-03-01T22:00:00Z")
 }
 
 // Returns none for a blank cell.
-fn parse_number(row: csv.Reader, column: Str) -> F64? {
+fn parse_number(row: NamedRow, column: Str) -> F64? {
   text = cell(row, column)
   if text.is_empty() { return none }
   if text.to_float() is some(number) and number.is_finite() { return number }
   fail invalid(row, column, "a number or blank")
 }
 
-fn cell(row: csv.Reader, column: Str) -> Str {
-  (row.get(column) else panic("the header was checked for this column")).trim()
+fn cell(row: NamedRow, column: Str) -> Str {
+  at = row.names.find(column) else panic("the header was checked for this column")
+  row.cells[at].trim()
 }
 
-fn invalid(row: csv.Reader, column: Str, expected: Str) -> BadLog {
+fn invalid(row: NamedRow, column: Str, expected: Str) -> BadLog {
   BadLog { line: row.line, problem: "{column} must be {expected}, not \"{cell(row, column)}\"" }
 }

@@ -89,7 +89,13 @@ test "a damaged table is refused" {
     problem: "there's no column called level",
   }
 
+  expect parse_sound("\nstart,end,level,Level\n") fails BadLog {
+    line: 2,
+    problem: "there's more than one column called level",
+  }
+
   expect parse_sound("start,end,level\n{first},40\n{second}") fails BadLog { line: 3, .. }
+  expect parse_sound("start,end,level\n{first},40\n{second},40,5") fails BadLog { line: 3, .. }
   expect parse_sound("start,end,level\n{first},40\n{first},40") fails BadLog {
     line: 3,
     problem: "its time overlaps line 2's",
