@@ -2,6 +2,7 @@
 """Checks that the built program, $PROGRAM, assesses ten readings a second in about the time that it
 takes to read them. Comparing each reading with all those near it would take many times as long."""
 import os
+import random
 import resource
 import subprocess
 import time
@@ -44,11 +45,37 @@ def cpu_seconds(*options):
     return after.ru_utime + after.ru_stime - before.ru_utime - before.ru_stime
 
 
+STOPS = {
+    "one long stop": lambda at: 2 * HOUR <= at < 4 * HOUR,
+    "many short stops": lambda at: at // (10 * MINUTE) % 2 == 1,
+    "more stopped than running": lambda at: HOUR <= at < 5 * HOUR,
+}
+
+# Each has how often it's logged, and its speed and direction given whether the turbine is stopped.
+# Between them, readings find a partner at once, far away, or never.
+WINDS = {
+    "a steady wind": (10 * MINUTE, lambda is_stopped: (6, 200)),
+    "a shifting wind": (MINUTE, lambda is_stopped: (random.randint(4, 9), random.randint(150, 250))),
+    "gusts": (10, lambda is_stopped: (random.gauss(8, 1), random.gauss(200, 10))),
+    "a calm": (10 * MINUTE, lambda is_stopped: (2 if is_stopped else 6, 200)),
+    "a veer": (10 * MINUTE, lambda is_stopped: (6, 290 if is_stopped else 200)),
+}
+
+random.seed(1)
 write_series("sound", "level", 1, lambda at: 40)
 write_series("rain", "mm", HOUR, lambda at: 0)
-write_series("wind", "speed,direction", 10 * MINUTE, lambda at: "6,200")
-write_events(lambda at: 2 * HOUR <= at < 4 * HOUR)
 
-# With no gap allowed, there's nothing to search.
-slowdown = cpu_seconds() / cpu_seconds("--max-gap", "0s")
-assert slowdown <= MOST_SLOWDOWN, f"pairing took {slowdown:.0f} times as long as reading"
+slow = []
+for stops, is_stopped in STOPS.items():
+    write_events(is_stopped)
+    for wind, (step, blow) in WINDS.items():
+        write_series("wind", "speed,direction", step, lambda at: "%.1f,%d" % blow(is_stopped(at)))
+
+        # With no gap allowed, there's nothing to search.
+        reading = cpu_seconds("--max-gap", "0s")
+        for gap in ["1h", "24h"]:
+            slowdown = cpu_seconds("--max-gap", gap) / reading
+            if slowdown > MOST_SLOWDOWN:
+                slow.append(f"{stops}, {wind}, --max-gap {gap}: {slowdown:.0f} times as long")
+
+assert not slow, "\n".join([f"{len(slow)} were much slower to pair than to read:", *slow])
