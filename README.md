@@ -25,7 +25,9 @@ pairs as CSV instead, each with its lines in the sound log. `--help` lists all t
 
 It exits with 0 after any report, even an inconclusive one, with 1 for a mistake in a log, with 2 for
 a bad option or an unreadable file, and with 3 if the output couldn't be written. A month of
-one-second sound readings takes about 3 seconds and 300 MB.
+one-second sound readings takes about 2 seconds and 300 MB, and a week at ten a second about 5 seconds
+and 700 MB. Pairing can take minutes if the wind too is logged every second, `--max-gap` is many
+hours, and the running readings in reach had the stop's wind speeds but from other directions.
 
 ## The logs
 

@@ -1,5 +1,5 @@
 // Pairs each background sample with a comparable running one.
-import ./spans { Span }
+import ./pools { Pool }
 import ./surveys { Sample, Survey, Trim, Wait }
 import ./wind
 
@@ -99,77 +99,23 @@ fn pair_up(background: [Sample], running: [Sample], limits: Limits) -> List<Pair
   // Two samples that could have been paired are never both left over.
   claim every sample in background { is_paired_if_possible(sample, running, result, limits) }
 
-  var pairs = List<Pair>(), is_used = List.filled(running.size, false)
+  var pairs = List<Pair>(), pool = Pool.new(running, limits.wind)
   for done, sample in background {
     invariant every pair in pairs { background[..done].has(pair.background) }
     invariant every pair in pairs {
-      any at in 0..running.size { is_used[at] and running[at] == pair.running }
+      any at in 0..running.size { pool.is_used[at] and running[at] == pair.running }
     }
 
     invariant every at in 0..running.size {
-      if is_used[at] {
+      if pool.is_used[at] {
         any pair in pairs { pair.running == running[at] }
       }
     }
 
-    at = find_partner(sample, running, is_used, limits) else continue
-    is_used[at] = true
+    at = pool.find_partner(sample, limits.max_gap) else continue
+    pool.use(at)
     pairs.push(Pair { background: sample, running: running[at] })
   }
 
   pairs
-}
-
-// Returns the position of the closest free running sample with a similar wind. The earlier one
-// wins a tie.
-fn find_partner(sample: Sample, running: [Sample], is_used: [Bool], limits: Limits) -> Int? {
-  require is_used.size == running.size
-  proved require surveys.is_in_order(running)
-  claim if result is some(at) {
-    0 <= at < running.size
-      and not is_used[at]
-      and is_comparable(Pair { background: sample, running: running[at] }, limits)
-  }
-
-  claim if result is none {
-    every at in 0..running.size {
-      is_used[at] or not is_comparable(Pair { background: sample, running: running[at] }, limits)
-    }
-  }
-
-  span = sample.reading.span
-  (from, to) = find_nearby(running, span, limits.max_gap)
-  var best: Int? = none
-  for at in from..to {
-    invariant if best is some(chosen) {
-      from <= chosen < to
-        and not is_used[chosen]
-        and wind.is_within(sample.wind, running[chosen].wind, limits.wind)
-    }
-
-    if is_used[at] or not wind.is_similar(sample.wind, running[at].wind, limits.wind) { continue }
-    if best is some(chosen)
-        and span.gap(running[chosen].reading.span) <= span.gap(running[at].reading.span) {
-      break
-    }
-
-    best = at
-  }
-
-  best
-}
-
-// Returns the positions of the samples that are at most `max_gap` from the span, as a start and an
-// end.
-pub fn find_nearby(samples: [Sample], span: Span, max_gap: Wait) -> (Int, Int) {
-  claim 0 <= result.0 <= result.1 <= samples.size
-  claim if surveys.is_in_order(samples) {
-    every at in 0..samples.size {
-      (result.0 <= at < result.1) == (span.gap(samples[at].reading.span) <= max_gap)
-    }
-  }
-
-  from = samples.partition_point(other => span.start - other.reading.span.end > max_gap)
-  count = samples[from..].partition_point(other => other.reading.span.start - span.end <= max_gap)
-  (from, from + count)
 }

@@ -2,11 +2,11 @@
 part proofs/stops
 
 import ./pairing { Limits, Pair }
+import ./pools { Pool }
 import ./series { Reading }
 import ./spans { Span }
 import ./surveys { Level, Rejection, Sample, Survey, Trim }
 import ./turbines
-import ./wind
 
 pub data Stop { span: Span, outcome: Outcome }
 
@@ -31,6 +31,7 @@ type Comparison {
   paired_starts: Set<Moment>,
   limits: Limits,
 }
+  claim surveys.is_in_order(@running_samples)
 
 spec fn is_still(survey: Survey, span: Span) -> Bool {
   every turbine in survey.turbines { turbines.is_known(survey.events, turbine, :stopped, span) }
@@ -239,13 +240,16 @@ fn Comparison.outcome(self, survey: Survey, still: Span) -> Outcome {
   readings = survey.sound.during(still)
   if readings.is_empty() { return :no_sound }
 
+  // Nothing in this pool is used, so it shows what each reading could have had.
+  (from, to) = pools.find_nearby(@running_samples, still, @limits.max_gap)
+  var pool = Pool.new(@running_samples[from..to], @limits.wind)
   var tally = Tally {}
   for at, reading in readings {
     invariant tally.paired == readings[..at].count(done => @paired_starts.has(done.span.start))
     invariant tally.paired + tally.lost.values().sum() == at
     invariant every _, count in tally.lost { 0 < count <= at }
 
-    if @loss(survey, reading, still) is some(loss) {
+    if @loss(survey, reading, still, edit pool) is some(loss) {
       tally.lost.increment(loss)
     } else {
       tally.paired += 1
@@ -256,25 +260,28 @@ fn Comparison.outcome(self, survey: Survey, still: Span) -> Outcome {
 }
 
 // Returns none if the reading is in a pair.
-fn Comparison.loss(self, survey: Survey, reading: Reading<Level>, still: Span) -> Loss? {
+fn Comparison.loss(
+  self,
+  survey: Survey,
+  reading: Reading<Level>,
+  still: Span,
+  edit pool: Pool,
+) -> Loss? {
   claim (result is none) == @paired_starts.has(reading.span.start)
 
   if @paired_starts.has(reading.span.start) { return none }
   match survey.screen(reading, [still], @limits.trim) {
     :rejected(rejection) => :rejected(rejection)
-    :usable(sample) => :unpaired(@miss(sample))
+    :usable(sample) => :unpaired(@miss(sample, edit pool))
   }
 }
 
-fn Comparison.miss(self, sample: Sample) -> Miss {
-  span = sample.reading.span
-  (from, to) = pairing.find_nearby(@running_samples, span, @limits.max_gap)
-  nearby = @running_samples[from..to]
-  if nearby.any(other => wind.is_similar(sample.wind, other.wind, @limits.wind)) {
-    return :running_taken
-  }
+fn Comparison.miss(self, sample: Sample, edit pool: Pool) -> Miss {
+  if pool.find_partner(sample, @limits.max_gap) is not none { return :running_taken }
 
-  if not nearby.is_empty() { return :wind_differs }
+  span = sample.reading.span
+  (from, to) = pools.find_nearby(pool.samples, span, @limits.max_gap)
+  if from < to { return :wind_differs }
   if not spans.is_any_near(@running_periods, span, @limits.max_gap) { return :nothing_running }
   :running_unusable
 }

@@ -58,6 +58,7 @@ WINDS = {
     "a shifting wind": (MINUTE, lambda is_stopped: (random.randint(4, 9), random.randint(150, 250))),
     "gusts": (10, lambda is_stopped: (random.gauss(8, 1), random.gauss(200, 10))),
     "a calm": (10 * MINUTE, lambda is_stopped: (2 if is_stopped else 6, 200)),
+    "a fitful calm": (10, lambda is_stopped: (random.uniform(0, 2) + (0 if is_stopped else 4), 200)),
     "a veer": (10 * MINUTE, lambda is_stopped: (6, 290 if is_stopped else 200)),
 }
 
