@@ -76,6 +76,8 @@ Proved, for any logs once they've been read, of the results that are handed on t
   range. A mean has a direction if any of the records do.
 - **Pairs.** Both readings are from the sound log, and within the allowed gap. No sound reading is
   used twice, and no two that are used overlap.
+- **Closest.** Each pair's running reading is the closest that meets these rules, leaving out those in
+  earlier pairs. The earlier one wins a tie.
 - **Nothing is wasted.** Two sound readings that meet all these rules together are never both left
   over. That takes the program's word for a mean direction, and for whether it's steady enough.
 - **Groups.** Each pair is in exactly one group, the one nearest to its mean wind speed.
@@ -97,7 +99,8 @@ Checked on every call, and not proved:
 Only tested, by worked examples and against a slow model on random surveys:
 
 - The exact mean direction, and whether the wind was too unsteady to have one.
-- That the closest partner is chosen, and which reason an unpaired reading is counted under.
+- That a reading never goes unpaired for the sake of a later one, and which reason an unpaired
+  reading is counted under.
 - Exactly where a partial stop starts and ends.
 - A group's mean levels, and the subtraction that gives the turbines' level. The built program also
   has to find a known level in a simulated month.

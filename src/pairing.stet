@@ -32,6 +32,13 @@ pub spec fn shares_nothing(pairs: [Pair]) -> Bool {
   }
 }
 
+// This pair or an earlier one has the other running sample, or else this pair's is a better choice.
+pub spec fn is_no_better(pairs: [Pair], at: Int, other: Sample) -> Bool {
+  0 <= at < pairs.size
+    and (pools.is_preferred(pairs[at].background, pairs[at].running, other)
+      or any earlier in 0..=at { pairs[earlier].running == other })
+}
+
 // Returns the survey's pairs, in the order of their background readings.
 pub fn find_pairs(survey: Survey, limits: Limits) -> List<Pair> {
   claim every pair in result {
@@ -58,6 +65,16 @@ pub fn find_pairs(survey: Survey, limits: Limits) -> List<Pair> {
     if is_allowed(survey, possible, limits) {
       any pair in result {
         pair.background == possible.background or pair.running == possible.running
+      }
+    }
+  }
+
+  // The pairs are in order, and a closer partner is passed over only if an earlier pair has it.
+  claim surveys.is_in_order(result.map(pair => pair.background))
+  claim every at in 0..result.size {
+    every other: Sample {
+      if is_allowed(survey, Pair { background: result[at].background, running: other }, limits) {
+        is_no_better(result, at, other)
       }
     }
   }
@@ -98,6 +115,15 @@ fn pair_up(background: [Sample], running: [Sample], limits: Limits) -> List<Pair
 
   // Two samples that could have been paired are never both left over.
   claim every sample in background { is_paired_if_possible(sample, running, result, limits) }
+
+  claim surveys.is_in_order(result.map(pair => pair.background))
+  claim every at in 0..result.size {
+    every other in running {
+      if is_comparable(Pair { background: result[at].background, running: other }, limits) {
+        is_no_better(result, at, other)
+      }
+    }
+  }
 
   var pairs = List<Pair>(), pool = Pool.new(running, limits.wind)
   for done, sample in background {

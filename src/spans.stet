@@ -26,8 +26,11 @@ pub fn Span.overlap(self, other: Span) -> Duration {
   min(@end, other.end) - max(@start, other.start)
 }
 
-// Returns the time between two spans, which is 0 if they touch or overlap.
+// Returns the time between two spans, which is 0 if they touch or overlap. The claims about the
+// closest partner rest on this, so it has a claim of its own.
 pub fn Span.gap(self, other: Span) -> Duration {
+  claim result == max(max(@start, other.start) - min(@end, other.end), 0s)
+
   max(max(other.start - @end, @start - other.end), 0s)
 }
 
