@@ -7,14 +7,28 @@ SPEC.md is a short brief, so these were decided without asking.
   since a turbine that ran throughout may have no event there.
 - **How long is a logged state known?** Until that turbine's next event, and never past the end of
   the event log. Two different states at one instant leave it unknown until its next event.
+  So if a restart is missing from the log, the running that follows counts as background, with no
+  caution. Any turbine's row extends the log, even one that isn't named. A state could expire instead.
 - **Does a gap in the rain log mean dry weather?** No. A gauge that logs only its tips needs rows
   of 0 mm for the time between them.
 - **Does "no reading is used twice" cover wind and rain too?** It's taken to mean sound readings.
-  One ten-minute wind reading may describe ten one-minute sound readings.
+  One ten-minute wind reading may describe ten one-minute sound readings. There's no limit, so one
+  wind row for a whole day makes all of that day's winds "similar".
 - **What are "similar", "nearby" and "too small"?** Within 0.5 m/s and 30 degrees, at most an hour
   apart, and under 3 dB or lost in the scatter between pairs. Options change the four numbers.
 - **How are levels averaged?** As decibels, with every pair counting equally, however long its
-  readings are. A standard that asks for an energy mean would give somewhat higher levels.
+  readings are. A standard that asks for an energy mean would give somewhat higher levels. A
+  one-second reading may be paired with a ten-minute one.
+- **Is one stop enough for a level?** Yes, and so are three one-second pairs. Pairs are taken to be
+  independent, so traffic that happens to pause during the only stop is reported as the turbines.
+  A least number of stops, or of minutes, could be required.
+- **Which numbers are a logger's mark for "no data"?** Only those out of range. A level of 0 or a speed
+  of 99.9 is a measurement, and a few minutes at 0 dB in a stop give silent turbines a level. A last
+  row that's cut short inside its number is also read as it stands.
+- **What if the direction column is blank throughout?** Every row is a gap, so nothing is paired, though
+  the report says only that no directions were logged. It could pair by speed alone, as it does when
+  there's no such column.
+- **Should `--pairs` give the report's cautions?** It gives none. They could go to standard error.
 
 ## Rules that must always hold
 1. A reading counts as background only if every relevant turbine is known to have been stopped
@@ -39,11 +53,13 @@ SPEC.md is a short brief, so these were decided without asking.
   aren't.
 - The report cautions about turbines that are logged but not named, and about conflicting events.
 - A reading has no usable wind if its directions largely cancel out, which is when their mean as unit
-  vectors is shorter than 0.5. In a log with directions, a row with a blank one is a gap.
+  vectors is shorter than 0.5. In a log with a direction column, a row with a blank one is a gap.
 - A reading's mean speed is rounded to 0.01 m/s, and its mean direction to a degree. A half goes up,
   or clockwise.
-- Speeds and levels are rounded to 0.01 as they're read, and directions to a degree. A speed outside
-  0 to 150, a level outside -50 to 200, a direction outside 0 to 360 or negative rain is an error.
+- Speeds and levels are rounded to 0.01 as they're read, and directions to a degree. After that, a speed
+  outside 0 to 150, a level outside -50 to 200 or a direction outside 0 to 360 is an error, and so is
+  negative rain.
+- A log with two columns of one name is refused only if that column is one that it reads.
 - A pair whose mean speed is halfway between two groups goes in the faster one.
 - Verdicts use unrounded means, so a difference that prints as 3.0 may still be under 3 dB.
 - Times are printed in UTC, and in the report to the second.

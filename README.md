@@ -78,8 +78,9 @@ Proved, for any logs once they've been read, of the results that are handed on t
   used twice, and no two that are used overlap.
 - **Closest.** Each pair's running reading is the closest that meets these rules, leaving out those in
   earlier pairs. The earlier one wins a tie.
-- **Nothing is wasted.** Two sound readings that meet all these rules together are never both left
-  over. That takes the program's word for a mean direction, and for whether it's steady enough.
+- **Leftovers.** Two sound readings that could be a pair are never both left over, though choosing
+  other partners might give more pairs. This rule and the last take the program's word for a mean
+  direction, and for whether it's steady enough.
 - **Groups.** Each pair is in exactly one group, the one nearest to its mean wind speed.
 - **Verdicts.** A group gets a level if, and only if, it passes all three checks of step 5. Otherwise
   its reason is the first check that it fails. A group never gets a level if just one of its pairs,
