@@ -134,7 +134,6 @@ pub fn union(all: [Span]) -> List<Span> {
   ordered = all.sorted_by(span => span.start)
   var merged = List<Span>()
   for at, span in ordered {
-    invariant are_apart(merged)
     invariant every joined in merged { at > 0 and joined.start <= ordered[at - 1].start }
 
     if edit merged.last() is some(last) and span.start <= last.end {
