@@ -1,0 +1,75 @@
+// Short surveys whose reports were worked out by hand, run through the real main. Times are minutes
+// after midnight.
+import server/scenarios { CommandResult, run_command, write_file }
+import ./fixtures { minute }
+import ./main
+import ./turbines { State }
+
+// It's dry throughout. The wind is logged every 10 minutes, and the sound every 5. Each function
+// gives the cells of the row that starts at a minute.
+fn assess(
+  length: Int,
+  events: [(Int, Text, State)],
+  wind: fn(Int) -> Str,
+  level: fn(Int) -> Str,
+  options: Str = "--turbines T1",
+) -> CommandResult {
+  rows = events.map(((at, turbine, state)) => "{minute(at)},{turbine},{state.name}\n")
+  write_file("events", "time,turbine,state\n{rows.join("")}")
+  write_file("wind", series_csv("speed,direction", length, 10, wind))
+  write_file("rain", series_csv("mm", length, length, _ => "0"))
+  write_file("sound", series_csv("level", length, 5, level))
+  run_command(
+    "--events events --wind wind --rain rain --sound sound --events-until {minute(length)} {options}"
+  )
+}
+
+fn series_csv(columns: Str, length: Int, step: Int, cells: fn(Int) -> Str) -> Text {
+  var text = "start,end,{columns}\n"
+  for at in 0..length by step { text.add("{minute(at)},{minute(at + step)},{cells(at)}\n") }
+  text
+}
+
+// T1 runs from the start. It takes a minute to slow down for each stop, and two to start again.
+fn stopping(stops: [(Int, Int)]) -> List<(Int, Text, State)> {
+  var events: List<(Int, Text, State)> = [(0, "T1", :running)]
+  for (stop, restart) in stops {
+    events.push((stop - 1, "T1", :slowing))
+    events.push((stop, "T1", :stopped))
+    events.push((restart, "T1", :starting))
+    events.push((restart + 2, "T1", :running))
+  }
+
+  events
+}
+
+fn steady_wind(_at: Int) -> Str { "6.0,240" }
+
+fn quiet_in_stops(at: Int) -> Str {
+  if at % 50 is 30..=40 { "33.0" } else { "40.0" }
+}
+
+fn report(text: Str) -> CommandResult { CommandResult { stdout: "{text}\n" } }
+
+test "the running after a missing restart isn't background" with scenarios {
+  events = stopping([(28, 46), (78, 96), (128, 146)]).filter(event => not (46 <= event.0 <= 48))
+  scenarios.run(main.main, autostart: false, () => {
+    expect assess(170, events, steady_wind, quiet_in_stops) == report("""
+      Turbines: T1, with states known until 2026-03-01 02:50:00 UTC
+      Trimmed: 2 min after each change of state, and 1 min before
+      Pairs: dry, at most 60 min apart, with wind within 0.5 m/s and 30 degrees
+      Caution: T1 is unknown between stopped at 2026-03-01 00:28:00 and slowing at 2026-03-01 01:17:00
+
+      Turbine contribution by wind speed (levels in dB)
+      m/s  Stops  Pairs  Running  Background  Difference  Turbines
+        6      2      6     40.0        33.0         7.0  39.0
+
+      Stops (2 usable of 2)
+      No.  From (UTC)           To                   Outcome
+        1  2026-03-01 01:18:00  2026-03-01 01:36:00  usable: 3 of 5 readings paired
+                                                       2 trimmed as slowing or starting
+        2  2026-03-01 02:08:00  2026-03-01 02:26:00  usable: 3 of 5 readings paired
+                                                       2 trimmed as slowing or starting
+      """)
+  })
+}
