@@ -120,11 +120,30 @@ fn random_spans(edit rng: random.Rng, longest: Int) -> List<(Int, Int)> {
   found
 }
 
-fn World.state(self, turbine: Str, at: Int) -> State {
+// What the turbine last reported, which its next event may show to be wrong.
+fn World.logged_state(self, turbine: Str, at: Int) -> State {
   earlier = @events.filter(event => event.1 == turbine and event.0 <= at)
   latest = earlier.max_by(event => event.0) else return :unknown
   is_disputed = earlier.any(event => event.0 == latest.0 and event.2 != latest.2)
   if is_disputed or at >= @log_end { :unknown } else { latest.2 }
+}
+
+// Returns the turbine's first event after a minute, if that shows that a restart or stop is
+// missing.
+pub fn World.surprise_after(self, turbine: Str, at: Int) -> (Int, State)? {
+  later = @events.filter(event => event.1 == turbine and at < event.0 < @log_end)
+  next = try later.map(event => event.0).min()
+  surprise: State = match @logged_state(turbine, at) {
+    :stopped => :slowing
+    :running => :starting
+    else => return none
+  }
+
+  if later.any(event => event.0 == next and event.2 == surprise) { (next, surprise) } else { none }
+}
+
+fn World.state(self, turbine: Str, at: Int) -> State {
+  if @surprise_after(turbine, at) is none { @logged_state(turbine, at) } else { :unknown }
 }
 
 fn World.is_all(self, state: State, start: Int, end: Int) -> Bool {
@@ -409,6 +428,23 @@ test "the readings that are kept, and their mean winds, are the model's" (seed: 
   }
 }
 
+// With so few minutes, events often tie, repeat, or come at the end of the log.
+type Early = Int where 0 <= it <= 5
+
+test "a crowded event log gives the model's periods" (events: List<(Early, State)>, end: Early) {
+  world = World {
+    ..random_world(0),
+    turbines: ["A"],
+    events: events.map(((at, state)) => (Int(at), Text("A"), state)),
+    log_end: end,
+  }
+
+  for state in [State.stopped, :running] {
+    expect world.survey().periods(state)
+      == runs(at => world.state("A", at) == state).map(((from, to)) => fixtures.minutes(from, to))
+  }
+}
+
 type Minutes = Int where 1 <= it <= 4
 
 test "the mean of many winds is the model's" (rows: List<(Minutes, Speed, Direction)>) {
@@ -462,6 +498,21 @@ test "the random surveys pair winds across north, and lose some pairs to directi
   expect across_north >= 10 and lost_to_direction >= 10
 }
 
+test "the random surveys miss both restarts and stops" {
+  var surprises = List<State>()
+  for seed in 0..100 {
+    world = random_world(u32(seed))
+    for (at, turbine, _) in world.events {
+      if world.turbines.has(turbine) and world.surprise_after(turbine, at) is some((_, state)) {
+        surprises.push(state)
+      }
+    }
+  }
+
+  expect surprises.count(state => state == :slowing) >= 10
+  expect surprises.count(state => state == :starting) >= 10
+}
+
 test "the random surveys reach every verdict" {
   var counts = Map<Doubt?, Int>()
   for seed in 0..100 {
@@ -478,7 +529,7 @@ test "the random surveys reach every verdict" {
 
 test "the random surveys reach every kind of partial stop" {
   var kinds = Set<(Bool, Bool)>()
-  for seed in 0..100 {
+  for seed in 0..400 {
     world = random_world(u32(seed))
     for (start, end) in world.partial_periods() {
       holdouts = world.holdouts(start, end)

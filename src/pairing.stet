@@ -1,6 +1,7 @@
 // Pairs each background sample with a comparable running one.
 import ./pools { Pool }
 import ./surveys { Sample, Survey, Trim, Wait }
+import ./turbines
 import ./wind
 
 // `max_gap` is the most time between the end of one reading of a pair and the start of the other.
@@ -44,6 +45,14 @@ pub fn find_pairs(survey: Survey, limits: Limits) -> List<Pair> {
   claim every pair in result {
     surveys.is_settled(survey, :stopped, pair.background.reading.span, limits.trim)
       and surveys.is_settled(survey, :running, pair.running.reading.span, limits.trim)
+  }
+
+  // No reading is used from a time when a turbine's own events show a missing restart or stop.
+  claim every pair in result {
+    every turbine in survey.turbines {
+      turbines.avoids_missing_events(survey.events, turbine, pair.background.reading.span)
+        and turbines.avoids_missing_events(survey.events, turbine, pair.running.reading.span)
+    }
   }
 
   claim every pair in result {

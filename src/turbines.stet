@@ -25,6 +25,27 @@ pub spec fn is_known(log: EventLog, turbine: Text, state: State, span: Span) -> 
   }
 }
 
+// The span shares no time with any in which the turbine must have restarted or stopped unlogged.
+pub spec fn avoids_missing_events(log: EventLog, turbine: Text, span: Span) -> Bool {
+  every first in log.events {
+    every next in log.events {
+      if first.turbine == turbine and shows_missing_event(log, first, next) {
+        span.end <= first.time or next.time <= span.start
+      }
+    }
+  }
+}
+
+// A turbine has nothing between these two events, though it can't go straight from one to the next.
+spec fn shows_missing_event(log: EventLog, first: Event, next: Event) -> Bool {
+  first.turbine == next.turbine
+    and first.time < next.time < log.end
+    and (first.state, next.state) is (:stopped, :slowing) | (:running, :starting)
+    and every other in log.events {
+      not (other.turbine == first.turbine and first.time < other.time < next.time)
+    }
+}
+
 // Returns, in order, the periods in which one turbine is known to be in a state.
 pub fn EventLog.periods_of(self, turbine: Text, state: State) -> List<Span> {
   claim every period in result { is_known(self, turbine, state, period) }
