@@ -7,8 +7,7 @@ SPEC.md is a short brief, so these were decided without asking.
   since a turbine that ran throughout may have no event there.
 - **How long is a logged state known?** Until that turbine's next event, and never past the end of
   the event log. Two different states at one instant leave it unknown until its next event.
-  So if a restart is missing from the log, the running that follows counts as background, with no
-  caution. Any turbine's row extends the log, even one that isn't named. A state could expire instead.
+  Any turbine's row extends the log, even one that isn't named. A state could expire instead.
 - **Does a gap in the rain log mean dry weather?** No. A gauge that logs only its tips needs rows
   of 0 mm for the time between them.
 - **Does "no reading is used twice" cover wind and rain too?** It's taken to mean sound readings.
@@ -39,7 +38,10 @@ SPEC.md is a short brief, so these were decided without asking.
    rain.
 4. No sound reading is used twice.
 5. A difference too small to separate is reported as inconclusive, and never as a turbine level.
-6. Every stop is in the report, either with its pairs or with the reason that it gave none.
+6. Every stop is in the report: with its pairs, with the reason that it gave none, or as a caution
+   that an event is missing.
+7. Time in which a turbine's own events show a missing restart or stop is never background or
+   running.
 
 ## Other rules
 - A stop is a period when all the named turbines were stopped. A turbine's stop that includes no such
@@ -51,7 +53,10 @@ SPEC.md is a short brief, so these were decided without asking.
 - The trims apply at every edge of a period, including the start and the end of the event log.
 - A named turbine with no events is an error. Names are case-sensitive, but states and column names
   aren't.
-- The report cautions about turbines that are logged but not named, and about conflicting events.
+- An event shows a missing restart or stop even if it conflicts with another, but not if it's from
+  `--events-until` on. If the event before it is in a conflict, only the conflict gets a caution.
+- The report cautions about turbines that are logged but not named, then about conflicting events,
+  and then about missing ones. Those two kinds are in the order of `--turbines`, and then of time.
 - A reading has no usable wind if its directions largely cancel out, which is when their mean as unit
   vectors is shorter than 0.5. In a log with a direction column, a row with a blank one is a gap.
 - A reading's mean speed is rounded to 0.01 m/s, and its mean direction to a degree. A half goes up,

@@ -42,6 +42,9 @@ Times need a zone, as in `2026-03-01T22:00:00Z` or `2026-03-01 23:00:00+01:00`.
 | `--sound` | `start`, `end`, `level` | dB, in one measure throughout, such as LA90 or LAeq |
 
 - A turbine keeps its state until its next event. Log `unknown` where contact with it was lost.
+- If `stopped` is followed next by `slowing`, or `running` by `starting`, a restart or a stop is
+  missing. The turbine is unknown between those two events, and the report has a caution. Where a
+  state was logged repeatedly, only the time from the last repeat is lost.
 - Nothing is known after the event log's latest row, unless `--events-until TIME` says how far the
   log is complete.
 - In the other logs, a missing row or a blank value is a gap. A gap in the rain log isn't dry
@@ -70,6 +73,9 @@ Proved, for any logs once they've been read, of the results that are handed on t
 - **States.** During a pair's background reading, and the trimmed time around it, every named turbine
   is known to be stopped. During its running reading, and likewise around it, every one is known to
   be running.
+- **Missing events.** No reading is used from a time when a named turbine's events show a missing
+  restart or stop. The stretches that are found for the cautions are exactly those, in order, but for
+  any that starts at a conflict.
 - **Rain.** Dry rain records cover both readings, and no wet one overlaps either.
 - **Wind.** Wind records cover both readings, and the two mean winds are within the tolerances. A
   mean speed is those records' time-weighted mean, to the nearest 0.01 m/s, and is never outside their

@@ -53,6 +53,13 @@ pub fn find_pairs(survey: Survey, limits: Limits) -> List<Pair> {
       turbines.avoids_missing_events(survey.events, turbine, pair.background.reading.span)
         and turbines.avoids_missing_events(survey.events, turbine, pair.running.reading.span)
     }
+  } by {
+    surveys.settled_time_avoids_missing_events(
+      survey, :stopped, pair.background.reading.span, limits.trim,
+    )
+    surveys.settled_time_avoids_missing_events(
+      survey, :running, pair.running.reading.span, limits.trim,
+    )
   }
 
   claim every pair in result {

@@ -44,6 +44,14 @@ fn cautions(survey: Survey) -> List<Text> {
     }
   }
 
+  for turbine in survey.turbines {
+    for lapse in survey.events.lapses(turbine) {
+      from = "{lapse.from.name} at {clock(lapse.span.start)}"
+      to = "{lapse.to.name} at {clock(lapse.span.end)}"
+      lines.push("Caution: {turbine} is unknown between {from} and {to}")
+    }
+  }
+
   lines
 }
 

@@ -52,6 +52,21 @@ pub proof fn states_are_apart(survey: Survey, still: Span, running: Span, trim: 
   claim not still.overlaps(running)
 }
 
+// The farm's state is never known at a time when a turbine's events show one to be missing.
+pub proof fn settled_time_avoids_missing_events(
+  survey: Survey,
+  state: State,
+  span: Span,
+  trim: Trim,
+) {
+  require is_settled(survey, state, span, trim)
+  claim every turbine in survey.turbines {
+    turbines.avoids_missing_events(survey.events, turbine, span)
+  } by {
+    turbines.known_time_avoids_missing_events(survey.events, turbine, state, trim.around(span))
+  }
+}
+
 // The sample is from the sound log, it was dry, and its wind is the mean of the wind log's.
 pub spec fn is_measured(survey: Survey, sample: Sample) -> Bool {
   survey.sound.readings.has(sample.reading)

@@ -13,8 +13,39 @@ pub data EventLog { events: List<Event>, end: Moment }
 // The relevant turbines. With none, every period would count as both still and running.
 pub type Turbines = List<Text> where it.size > 0
 
-// The turbine reported this state by the start of the span, and no other from then to its end.
+// The time between two of a turbine's events that show a restart or a stop to be missing. It could
+// have come at any point, so the turbine's state is unknown throughout.
+pub data Lapse { span: Span, from: State, to: State }
+
+// A turbine has to start before it can slow down, and to stop before it can start.
+table skips_a_change(from: State, to: State) -> Bool {
+  :stopped | :slowing  => true
+  :running | :starting => true
+  _        | _         => false
+}
+
+// The turbine's only report from the start of the lapse to its end is `from`, at the start. At the
+// end it reported `to`, and perhaps other states too.
+spec fn is_lapse(log: EventLog, turbine: Text, lapse: Lapse) -> Bool {
+  skips_a_change(lapse.from, lapse.to)
+    and lapse.span.end < log.end
+    and log.events.has(Event { time: lapse.span.start, turbine, state: lapse.from })
+    and log.events.has(Event { time: lapse.span.end, turbine, state: lapse.to })
+    and every event in log.events {
+      if event.turbine == turbine and lapse.span.start <= event.time < lapse.span.end {
+        event.time == lapse.span.start and event.state == lapse.from
+      }
+    }
+}
+
 pub spec fn is_known(log: EventLog, turbine: Text, state: State, span: Span) -> Bool {
+  is_reported(log, turbine, state, span) and every lapse: Lapse {
+    if is_lapse(log, turbine, lapse) { not lapse.span.overlaps(span) }
+  }
+}
+
+// The turbine reported this state by the start of the span, and no other from then to its end.
+spec fn is_reported(log: EventLog, turbine: Text, state: State, span: Span) -> Bool {
   span.end <= log.end and any event in log.events {
     event.turbine == turbine
       and event.state == state
@@ -57,11 +88,17 @@ pub fn EventLog.periods_of(self, turbine: Text, state: State) -> List<Span> {
   }
 
   events = @events_of(turbine)
+  lapses = @lapses(turbine)
+  lapse_starts = Set.of(lapses.map(lapse => lapse.span.start))
+  prove every lapse in lapses { lapse_starts.has(lapse.span.start) }
+  prove are_lapse_starts(self, turbine, lapse_starts)
 
   var periods = List<Span>(), since: Moment? = none, last_other: Moment? = none
   for at, event in events {
     invariant every done in events[..at] {
-      if done.state != state { last_other is some(time) and done.time <= time }
+      if done.state != state or lapse_starts.has(done.time) {
+        last_other is some(time) and done.time <= time
+      }
     }
 
     invariant if last_other is some(time) { at > 0 and time <= events[at - 1].time }
@@ -72,12 +109,13 @@ pub fn EventLog.periods_of(self, turbine: Text, state: State) -> List<Span> {
 
     invariant every period in periods { last_other is some(time) and period.end <= time }
     invariant every done in events[..at] {
-      is_contradicted(events, state, done.time)
+      is_contradicted(events, lapse_starts, state, done.time)
         or (since is some(start) and start <= done.time)
         or any period in periods { period.start <= done.time < period.end }
     }
 
-    if event.state != state {
+    // An event that starts a lapse ends a period, just as a different state does.
+    if event.state != state or lapse_starts.has(event.time) {
       if since is some(start) and start < event.time {
         periods.push(Span { start, end: event.time })
       }
@@ -91,7 +129,12 @@ pub fn EventLog.periods_of(self, turbine: Text, state: State) -> List<Span> {
   }
 
   if since is some(start) { periods.push(Span { start, end: @end }) }
-  proof known_time_is_in_periods(self, turbine, state, events, periods)
+  prove every period in periods { is_reported(self, turbine, state, period) }
+  prove every period in periods { is_known(self, turbine, state, period) } by {
+    reported_time_is_known(self, turbine, state, lapse_starts, period)
+  }
+
+  proof known_time_is_in_periods(self, turbine, state, events, lapse_starts, periods)
   periods
 }
 
@@ -127,6 +170,46 @@ pub fn EventLog.conflicts(self, turbine: Text) -> List<Moment> {
 
   times.dedup()
   times
+}
+
+// Returns a turbine's lapses, in order.
+pub fn EventLog.lapses(self, turbine: Text) -> List<Lapse> {
+  claim every lapse in result { is_lapse(self, turbine, lapse) }
+  claim every lapse: Lapse {
+    if is_lapse(self, turbine, lapse) { result.has(lapse) }
+  }
+
+  claim every j in 0..result.size {
+    every i in 0..j { result[i].span.end <= result[j].span.start }
+  }
+
+  events = @events_of(turbine)
+  instants = events.chunks_by(event => event.time)
+  proof instants_are_whole(events)
+  prove every event in @events {
+    if event.turbine == turbine and event.time < @end {
+      any at in 0..instants.size { instants[at].has(event) }
+    }
+  }
+
+  var lapses = List<Lapse>()
+  for at in 1..instants.size {
+    invariant every lapse in lapses { is_lapse(self, turbine, lapse) }
+    invariant every lapse in lapses { lapse.span.end <= instants[at - 1][0].time }
+    invariant every lapse: Lapse {
+      if is_lapse(self, turbine, lapse) and lapse.span.end <= instants[at - 1][0].time {
+        lapses.has(lapse)
+      }
+    }
+
+    first = instants[at - 1][0]
+    if instants[at - 1].any(event => event.state != first.state) { continue }
+    next = instants[at].first_where(event => skips_a_change(first.state, event.state)) else continue
+    span = Span { start: first.time, end: next.time }
+    lapses.push(Lapse { span, from: first.state, to: next.state })
+  }
+
+  lapses
 }
 
 fn EventLog.events_of(self, turbine: Text) -> List<Event> {

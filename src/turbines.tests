@@ -53,3 +53,37 @@ test "nothing is known past the end of the log" {
   expect log.periods_of("A", :stopped) == [minutes(0, 20)]
   expect log.periods_of("A", :running).is_empty()
 }
+
+fn lapse(start: Int, from: State, end: Int, to: State) -> Lapse {
+  Lapse { span: minutes(start, end), from, to }
+}
+
+test "a missing restart or stop loses just the time from the last repeat" {
+  (from, to) = each<(State, State)>((:stopped, :slowing), (:running, :starting))
+  log = event_log(50, [(0, "A", from), (10, "A", from), (20, "B", from), (30, "A", to)])
+  expect log.periods_of("A", from) == [minutes(0, 10)]
+  expect log.lapses("A") == [lapse(10, from, 30, to)]
+}
+
+test "an event shows a lapse even if it conflicts with another, and rows may be doubled" {
+  other = each(State.all)
+  var log =
+    event_log(50, [(0, "A", :stopped), (0, "A", :stopped), (10, "A", other), (10, "A", :slowing)])
+
+  if each(false, true) { log.events.reverse() }
+  expect log.periods_of("A", :stopped).is_empty()
+  expect log.lapses("A") == [lapse(0, :stopped, 10, :slowing)]
+}
+
+test "no lapse starts at a conflict" {
+  var log = event_log(50, [(0, "A", :stopped), (0, "A", :running), (10, "A", :slowing)])
+  if each(false, true) { log.events.reverse() }
+  expect log.conflicts("A") == [minute(0)]
+  expect log.lapses("A").is_empty()
+}
+
+test "an event from the end of the log on shows no lapse" {
+  log = event_log(20, [(0, "A", :stopped), (each(20, 21), "A", :slowing)])
+  expect log.periods_of("A", :stopped) == [minutes(0, 20)]
+  expect log.lapses("A").is_empty()
+}

@@ -4,6 +4,8 @@ part of stops
 spec fn are_histories(survey: Survey, histories: [History]) -> Bool {
   histories.size == survey.turbines.size and every at, history in histories {
     history.turbine == survey.turbines[at]
+      and survey.events.periods_of(history.turbine, :stopped) returns _
+      and survey.events.periods_of(history.turbine, :running) returns _
       and history.stopped == survey.events.periods_of(history.turbine, :stopped)
       and history.running == survey.events.periods_of(history.turbine, :running)
   }
