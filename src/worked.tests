@@ -73,3 +73,36 @@ test "the running after a missing restart isn't background" with scenarios {
       """)
   })
 }
+
+test "a meter that drops out during the stops doesn't give silent turbines a level" with scenarios {
+  marks = Map.of_pairs<Int, Text>([(30, "0"), (35, "0.0"), (80, "0"), (85, "-1"), (130, "0")])
+  scenarios.run(main.main, autostart: false, () => {
+    expect assess(
+      170,
+      stopping([(28, 46), (78, 96), (128, 146)]),
+      at => if at == 40 { "99.9,240" } else { steady_wind(at) },
+      at => marks.get(at) else "40.0",
+    )
+      == report("""
+        Turbines: T1, with states known until 2026-03-01 02:50:00 UTC
+        Trimmed: 2 min after each change of state, and 1 min before
+        Pairs: dry, at most 60 min apart, with wind within 0.5 m/s and 30 degrees
+        Caution: no data in 1 row of the wind log
+        Caution: no data in 5 rows of the sound log
+
+        Turbine contribution by wind speed (levels in dB)
+        m/s  Stops  Pairs  Running  Background  Difference  Turbines
+          6      2      3     40.0        40.0         0.0  inconclusive: difference under 3 dB
+
+        Stops (2 usable of 3)
+        No.  From (UTC)           To                   Outcome
+          1  2026-03-01 00:28:00  2026-03-01 00:46:00  unusable: 0 of 3 readings paired
+                                                         2 trimmed as slowing or starting
+                                                         1 with no record of a steady wind
+          2  2026-03-01 01:18:00  2026-03-01 01:36:00  usable: 1 of 3 readings paired
+                                                         2 trimmed as slowing or starting
+          3  2026-03-01 02:08:00  2026-03-01 02:26:00  usable: 2 of 4 readings paired
+                                                         2 trimmed as slowing or starting
+        """)
+  })
+}
