@@ -82,6 +82,37 @@ test "a marker for a missing value isn't taken as a measurement" {
   expect parse_wind("start,end,speed,direction\n{first},5,{marker}") fails BadLog { line: 2, .. }
 }
 
+// Returns numbers that round to this many hundredths, from just below and from just above.
+fn spellings(hundredths: Int) -> List<Text> {
+  [-0.4, 0.0, 0.4].map(offset => ((F64(hundredths) + offset) / 100.0).to_fixed(3))
+}
+
+test "every level is refused, a gap or a measurement, by its rounded value" {
+  for hundredths in -5_100..=20_100 {
+    for level in spellings(hundredths) {
+      text = "start,end,level\n{first},{level}"
+      match hundredths {
+        -5_000..=0 => expect values(parse_sound(text)).is_empty()
+        1..=20_000 => expect values(parse_sound(text)) == [Level(Decibels.units(hundredths))]
+        else => expect parse_sound(text) fails BadLog { line: 2, .. }
+      }
+    }
+  }
+}
+
+test "every speed is refused, a gap or a measurement, by its rounded value" {
+  for hundredths in -100..=15_100 {
+    for speed in spellings(hundredths) {
+      text = "start,end,speed\n{first},{speed}"
+      match hundredths {
+        0..=9_899 => expect values(parse_wind(text)).map(wind => wind.speed.units) == [hundredths]
+        9_900..=15_000 => expect values(parse_wind(text)).is_empty()
+        else => expect parse_wind(text) fails BadLog { line: 2, .. }
+      }
+    }
+  }
+}
+
 test "a damaged table is refused" {
   expect parse_sound("") fails BadLog { line: 1, problem: "there's no column called start" }
   expect parse_sound("start,end,db\n") fails BadLog {
@@ -110,16 +141,23 @@ test "a damaged table is refused" {
 // There are few minutes to choose from, so that rows often meet.
 type Start = Int where 0 <= it < 12
 type Length = Int where 1 <= it <= 3
-data Row { start: Start, length: Length, is_blank: Bool }
+type Cells = filled | blank | no_data
+data Row { start: Start, length: Length, cells: Cells }
 type Rows = List<Row> where it.size <= 5
 
 fn Row.has(self, at: Int) -> Bool { @start <= at < @start + @length }
 
-// Each line has the cells of all three logs.
+// Each line has the cells of all three logs. Rain has no mark for "no data", and a direction isn't
+// read where there's no speed.
 fn table_of(rows: [Row]) -> Text {
   var text = "start,end,speed,direction,mm,level\n"
   for row in rows {
-    cells = if row.is_blank { ",,," } else { "5,90,0,40" }
+    cells = match row.cells {
+      :filled => "5,90,0,40"
+      :blank => ",,,"
+      :no_data => "99.9,999,,0"
+    }
+
     text.add("{minute(row.start)},{minute(row.start + row.length)},{cells}\n")
   }
 
@@ -135,7 +173,7 @@ fn expect_only_what_was_logged<T: Owned>(rows: [Row], parse: fn(Str) -> Series<T
   log = parse(table_of(rows))
   for at in 0..15 {
     expect log.during(minutes(at, at + 1)).size
-      == rows.count(row => row.has(at) and not row.is_blank)
+      == rows.count(row => row.has(at) and row.cells == :filled)
   }
 }
 

@@ -16,7 +16,8 @@ const length = 120
 // A survey names the first few of these, so the last is always out of earshot.
 pub const names: List<Text> = ["A", "B", "C", "D"]
 
-// Times are in minutes. A row has a start, an end and a value.
+// Times are in minutes. A row has a start, an end and a value. The rows with a logger's mark for
+// "no data" are kept apart, and the model sees just the gaps that they leave.
 pub data World {
   turbines: List<Text>,
   events: List<(Int, Text, State)>,
@@ -24,6 +25,8 @@ pub data World {
   wind: List<(Int, Int, Wind)>,
   rain: List<(Int, Int, Rain)>,
   sound: List<(Int, Int, Level)>,
+  wind_marks: List<(Int, Int, MetersPerSecond)> = [],
+  sound_marks: List<(Int, Int, Decibels)> = [],
   trim_after: Int,
   trim_before: Int,
   max_gap: Int,
@@ -54,18 +57,30 @@ pub fn random_world(seed: u32) -> World {
     },
   }
 
-  world.sound = random_sound(edit rng, world)
+  for (start, end, level) in random_sound(edit rng, world) {
+    if level <= 0 {
+      world.sound_marks.push((start, end, level))
+    } else {
+      world.sound.push((start, end, level))
+    }
+  }
+
+  while rng.chance(0.3) and not world.wind.is_empty() {
+    (start, end, _) = world.wind.remove(rng.below(world.wind.size))
+    world.wind_marks.push((start, end, MetersPerSecond.units(rng.between(9_900, 15_000))))
+  }
+
   world
 }
 
 // It's usually louder while turbine A runs. The noise may be absent, or may drown that difference.
-fn random_sound(edit rng: random.Rng, world: World) -> List<(Int, Int, Level)> {
+fn random_sound(edit rng: random.Rng, world: World) -> List<(Int, Int, Decibels)> {
   background = 100 * rng.between(-5, 60)
   rise = 50 * rng.between(-2, 16)
   noise = [0, 100, 1500][rng.below(3)]
   random_spans(edit rng, 3).map(((start, end)) => {
     steady = if world.state("A", start) == :running { background + rise } else { background }
-    (start, end, Level(Decibels.units(steady + rng.between(-noise, noise))))
+    (start, end, Decibels.units(steady + rng.between(-noise, noise)))
   })
 }
 

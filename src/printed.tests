@@ -22,8 +22,8 @@ fn csv_text(header: Str, take rows: List<Text>) -> Text {
   "{header}\n{rows.join("\n")}\n"
 }
 
-fn series_csv<T>(columns: Str, rows: [(Int, Int, T)], cells: fn(T) -> Text) -> Text {
-  csv_text("start,end,{columns}", rows.map(row => "{stamp(row.0)},{stamp(row.1)},{cells(row.2)}"))
+fn series_rows<T>(rows: [(Int, Int, T)], cells: fn(T) -> Text) -> List<Text> {
+  rows.map(row => "{stamp(row.0)},{stamp(row.1)},{cells(row.2)}")
 }
 
 // A turbine with no events is refused, so each also has one from before the survey.
@@ -35,12 +35,23 @@ fn events_csv(world: World) -> Text {
 fn has_directions(world: World) -> Bool { world.wind.any(row => row.2.direction is not none) }
 
 fn wind_csv(world: World) -> Text {
-  series_csv(if has_directions(world) { "speed,direction" } else { "speed" }, world.wind, mean => {
+  (column, direction) = if has_directions(world) { (",direction", ",0") } else { ("", "") }
+  marks = series_rows(world.wind_marks, speed => "{speed}{direction}")
+  measured = series_rows(world.wind, mean => {
     if mean.direction is some(degrees) { "{mean.speed},{degrees}" } else { "{mean.speed}" }
   })
+
+  csv_text("start,end,speed{column}", measured + marks)
 }
 
-fn sound_csv(world: World) -> Text { series_csv("level", world.sound, level => level.text()) }
+fn rain_csv(world: World) -> Text {
+  csv_text("start,end,mm", series_rows(world.rain, rain => if rain == :wet { "0.1" } else { "0" }))
+}
+
+fn sound_csv(world: World) -> Text {
+  marks = series_rows(world.sound_marks, level => level.text())
+  csv_text("start,end,level", series_rows(world.sound, level => level.text()) + marks)
+}
 
 fn printed(world: World, extra_option: Str = "") -> Text {
   arguments: List<Text> = [
@@ -54,12 +65,7 @@ fn printed(world: World, extra_option: Str = "") -> Text {
 
   scenarios.write_file("events", events_csv(world))
   scenarios.write_file("wind", wind_csv(world))
-  scenarios.write_file("rain", series_csv("mm", world.rain, rain => if rain == :wet {
-    "0.1"
-  } else {
-    "0"
-  }))
-
+  scenarios.write_file("rain", rain_csv(world))
   scenarios.write_file("sound", sound_csv(world))
   result = run_command(arguments.join(" "))
   expect result.exit_code == 0 and result.stderr == ""
@@ -107,6 +113,13 @@ fn expected_basis(world: World) -> List<Text> {
       lines.push(
         "Caution: {turbine} is unknown between {event.2.name} at {clock(at)} and {state.name} at {clock(next)}"
       )
+    }
+  }
+
+  for (count, log) in [(world.wind_marks.size, "wind"), (world.sound_marks.size, "sound")] {
+    if count == 1 { lines.push("Caution: no data in 1 row of the {log} log") }
+    if count > 1 {
+      lines.push("Caution: no data in {count} rows of the {log} log")
     }
   }
 
