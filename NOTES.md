@@ -21,9 +21,7 @@ SPEC.md is a short brief, so these were decided without asking.
 - **Is one stop enough for a level?** Yes, and so are three one-second pairs. Pairs are taken to be
   independent, so traffic that happens to pause during the only stop is reported as the turbines.
   A least number of stops, or of minutes, could be required.
-- **Which numbers are a logger's mark for "no data"?** Only those out of range. A level of 0 or a speed
-  of 99.9 is a measurement, and a few minutes at 0 dB in a stop give silent turbines a level. A last
-  row that's cut short inside its number is also read as it stands.
+- **What if a last row is cut short inside its number?** It's read as it stands.
 - **What if the direction column is blank throughout?** Every row is a gap, so nothing is paired, though
   the report says only that no directions were logged. It could pair by speed alone, as it does when
   there's no such column.
@@ -42,6 +40,7 @@ SPEC.md is a short brief, so these were decided without asking.
    that an event is missing.
 7. Time in which a turbine's own events show a missing restart or stop is never background or
    running.
+8. A "no data" value never affects a pair or a level, except as a gap does.
 
 ## Other rules
 - A stop is a period when all the named turbines were stopped. A turbine's stop that includes no such
@@ -57,6 +56,9 @@ SPEC.md is a short brief, so these were decided without asking.
   `--events-until` on. If the event before it is in a conflict, only the conflict gets a caution.
 - The report cautions about turbines that are logged but not named, then about conflicting events,
   and then about missing ones. Those two kinds are in the order of `--turbines`, and then of time.
+  Last come the counts of rows with "no data", wind before sound. They take in the whole log, leave
+  out blank rows, and are written like other counts, as in 1,200.
+- A row's direction isn't checked if its speed is blank or "no data".
 - A reading has no usable wind if its directions largely cancel out, which is when their mean as unit
   vectors is shorter than 0.5. In a log with a direction column, a row with a blank one is a gap.
 - A reading's mean speed is rounded to 0.01 m/s, and its mean direction to a degree. A half goes up,

@@ -2,13 +2,18 @@
 import csv
 import time
 import ./rain { Rain }
-import ./series { Reading, Series }
+import ./series { Entry, Reading, Series }
 import ./spans { Span }
 import ./surveys { Decibels, Level }
 import ./turbines { Event, EventLog, State }
 import ./wind { Direction, MetersPerSecond, Speed, Wind }
 
 pub data BadLog { line: Int, problem: Text }
+
+// What a log may hold, which includes marks for "no data". Others, such as -99 and 999, are
+// refused.
+type LoggedSpeed = MetersPerSecond where 0 <= it <= 150
+type LoggedLevel = Decibels where -50 <= it <= 200
 
 // A row has a cell for each name in the header.
 type NamedRow { names: [Text], cells: [Text], line: Int }
@@ -38,50 +43,55 @@ fn parse_event(row: NamedRow) -> Event {
   Event { time: parse_time(row, "time"), turbine, state }
 }
 
-fn parse_wind_row(row: NamedRow) -> Wind? {
-  speed = try parse_number(row, "speed")
-  rounded = round_speed(speed) else fail invalid(row, "speed", "from 0 to 150 m/s")
-  if not row.names.has("direction") { return Wind { speed: rounded, direction: none } }
+fn parse_wind_row(row: NamedRow) -> Entry<Wind> {
+  number = parse_number(row, "speed") else return :blank
+  logged = round_speed(number) else fail invalid(row, "speed", "from 0 to 150 m/s")
+  speed = Speed.of(logged) else return :no_data
+  if not row.names.has("direction") { return :measured(Wind { speed, direction: none }) }
 
-  degrees = try parse_number(row, "direction")
+  degrees = parse_number(row, "direction") else return :blank
   direction = round_direction(degrees) else fail invalid(row, "direction", "from 0 to 360 degrees")
-  Wind { speed: rounded, direction }
+  :measured(Wind { speed, direction })
 }
 
-fn parse_rain_row(row: NamedRow) -> Rain? {
-  amount = try parse_number(row, "mm")
+fn parse_rain_row(row: NamedRow) -> Entry<Rain> {
+  amount = parse_number(row, "mm") else return :blank
   if amount < 0.0 { fail invalid(row, "mm", "0 or more") }
-  if amount > 0.0 { :wet } else { :dry }
+  :measured(if amount > 0.0 { :wet } else { :dry })
 }
 
-fn parse_level(row: NamedRow) -> Level? {
-  decibels = try parse_number(row, "level")
-  level = round_level(decibels) else fail invalid(row, "level", "from -50 to 200 dB")
-  level
+fn parse_level(row: NamedRow) -> Entry<Level> {
+  number = parse_number(row, "level") else return :blank
+  logged = round_level(number) else fail invalid(row, "level", "from -50 to 200 dB")
+  level = Level.of(logged) else return :no_data
+  :measured(level)
 }
 
-fn round_speed(speed: F64) -> Speed? { Speed.of(try MetersPerSecond.from_float(speed, :half_up)) }
+fn round_speed(speed: F64) -> LoggedSpeed? {
+  LoggedSpeed.of(try MetersPerSecond.from_float(speed, :half_up))
+}
 
-fn round_level(level: F64) -> Level? { Level.of(try Decibels.from_float(level, :half_up)) }
+fn round_level(level: F64) -> LoggedLevel? {
+  LoggedLevel.of(try Decibels.from_float(level, :half_up))
+}
 
 // North may be written as 0 or as 360.
 fn round_direction(degrees: F64) -> Direction? { (try degrees.round().to_int(0, 360)) % 360 }
 
-// `parse_value` returns none for a blank cell, which leaves a gap in the series.
 fn parse_series<T: Copy + Owned>(
   text: Str,
   column: Str,
   optional: [Str],
-  parse_value: fn(NamedRow) -> T? fails BadLog,
+  parse_value: fn(NamedRow) -> Entry<T> fails BadLog,
 ) -> Series<T> {
-  var rows = List<Reading<T?>>()
+  var rows = List<Reading<Entry<T>>>()
   for_each_row(text, ["start", "end", column], optional, row => {
     (start, end) = (parse_time(row, "start"), parse_time(row, "end"))
     if end <= start { fail invalid(row, "end", "after the start") }
     rows.push(Reading { span: Span { start, end }, value: parse_value(row), line: row.line })
   })
 
-  series.without_blanks(rows) catch overlap {
+  series.from_entries(rows) catch overlap {
     fail BadLog { line: overlap.line, problem: "its time overlaps line {overlap.other_line}'s" }
   }
 }

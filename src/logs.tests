@@ -183,6 +183,12 @@ test "a log is refused if two rows share any time, and else has just its values"
   expect_only_what_was_logged(rows, parse_sound)
 }
 
+test "only the marks are counted as no data, and not the blanks" {
+  rows = [Row { start: 0, length: 1, cells: :no_data }, Row { start: 1, length: 1, cells: :blank }]
+  expect parse_wind(table_of(rows)).no_data_rows == 1
+  expect parse_sound(table_of(rows)).no_data_rows == 1
+}
+
 const other_names: List<Text> = ["flag", "Flag", " flag", "", " ", "speed 2", "°"]
 
 // A column that's put into a table, and what its cells hold.

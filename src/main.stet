@@ -14,20 +14,21 @@ import ./wind
 
 // Separates turbine noise from the background, by comparing sound during stops with sound nearby.
 data Options {
-  turbines: Turbines,  // every turbine that can be heard at the meter, as in T1,T2,T3
-  events: cli.File,  // CSV with the columns time, turbine and state
-  wind: cli.File,  // CSV with start, end, speed and perhaps direction
-  rain: cli.File,  // CSV with start, end and mm
-  sound: cli.File,  // CSV with start, end and level
-  pairs: Bool,  // print every pair as CSV, in place of the report
-  events_until: Moment?,  // how far the event log is complete, if not just to its latest event
-  trim_after: Wait = 2m,  // time left out after the turbines stop or start running
+  turbines: Turbines,      // every turbine that can be heard at the meter, as in T1,T2,T3
+  events: cli.File,        // CSV with the columns time, turbine and state
+  wind: cli.File,          // CSV with start, end, speed and perhaps direction
+  rain: cli.File,          // CSV with start, end and mm
+  sound: cli.File,         // CSV with start, end and level
+  pairs: Bool,             // print every pair as CSV, in place of the report
+  events_until: Moment?,   // how far the event log is complete, if not just to its latest event
+  trim_after: Wait = 2m,   // time left out after the turbines stop or start running
   trim_before: Wait = 1m,  // time left out before a turbine changes state
-  max_gap: Wait = 1h,  // most time between the readings of a pair
-  speed_tolerance: wind.Speed = 0.5,  // most difference in wind speed within a pair, in m/s
-  direction_tolerance: wind.Angle = 30,  // most difference in wind direction, in degrees
+  max_gap: Wait = 1h,      // most time between the readings of a pair
+  // most difference in wind speed within a pair, in m/s
+  speed_tolerance: wind.SpeedDifference = 0.5,
+  direction_tolerance: wind.Angle = 30,         // most difference in wind direction, in degrees
   min_difference: estimates.MinDifference = 3,  // least difference that can be separated, in dB
-  min_pairs: estimates.MinPairs = 3,  // fewest pairs for an estimate at one wind speed
+  min_pairs: estimates.MinPairs = 3,            // fewest pairs for an estimate at one wind speed
 } where turbine_names(turbines).all(name => not name.is_empty()), "--turbines has a blank name"
 
 Options is cli.Cli { turbines as "--turbines NAMES" }

@@ -97,10 +97,11 @@ test "a survey with no stops says so" with scenarios {
 test "the widest times and limits are handled" with scenarios {
   with_example(() => {
     always = "0000-01-01T00:00:00Z,9999-12-31T23:59:59Z"
-    write_file("wind", "start,end,speed\n{always},150\n")
+    write_file("wind", "start,end,speed\n{always},98.99\n")
     write_file("rain", "start,end,mm\n{always},0\n")
     write_file("events", example_events + "9999-12-31T23:59:59.999999Z,T1,stopped\n")
-    expect run("--max-gap 300000000h").stdout.contains("Stops (4 usable of 6)")
+    expect run("--max-gap 300000000h --speed-tolerance 150").stdout
+      .contains("Stops (4 usable of 6)")
     expect run("--trim-after 300000000h --trim-before 300000000h").stdout
       .contains("Stops (0 usable of 6)")
   })

@@ -52,6 +52,12 @@ fn cautions(survey: Survey) -> List<Text> {
     }
   }
 
+  for (log, count) in [("wind", survey.wind.no_data_rows), ("sound", survey.sound.no_data_rows)] {
+    if count > 0 {
+      lines.push("Caution: no data in {count.with_noun("row")} of the {log} log")
+    }
+  }
+
   lines
 }
 

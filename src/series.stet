@@ -4,7 +4,10 @@ import ./spans { Span }
 // `line` is where the reading is in its file.
 pub data Reading<T> { span: Span, value: T, line: Int }
 
-pub type Series<T> { pub readonly readings: List<Reading<T>> }
+// What a row of a log holds. `no_data` is a number that a logger writes in place of a measurement.
+pub type Entry<T> = measured(T) | blank | no_data
+
+pub type Series<T> { pub readonly readings: List<Reading<T>>, pub readonly no_data_rows: Int = 0 }
   claim is_in_order(@readings)
 
 pub data Overlap { line: Int, other_line: Int }
@@ -32,14 +35,14 @@ pub fn Series.new<T: Copy>(take readings: List<Reading<T>>) -> Series<T> {
 
 // Leaves a gap for each row with no value. Those may not overlap any other either, or one row would
 // say that a time was measured, and another that it wasn't.
-pub fn without_blanks<T: Copy>(take rows: List<Reading<T?>>) -> Series<T> {
+pub fn from_entries<T: Copy>(take rows: List<Reading<Entry<T>>>) -> Series<T> {
   all = Series.new(rows)
   Series {
-    readings: all.readings.filter_map(row => Reading {
-      span: row.span,
-      value: try row.value,
-      line: row.line,
+    readings: all.readings.filter_map(row => {
+      :measured(value) = row.value else return none
+      Reading { span: row.span, value, line: row.line }
     }),
+    no_data_rows: all.readings.count(row => row.value is :no_data),
   }
 }
 

@@ -7,8 +7,8 @@ import ./wind { Wind }
 
 pub type Decibels = Decimal(2)
 
-// The limits are beyond any outdoor sound, and inside markers such as -99 and 999.
-pub type Level = Decibels where -50 <= it <= 200
+// A meter that writes 0 or less means that it has no data. The top is beyond any outdoor sound.
+pub type Level = Decibels where 0 < it <= 200
 
 pub data Survey {
   turbines: Turbines,

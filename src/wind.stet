@@ -6,8 +6,10 @@ import ./spans { Span }
 
 pub type MetersPerSecond = Decimal(2)
 
-// The limit is above any gust on record, and below markers such as 999.
-pub type Speed = MetersPerSecond where 0 <= it <= 150
+// A logger that writes 99 or more means that it has no data.
+pub type Speed = MetersPerSecond where 0 <= it < 99
+
+pub type SpeedDifference = MetersPerSecond where 0 <= it <= 150
 
 // In degrees clockwise from north.
 pub type Direction = Int where 0 <= it < 360
@@ -18,7 +20,7 @@ pub type Angle = Int where 0 <= it <= 180
 pub data Wind { speed: Speed, direction: Direction? }
 
 // The largest differences at which two winds are similar.
-pub data Tolerance { speed: Speed, angle: Angle }
+pub data Tolerance { speed: SpeedDifference, angle: Angle }
 
 // The mean of the directions, as unit vectors, has to be this long. Otherwise they have largely
 // canceled out, and their mean describes no wind that blew.
