@@ -1,31 +1,7 @@
 # Notes
 
 ## Open questions for the owner
-SPEC.md is a short brief, so these were decided without asking.
-
-- **Which turbines are "nearby"?** The assessor names them. They aren't taken from the event log,
-  since a turbine that ran throughout may have no event there.
-- **How long is a logged state known?** Until that turbine's next event, and never past the end of
-  the event log. Two different states at one instant leave it unknown until its next event.
-  Any turbine's row extends the log, even one that isn't named. A state could expire instead.
-- **Does a gap in the rain log mean dry weather?** No. A gauge that logs only its tips needs rows
-  of 0 mm for the time between them.
-- **Does "no reading is used twice" cover wind and rain too?** It's taken to mean sound readings.
-  One ten-minute wind reading may describe ten one-minute sound readings. There's no limit, so one
-  wind row for a whole day makes all of that day's winds "similar".
-- **What are "similar", "nearby" and "too small"?** Within 0.5 m/s and 30 degrees, at most an hour
-  apart, and under 3 dB or lost in the scatter between pairs. Options change the four numbers.
-- **How are levels averaged?** As decibels, with every pair counting equally, however long its
-  readings are. A standard that asks for an energy mean would give somewhat higher levels. A
-  one-second reading may be paired with a ten-minute one.
-- **Is one stop enough for a level?** Yes, and so are three one-second pairs. Pairs are taken to be
-  independent, so traffic that happens to pause during the only stop is reported as the turbines.
-  A least number of stops, or of minutes, could be required.
-- **What if a last row is cut short inside its number?** It's read as it stands.
-- **What if the direction column is blank throughout?** Every row is a gap, so nothing is paired, though
-  the report says only that no directions were logged. It could pair by speed alone, as it does when
-  there's no such column.
-- **Should `--pairs` give the report's cautions?** It gives none. They could go to standard error.
+None.
 
 ## Rules that must always hold
 1. A reading counts as background only if every relevant turbine is known to have been stopped
@@ -41,8 +17,19 @@ SPEC.md is a short brief, so these were decided without asking.
 7. Time in which a turbine's own events show a missing restart or stop is never background or
    running.
 8. A "no data" value never affects a pair or a level, except as a gap does.
+9. No turbine level rests on fewer stops than `--min-stops`.
 
 ## Other rules
+- The assessor names the "nearby" turbines. They aren't taken from the event log, since a turbine that
+  ran throughout may have no event there.
+- A logged state doesn't expire with age. Two different states at one instant leave a turbine unknown
+  until its next event. Any turbine's row extends the event log, even one that isn't named.
+- A rain gauge that logs only its tips needs rows of 0 mm for the time between them.
+- Only sound readings can't be used twice. One wind or rain row may describe any number of them.
+- Levels are averaged as decibels, and not as energy. Every pair counts equally, however long its
+  readings are, and there's no least length for a reading or a stop.
+- `--min-stops` is compared with a row's Stops figure, which counts the listed stops that gave that row
+  a pair. It's checked after the number of pairs, and before the difference.
 - A stop is a period when all the named turbines were stopped. A turbine's stop that includes no such
   period is listed as unusable, joined with any others like it that it overlaps or touches.
 - A reading that's unusable for several reasons is counted under the first of: trimming, rain, no
@@ -60,7 +47,9 @@ SPEC.md is a short brief, so these were decided without asking.
   out blank rows, and are written like other counts, as in 1,200.
 - A row's direction isn't checked if its speed is blank or "no data".
 - A reading has no usable wind if its directions largely cancel out, which is when their mean as unit
-  vectors is shorter than 0.5. In a log with a direction column, a row with a blank one is a gap.
+  vectors is shorter than 0.5.
+- A direction column that's blank throughout is taken to be absent. If any of its cells is filled, even
+  in a row with no speed, a row with a blank one is a gap.
 - A reading's mean speed is rounded to 0.01 m/s, and its mean direction to a degree. A half goes up,
   or clockwise.
 - Speeds and levels are rounded to 0.01 as they're read, and directions to a degree. After that, a speed
@@ -69,4 +58,5 @@ SPEC.md is a short brief, so these were decided without asking.
 - A log with two columns of one name is refused only if that column is one that it reads.
 - A pair whose mean speed is halfway between two groups goes in the faster one.
 - Verdicts use unrounded means, so a difference that prints as 3.0 may still be under 3 dB.
+- With `--pairs`, the report's caution lines go to standard error, and the exit code is still 0.
 - Times are printed in UTC, and in the report to the second.
