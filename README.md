@@ -16,9 +16,9 @@ That prints [example/report.txt](example/report.txt), which includes:
 
     Turbine contribution by wind speed (levels in dB)
     m/s  Stops  Pairs  Running  Background  Difference  Turbines
-      5      1      6     37.3        30.6         6.7  36.3
-      7      1      6     41.1        35.0         6.1  39.8
-     10      1      4     44.3        42.0         2.2  inconclusive: difference under 3 dB
+      5      2     10     37.3        30.6         6.7  36.3
+      7      2     10     41.1        35.0         6.1  39.9
+     10      2      8     44.4        42.0         2.4  inconclusive: difference under 3 dB
 
 `--turbines` has to name every turbine that can be heard at the meter. Add `--pairs` to print the
 pairs as CSV instead, each with its lines in the sound log. `--help` lists all the options.

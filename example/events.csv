@@ -58,6 +58,42 @@ time,turbine,state
 2026-03-02T02:54:00Z,T1,running
 2026-03-02T02:54:00Z,T2,running
 2026-03-02T02:55:00Z,T3,running
-2026-03-02T03:40:00Z,T1,running
-2026-03-02T03:40:00Z,T2,running
-2026-03-02T03:40:00Z,T3,running
+2026-03-02T03:56:00Z,T1,slowing
+2026-03-02T03:57:00Z,T1,stopped
+2026-03-02T03:57:00Z,T2,slowing
+2026-03-02T03:57:00Z,T3,slowing
+2026-03-02T03:58:00Z,T2,stopped
+2026-03-02T03:58:00Z,T3,stopped
+2026-03-02T04:21:00Z,T1,starting
+2026-03-02T04:21:00Z,T2,starting
+2026-03-02T04:22:00Z,T3,starting
+2026-03-02T04:24:00Z,T1,running
+2026-03-02T04:24:00Z,T2,running
+2026-03-02T04:25:00Z,T3,running
+2026-03-02T05:16:00Z,T1,slowing
+2026-03-02T05:17:00Z,T1,stopped
+2026-03-02T05:17:00Z,T2,slowing
+2026-03-02T05:17:00Z,T3,slowing
+2026-03-02T05:18:00Z,T2,stopped
+2026-03-02T05:18:00Z,T3,stopped
+2026-03-02T05:41:00Z,T1,starting
+2026-03-02T05:41:00Z,T2,starting
+2026-03-02T05:42:00Z,T3,starting
+2026-03-02T05:44:00Z,T1,running
+2026-03-02T05:44:00Z,T2,running
+2026-03-02T05:45:00Z,T3,running
+2026-03-02T06:36:00Z,T1,slowing
+2026-03-02T06:37:00Z,T1,stopped
+2026-03-02T06:37:00Z,T2,slowing
+2026-03-02T06:37:00Z,T3,slowing
+2026-03-02T06:38:00Z,T2,stopped
+2026-03-02T06:38:00Z,T3,stopped
+2026-03-02T07:01:00Z,T1,starting
+2026-03-02T07:01:00Z,T2,starting
+2026-03-02T07:02:00Z,T3,starting
+2026-03-02T07:04:00Z,T1,running
+2026-03-02T07:04:00Z,T2,running
+2026-03-02T07:05:00Z,T3,running
+2026-03-02T07:30:00Z,T1,running
+2026-03-02T07:30:00Z,T2,running
+2026-03-02T07:30:00Z,T3,running

@@ -14,4 +14,11 @@ start,end,mm
 2026-03-02T02:00:00Z,2026-03-02T02:30:00Z,0
 2026-03-02T02:30:00Z,2026-03-02T03:00:00Z,0
 2026-03-02T03:00:00Z,2026-03-02T03:30:00Z,0
-2026-03-02T03:30:00Z,2026-03-02T03:40:00Z,0
+2026-03-02T03:30:00Z,2026-03-02T04:00:00Z,0
+2026-03-02T04:00:00Z,2026-03-02T04:30:00Z,0
+2026-03-02T04:30:00Z,2026-03-02T05:00:00Z,0
+2026-03-02T05:00:00Z,2026-03-02T05:30:00Z,0
+2026-03-02T05:30:00Z,2026-03-02T06:00:00Z,0
+2026-03-02T06:00:00Z,2026-03-02T06:30:00Z,0
+2026-03-02T06:30:00Z,2026-03-02T07:00:00Z,0
+2026-03-02T07:00:00Z,2026-03-02T07:30:00Z,0

@@ -1,14 +1,14 @@
-Turbines: T1, T2, T3, with states known until 2026-03-02 03:40:00 UTC
+Turbines: T1, T2, T3, with states known until 2026-03-02 07:30:00 UTC
 Trimmed: 2 min after each change of state, and 1 min before
 Pairs: dry, at most 60 min apart, with wind within 0.5 m/s and 30 degrees
 
 Turbine contribution by wind speed (levels in dB)
 m/s  Stops  Pairs  Running  Background  Difference  Turbines
-  5      1      6     37.3        30.6         6.7  36.3
-  7      1      6     41.1        35.0         6.1  39.8
- 10      1      4     44.3        42.0         2.2  inconclusive: difference under 3 dB
+  5      2     10     37.3        30.6         6.7  36.3
+  7      2     10     41.1        35.0         6.1  39.9
+ 10      2      8     44.4        42.0         2.4  inconclusive: difference under 3 dB
 
-Stops (3 usable of 5)
+Stops (6 usable of 8)
 No.  From (UTC)           To                   Outcome
   1  2026-03-01 20:38:00  2026-03-01 21:11:00  usable: 6 of 8 readings paired
                                                  2 trimmed as slowing or starting
@@ -22,3 +22,9 @@ No.  From (UTC)           To                   Outcome
   5  2026-03-02 02:18:00  2026-03-02 02:51:00  usable: 4 of 8 readings paired
                                                  2 trimmed as slowing or starting
                                                  2 with no running reading nearby in a similar wind
+  6  2026-03-02 03:58:00  2026-03-02 04:21:00  usable: 4 of 6 readings paired
+                                                 2 trimmed as slowing or starting
+  7  2026-03-02 05:18:00  2026-03-02 05:41:00  usable: 4 of 6 readings paired
+                                                 2 trimmed as slowing or starting
+  8  2026-03-02 06:38:00  2026-03-02 07:01:00  usable: 4 of 6 readings paired
+                                                 2 trimmed as slowing or starting

@@ -91,3 +91,49 @@ start,end,level
 2026-03-02T03:25:00Z,2026-03-02T03:30:00Z,44.4
 2026-03-02T03:30:00Z,2026-03-02T03:35:00Z,44.7
 2026-03-02T03:35:00Z,2026-03-02T03:40:00Z,44.0
+2026-03-02T03:40:00Z,2026-03-02T03:45:00Z,44.2
+2026-03-02T03:45:00Z,2026-03-02T03:50:00Z,44.6
+2026-03-02T03:50:00Z,2026-03-02T03:55:00Z,44.4
+2026-03-02T03:55:00Z,2026-03-02T04:00:00Z,43.2
+2026-03-02T04:00:00Z,2026-03-02T04:05:00Z,41.9
+2026-03-02T04:05:00Z,2026-03-02T04:10:00Z,41.8
+2026-03-02T04:10:00Z,2026-03-02T04:15:00Z,41.9
+2026-03-02T04:15:00Z,2026-03-02T04:20:00Z,42.3
+2026-03-02T04:20:00Z,2026-03-02T04:25:00Z,42.8
+2026-03-02T04:25:00Z,2026-03-02T04:30:00Z,44.1
+2026-03-02T04:30:00Z,2026-03-02T04:35:00Z,44.4
+2026-03-02T04:35:00Z,2026-03-02T04:40:00Z,44.5
+2026-03-02T04:40:00Z,2026-03-02T04:45:00Z,43.4
+2026-03-02T04:45:00Z,2026-03-02T04:50:00Z,43.1
+2026-03-02T04:50:00Z,2026-03-02T04:55:00Z,42.1
+2026-03-02T04:55:00Z,2026-03-02T05:00:00Z,42.2
+2026-03-02T05:00:00Z,2026-03-02T05:05:00Z,40.8
+2026-03-02T05:05:00Z,2026-03-02T05:10:00Z,41.2
+2026-03-02T05:10:00Z,2026-03-02T05:15:00Z,41.2
+2026-03-02T05:15:00Z,2026-03-02T05:20:00Z,38.4
+2026-03-02T05:20:00Z,2026-03-02T05:25:00Z,34.8
+2026-03-02T05:25:00Z,2026-03-02T05:30:00Z,34.7
+2026-03-02T05:30:00Z,2026-03-02T05:35:00Z,35.0
+2026-03-02T05:35:00Z,2026-03-02T05:40:00Z,35.1
+2026-03-02T05:40:00Z,2026-03-02T05:45:00Z,38.0
+2026-03-02T05:45:00Z,2026-03-02T05:50:00Z,41.0
+2026-03-02T05:50:00Z,2026-03-02T05:55:00Z,40.8
+2026-03-02T05:55:00Z,2026-03-02T06:00:00Z,41.4
+2026-03-02T06:00:00Z,2026-03-02T06:05:00Z,39.4
+2026-03-02T06:05:00Z,2026-03-02T06:10:00Z,39.7
+2026-03-02T06:10:00Z,2026-03-02T06:15:00Z,38.4
+2026-03-02T06:15:00Z,2026-03-02T06:20:00Z,38.2
+2026-03-02T06:20:00Z,2026-03-02T06:25:00Z,37.4
+2026-03-02T06:25:00Z,2026-03-02T06:30:00Z,37.5
+2026-03-02T06:30:00Z,2026-03-02T06:35:00Z,37.2
+2026-03-02T06:35:00Z,2026-03-02T06:40:00Z,34.0
+2026-03-02T06:40:00Z,2026-03-02T06:45:00Z,30.6
+2026-03-02T06:45:00Z,2026-03-02T06:50:00Z,30.9
+2026-03-02T06:50:00Z,2026-03-02T06:55:00Z,30.4
+2026-03-02T06:55:00Z,2026-03-02T07:00:00Z,30.4
+2026-03-02T07:00:00Z,2026-03-02T07:05:00Z,33.6
+2026-03-02T07:05:00Z,2026-03-02T07:10:00Z,36.9
+2026-03-02T07:10:00Z,2026-03-02T07:15:00Z,37.0
+2026-03-02T07:15:00Z,2026-03-02T07:20:00Z,37.3
+2026-03-02T07:20:00Z,2026-03-02T07:25:00Z,37.7
+2026-03-02T07:25:00Z,2026-03-02T07:30:00Z,37.7

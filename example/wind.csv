@@ -45,3 +45,26 @@ start,end,speed,direction
 2026-03-02T03:10:00Z,2026-03-02T03:20:00Z,9.9,244
 2026-03-02T03:20:00Z,2026-03-02T03:30:00Z,10.1,237
 2026-03-02T03:30:00Z,2026-03-02T03:40:00Z,10.1,241
+2026-03-02T03:40:00Z,2026-03-02T03:50:00Z,9.9,236
+2026-03-02T03:50:00Z,2026-03-02T04:00:00Z,9.9,247
+2026-03-02T04:00:00Z,2026-03-02T04:10:00Z,10.1,234
+2026-03-02T04:10:00Z,2026-03-02T04:20:00Z,10.0,247
+2026-03-02T04:20:00Z,2026-03-02T04:30:00Z,9.9,239
+2026-03-02T04:30:00Z,2026-03-02T04:40:00Z,9.9,247
+2026-03-02T04:40:00Z,2026-03-02T04:50:00Z,8.9,247
+2026-03-02T04:50:00Z,2026-03-02T05:00:00Z,7.8,236
+2026-03-02T05:00:00Z,2026-03-02T05:10:00Z,6.9,236
+2026-03-02T05:10:00Z,2026-03-02T05:20:00Z,7.1,248
+2026-03-02T05:20:00Z,2026-03-02T05:30:00Z,7.0,232
+2026-03-02T05:30:00Z,2026-03-02T05:40:00Z,7.1,234
+2026-03-02T05:40:00Z,2026-03-02T05:50:00Z,6.9,233
+2026-03-02T05:50:00Z,2026-03-02T06:00:00Z,6.9,232
+2026-03-02T06:00:00Z,2026-03-02T06:10:00Z,6.3,240
+2026-03-02T06:10:00Z,2026-03-02T06:20:00Z,5.6,244
+2026-03-02T06:20:00Z,2026-03-02T06:30:00Z,5.1,245
+2026-03-02T06:30:00Z,2026-03-02T06:40:00Z,5.0,246
+2026-03-02T06:40:00Z,2026-03-02T06:50:00Z,5.2,236
+2026-03-02T06:50:00Z,2026-03-02T07:00:00Z,5.2,235
+2026-03-02T07:00:00Z,2026-03-02T07:10:00Z,4.8,247
+2026-03-02T07:10:00Z,2026-03-02T07:20:00Z,4.9,245
+2026-03-02T07:20:00Z,2026-03-02T07:30:00Z,5.1,241

@@ -36,7 +36,7 @@ test "the example's report" with scenarios {
 test "--pairs traces each pair to its lines in the sound log" with scenarios {
   with_example(() => {
     rows = csv.rows(run("--pairs").stdout, ',')
-    expect rows.size == 1 + 16
+    expect rows.size == 1 + 28
     expect rows[0].first_items(4) == ["stop", "speed_bin", "background_line", "background_start"]
     expect rows[1].join(",")
       == "1,5,10,2026-03-01T20:40:00Z,2026-03-01T20:45:00Z,30.40,5.20,239,"
@@ -62,7 +62,7 @@ test "each option changes the assessment" with scenarios {
     expect not run("--speed-tolerance 3").stdout.contains("in a similar wind")
     expect run("--direction-tolerance 0").stdout.contains("6 with no running reading nearby in a")
     expect run("--min-difference 6.5").stdout.contains("6.1  inconclusive: difference under 6.5 dB")
-    expect run("--min-pairs 7").stdout.contains("6.7  inconclusive: fewer than 7 pairs")
+    expect run("--min-pairs 11").stdout.contains("6.7  inconclusive: fewer than 11 pairs")
     expect run("--events-until 2026-03-01T21:00:00Z").stdout
       .contains("the end of the log  usable: 3 of 5 readings paired")
   })
@@ -74,7 +74,7 @@ test "the report says what it left out or couldn't check" with scenarios {
     write_file("wind", example_wind.replace("direction", "bearing"))
     printed = run_command("{files} --turbines T1,T2 --trim-after 90s").stdout
     expect printed.lines().first_items(5) == [
-      "Turbines: T1, T2, with states known until 2026-03-02 03:40:00 UTC",
+      "Turbines: T1, T2, with states known until 2026-03-02 07:30:00 UTC",
       "Trimmed: 90 s after each change of state, and 1 min before",
       "Pairs: dry, at most 60 min apart, with wind within 0.5 m/s (no directions were logged)",
       "Caution: in the event log, but taken to be out of earshot: T3",
@@ -101,9 +101,9 @@ test "the widest times and limits are handled" with scenarios {
     write_file("rain", "start,end,mm\n{always},0\n")
     write_file("events", example_events + "9999-12-31T23:59:59.999999Z,T1,stopped\n")
     expect run("--max-gap 300000000h --speed-tolerance 150").stdout
-      .contains("Stops (4 usable of 6)")
+      .contains("Stops (7 usable of 9)")
     expect run("--trim-after 300000000h --trim-before 300000000h").stdout
-      .contains("Stops (0 usable of 6)")
+      .contains("Stops (0 usable of 9)")
   })
 }
 
@@ -116,7 +116,7 @@ test "a mistake in a log exits with 1, and says where" with scenarios {
 
     write_file("sound", example_sound + "2026-03-01T20:01:00Z,2026-03-01T20:02:00Z,40\n")
     expect run()
-      == CommandResult { exit_code: 1, stderr: "quiet: sound:94: its time overlaps line 2's\n" }
+      == CommandResult { exit_code: 1, stderr: "quiet: sound:140: its time overlaps line 2's\n" }
   })
 }
 
