@@ -63,8 +63,9 @@ Times need a zone, as in `2026-03-01T22:00:00Z` or `2026-03-01 23:00:00+01:00`.
    (`--direction-tolerance`). The earlier one wins a tie.
 4. Pairs are grouped by their mean wind speed, to the nearest m/s. The turbines' level is
    10 log₁₀(10^(R/10) − 10^(B/10)), where R and B are the group's mean running and background levels.
-5. A group is inconclusive if it has fewer than 3 pairs (`--min-pairs`), if R − B is under 3 dB
-   (`--min-difference`), or if R − B is no more than twice its standard error.
+5. A group is inconclusive if it has fewer than 3 pairs (`--min-pairs`), if they're from fewer than
+   2 stops (`--min-stops`), if R − B is under 3 dB (`--min-difference`), or if R − B is no more than
+   twice its standard error.
 
 ## What's proved, and what's tested
 
@@ -89,8 +90,9 @@ Proved, for any logs once they've been read, of the results that are handed on t
 - **Leftovers.** Two sound readings that could be a pair are never both left over, though choosing
   other partners might give more pairs. This rule and the last take the program's word for a mean
   direction, and for whether it's steady enough.
-- **Groups.** Each pair is in exactly one group, the one nearest to its mean wind speed.
-- **Verdicts.** A group gets a level if, and only if, it passes all three checks of step 5. Otherwise
+- **Groups.** Each pair is in exactly one group, the one nearest to its mean wind speed. A group's
+  count of stops is how many of the listed stops have one of its background readings.
+- **Verdicts.** A group gets a level if, and only if, it passes all four checks of step 5. Otherwise
   its reason is the first check that it fails. A group never gets a level if just one of its pairs,
   or none, was louder with the turbines running.
 - **Stops.** They're in order and don't overlap. Every still period is listed as a stop. Each

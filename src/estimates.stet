@@ -2,6 +2,7 @@
 part proofs/estimates
 
 import ./pairing { Pair }
+import ./stops { Stop }
 import ./surveys { Decibels }
 
 pub type MinDifference = Decibels where 0 < it <= 100
@@ -9,15 +10,18 @@ pub type MinDifference = Decibels where 0 < it <= 100
 // It takes two pairs to see any scatter.
 pub type MinPairs = Int where it >= 2
 
-// What it takes to separate the turbines from the background.
-pub data Criteria { min_difference: MinDifference, min_pairs: MinPairs }
+pub type MinStops = Int where it >= 1
 
-pub type Doubt = too_few_pairs | small_difference | scattered
+// What it takes to separate the turbines from the background.
+pub data Criteria { min_difference: MinDifference, min_pairs: MinPairs, min_stops: MinStops }
+
+pub type Doubt = too_few_pairs | too_few_stops | small_difference | scattered
 
 pub type Verdict = separated(decibels: F64) | inconclusive(Doubt)
 
-// The pairs whose wind speed is nearest to a whole number of meters per second.
-pub data Bin { speed: Int, pairs: List<Pair> }
+// The pairs whose wind speed is nearest to a whole number of meters per second, and how many
+// stops they're from.
+pub data Bin { speed: Int, pairs: List<Pair>, stop_count: Int }
 
 // The mean of the pair's two wind speeds rounds to this many meters per second. A half rounds up.
 spec fn is_nearest(speed: Int, pair: Pair) -> Bool {
@@ -33,7 +37,9 @@ pub fn bin_speed(pair: Pair) -> Int {
 }
 
 // Returns the bins that have pairs, slowest first.
-pub fn bins(pairs: [Pair]) -> List<Bin> {
+pub fn bins(pairs: [Pair], all_stops: [Stop]) -> List<Bin> {
+  proved require stops.are_in_order(all_stops)
+
   // Each bin has just the pairs at its speed, in their order. No two have the same speed.
   claim every bin in result {
     bin.pairs.size > 0 and bin.pairs == pairs.filter(pair => is_nearest(bin.speed, pair))
@@ -54,8 +60,15 @@ pub fn bins(pairs: [Pair]) -> List<Bin> {
     }
   }
 
+  claim every bin in result {
+    bin.stop_count == all_stops.count(stop => stops.has_pair(stop, bin.pairs))
+  }
+
   speeds = Set.of(pairs.map(pair => bin_speed(pair))).keys().sorted()
-  speeds.map(speed => Bin { speed, pairs: pairs.filter(pair => bin_speed(pair) == speed) })
+  speeds.map(speed => {
+    at_speed = pairs.filter(pair => bin_speed(pair) == speed)
+    Bin { speed, pairs: at_speed, stop_count: stops.count_with_pairs(all_stops, at_speed) }
+  })
 }
 
 // Levels are averaged as decibels and not as energy, so that one passing tractor doesn't take over.
@@ -72,6 +85,7 @@ fn difference(pair: Pair) -> Decibels { pair.running.reading.value - pair.backgr
 pub fn Bin.verdict(self, criteria: Criteria) -> Verdict {
   claim if result is :separated(_) {
     @pairs.size >= criteria.min_pairs
+      and @stop_count >= criteria.min_stops
       and excess(@pairs) >= criteria.min_difference.units * @pairs.size
       and not is_within_scatter(@pairs)
   }
@@ -86,6 +100,8 @@ pub fn Bin.verdict(self, criteria: Criteria) -> Verdict {
 
   // No reason is given unless it's true, so a group that passes every check gets a level.
   claim (result is :inconclusive(:too_few_pairs)) == (@pairs.size < criteria.min_pairs)
+  claim (result is :inconclusive(:too_few_stops))
+    == (@pairs.size >= criteria.min_pairs and @stop_count < criteria.min_stops)
   claim if result is :inconclusive(:small_difference) {
     excess(@pairs) < criteria.min_difference.units * @pairs.size
   }
@@ -96,6 +112,7 @@ pub fn Bin.verdict(self, criteria: Criteria) -> Verdict {
 
   proof lone_rise_is_within_scatter(@pairs)
   if @pairs.size < criteria.min_pairs { return :inconclusive(:too_few_pairs) }
+  if @stop_count < criteria.min_stops { return :inconclusive(:too_few_stops) }
   if @pairs.sum(pair => difference(pair).units) < criteria.min_difference.units * @pairs.size {
     return :inconclusive(:small_difference)
   }

@@ -3,7 +3,7 @@ import ./series { Reading }
 import ./surveys { Level, Sample }
 import ./wind { Speed, Wind }
 
-const criteria = Criteria { min_difference: 3, min_pairs: 3 }
+const criteria = Criteria { min_difference: 3, min_pairs: 3, min_stops: 2 }
 
 fn sample(level: Level, speed: Speed) -> Sample {
   Sample {
@@ -13,12 +13,12 @@ fn sample(level: Level, speed: Speed) -> Sample {
 }
 
 // Each row has a running level and a background level.
-fn bin_of(levels: [(Level, Level)]) -> Bin {
+fn bin_of(levels: [(Level, Level)], stop_count: Int = 2) -> Bin {
   pairs = levels.map(((running, background)) => {
     Pair { running: sample(running, 6), background: sample(background, 6) }
   })
 
-  Bin { speed: 6, pairs }
+  Bin { speed: 6, pairs, stop_count }
 }
 
 fn turbine_level(levels: [(Level, Level)]) -> Text? {
@@ -45,6 +45,12 @@ test "too few pairs are inconclusive, however large the difference" {
   expect bin_of([(60, 30), (60, 30)]).verdict(criteria) == :inconclusive(:too_few_pairs)
 }
 
+test "too few stops are inconclusive, after the pairs are counted and before the difference" {
+  levels = List.filled<(Level, Level)>(3, (60, each<Level>(30, 60)))
+  expect bin_of(levels, stop_count: 1).verdict(criteria) == :inconclusive(:too_few_stops)
+  expect bin_of(levels[..2], stop_count: 1).verdict(criteria) == :inconclusive(:too_few_pairs)
+}
+
 test "one loud reading isn't taken for the turbines" {
   expect bin_of([(40, 40), (40, 40), (40, 40), (75, 40)]).verdict(criteria)
     == :inconclusive(:scattered)
@@ -60,5 +66,7 @@ test "the difference has to be more than twice its standard error" {
 test "pairs are binned by the nearest whole speed" {
   speeds: List<(Speed, Speed)> = [(8, 8), (5.4, 5.6), (5.4, 5.59), (6.49, 6.49), (0, 0.2)]
   pairs = speeds.map(((a, b)) => Pair { running: sample(45, a), background: sample(38, b) })
-  expect bins(pairs).map(bin => (bin.speed, bin.pairs.size)) == [(0, 1), (5, 1), (6, 2), (8, 1)]
+  stop = Stop { span: minutes(0, 1), outcome: :measured(stops.Tally { paired: pairs.size }) }
+  expect bins(pairs, [stop]).map(bin => (bin.speed, bin.pairs.size))
+    == [(0, 1), (5, 1), (6, 2), (8, 1)]
 }

@@ -29,6 +29,7 @@ data Options {
   direction_tolerance: wind.Angle = 30,         // most difference in wind direction, in degrees
   min_difference: estimates.MinDifference = 3,  // least difference that can be separated, in dB
   min_pairs: estimates.MinPairs = 3,            // fewest pairs for an estimate at one wind speed
+  min_stops: estimates.MinStops = 2,            // fewest stops that those pairs may come from
 } where turbine_names(turbines).all(name => not name.is_empty()), "--turbines has a blank name"
 
 Options is cli.Cli { turbines as "--turbines NAMES" }
@@ -50,7 +51,7 @@ fn Options.limits(self) -> Limits {
 }
 
 fn Options.criteria(self) -> Criteria {
-  Criteria { min_difference: @min_difference, min_pairs: @min_pairs }
+  Criteria { min_difference: @min_difference, min_pairs: @min_pairs, min_stops: @min_stops }
 }
 
 fn read_log<T: Owned>(file: cli.File, parse: fn(Str) -> T fails BadLog) -> T {

@@ -63,6 +63,7 @@ test "each option changes the assessment" with scenarios {
     expect run("--direction-tolerance 0").stdout.contains("6 with no running reading nearby in a")
     expect run("--min-difference 6.5").stdout.contains("6.1  inconclusive: difference under 6.5 dB")
     expect run("--min-pairs 11").stdout.contains("6.7  inconclusive: fewer than 11 pairs")
+    expect run("--min-stops 3").stdout.contains("6.7  inconclusive: fewer than 3 stops")
     expect run("--events-until 2026-03-01T21:00:00Z").stdout
       .contains("the end of the log  usable: 3 of 5 readings paired")
   })
@@ -127,6 +128,7 @@ test "a missing file or a bad option exits with 2" with scenarios {
     expect run_command(files).exit_code == 2
     for options in [
       "--turbines T1,", "--sound sound", "--max-gap=-1m", "--min-difference 0", "--min-pairs 1",
+      "--min-stops 0",
     ] {
       expect run(options).exit_code == 2
     }

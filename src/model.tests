@@ -54,6 +54,7 @@ pub fn random_world(seed: u32) -> World {
     criteria: Criteria {
       min_difference: Decibels.units(50 * rng.between(1, 8)),
       min_pairs: rng.between(2, 4),
+      min_stops: [1, 1, 2, 3][rng.below(4)],
     },
   }
 
@@ -285,11 +286,17 @@ pub fn World.pairs(self) -> List<(Fit, Fit)> {
   })
 }
 
-// The pairs at one wind speed, and their mean levels.
-pub data Group { speed: Int, pairs: List<(Fit, Fit)>, background: F64, running: F64 }
+// The pairs at one wind speed, how many stops they're from, and their mean levels.
+pub data Group {
+  speed: Int,
+  pairs: List<(Fit, Fit)>,
+  stop_count: Int,
+  background: F64,
+  running: F64,
+}
 
 pub fn World.groups(self) -> List<Group> {
-  all_pairs = @pairs()
+  (all_pairs, still) = (@pairs(), @still_periods())
   var groups = List<Group>()
   for speed in 0..=150 {
     pairs = all_pairs.filter(((a, b)) => {
@@ -299,7 +306,8 @@ pub fn World.groups(self) -> List<Group> {
     if pairs.is_empty() { continue }
     background = average(pairs.map(pair => F64(pair.0.level)))
     running = average(pairs.map(pair => F64(pair.1.level)))
-    groups.push(Group { speed, pairs, background, running })
+    stop_count = still.count(((start, end)) => pairs.any(pair => start <= pair.0.start < end))
+    groups.push(Group { speed, pairs, stop_count, background, running })
   }
 
   groups
@@ -309,6 +317,7 @@ fn average(numbers: [F64]) -> F64 { numbers.sum() / F64(numbers.size) }
 
 pub fn Group.verdict(self, criteria: Criteria) -> Verdict {
   if @pairs.size < criteria.min_pairs { return :inconclusive(:too_few_pairs) }
+  if @stop_count < criteria.min_stops { return :inconclusive(:too_few_stops) }
   rise = @running - @background
   if rise < F64(criteria.min_difference) - tie { return :inconclusive(:small_difference) }
 
@@ -421,11 +430,13 @@ test "the pairs and the stops are the model's" (seed: u32) {
 test "the groups, their mean levels and their verdicts are the model's" (seed: u32) {
   world = random_world(seed)
   groups = world.groups()
-  bins = estimates.bins(pairing.find_pairs(world.survey(), world.limits()))
+  pairs = pairing.find_pairs(world.survey(), world.limits())
+  bins = estimates.bins(pairs, stops.find_stops(world.survey(), pairs, world.limits()))
   expect bins.map(bin => bin.speed) == groups.map(group => group.speed)
   for at, bin in bins {
     group = groups[at]
     expect bin.pairs.map(pair => (fit_of(pair.background), fit_of(pair.running))) == group.pairs
+    expect bin.stop_count == group.stop_count
     expect (bin.background_level() - group.background).abs() <= tie
     expect (bin.running_level() - group.running).abs() <= tie
     match (bin.verdict(world.criteria), group.verdict(world.criteria)) {
@@ -539,7 +550,7 @@ test "the random surveys reach every verdict" {
     }
   }
 
-  expect counts.size == 4 and counts.all((_, count) => count >= 3)
+  expect counts.size == 5 and counts.all((_, count) => count >= 3)
 }
 
 test "the random surveys reach every kind of partial stop" {

@@ -60,6 +60,7 @@ fn printed(world: World, extra_option: Str = "") -> Text {
     "--trim-after {world.trim_after}m --trim-before {world.trim_before}m",
     "--speed-tolerance {world.tolerance.speed} --direction-tolerance {world.tolerance.angle}",
     "--min-difference {world.criteria.min_difference} --min-pairs {world.criteria.min_pairs}",
+    "--min-stops {world.criteria.min_stops}",
     extra_option,
   ]
 
@@ -150,6 +151,8 @@ fn expect_row(row: Str, group: Group, criteria: Criteria, all_stops: [(Int, Int,
     :separated(level) => expect is_rounded(last, level)
     :inconclusive(:too_few_pairs) =>
       expect last == "inconclusive: fewer than {criteria.min_pairs} pairs"
+    :inconclusive(:too_few_stops) =>
+      expect last == "inconclusive: fewer than {criteria.min_stops} stops"
     :inconclusive(:small_difference) =>
       expect last == "inconclusive: difference under {F64(criteria.min_difference)} dB"
     :inconclusive(:scattered) => expect last == "inconclusive: difference lost in the scatter"

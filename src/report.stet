@@ -62,6 +62,8 @@ fn cautions(survey: Survey) -> List<Text> {
 }
 
 pub fn contribution(pairs: [Pair], all_stops: [Stop], criteria: Criteria) -> Text {
+  proved require stops.are_in_order(all_stops)
+
   title = "Turbine contribution by wind speed (levels in dB)\n"
   if pairs.is_empty() {
     return "{title}Nothing can be estimated, since no readings were paired.\n"
@@ -71,11 +73,10 @@ pub fn contribution(pairs: [Pair], all_stops: [Stop], criteria: Criteria) -> Tex
     ["m/s", "Stops", "Pairs", "Running", "Background", "Difference", "Turbines"],
   ]
 
-  for bin in estimates.bins(pairs) {
-    stop_numbers = Set.of(bin.pairs.map(pair => stops.stop_number(all_stops, pair)))
+  for bin in estimates.bins(pairs, all_stops) {
     rows.push([
       "{bin.speed}",
-      "{stop_numbers.size}",
+      "{bin.stop_count}",
       bin.pairs.size.with_commas(),
       tenths(bin.running_level()),
       tenths(bin.background_level()),
@@ -97,6 +98,7 @@ fn turbine_level(bin: Bin, criteria: Criteria) -> Text {
 fn describe_doubt(doubt: Doubt, criteria: Criteria) -> Text {
   match doubt {
     :too_few_pairs => "fewer than {criteria.min_pairs} pairs"
+    :too_few_stops => "fewer than {criteria.min_stops} stops"
     :small_difference =>
       "difference under {criteria.min_difference.text().without_trailing_zeros()} dB"
     :scattered => "difference lost in the scatter"

@@ -82,12 +82,17 @@ spec fn is_paired(pairs: [Pair], reading: Reading<Level>) -> Bool {
   any pair in pairs { pair.background.reading == reading }
 }
 
+// Each stop ends before any later one starts.
+pub spec fn are_in_order(stops: [Stop]) -> Bool {
+  every j in 0..stops.size {
+    every i in 0..j { stops[i].span.end <= stops[j].span.start }
+  }
+}
+
 // Returns the stops in order. They don't overlap.
 pub fn find_stops(survey: Survey, pairs: [Pair], limits: Limits) -> List<Stop> {
   proved require every pair in pairs { survey.sound.readings.has(pair.background.reading) }
-  claim every j in 0..result.size {
-    every i in 0..j { result[i].span.end <= result[j].span.start }
-  }
+  claim are_in_order(result)
 
   // The complete stops are just the time when every turbine is known to be stopped.
   claim every span: Span {
@@ -144,6 +149,26 @@ pub fn stop_number(stops: [Stop], pair: Pair) -> Int {
   (from, to) = spans.find_overlapping(stops, pair.background.reading.span, stop => stop.span)
   if to != from + 1 { panic("a background reading is inside exactly one stop") }
   from + 1
+}
+
+// One of the pairs has its background reading during the stop.
+pub spec fn has_pair(stop: Stop, pairs: [Pair]) -> Bool {
+  any pair in pairs { stop.span.overlaps(pair.background.reading.span) }
+}
+
+// Returns how many different stops the pairs are from.
+pub fn count_with_pairs(stops: [Stop], pairs: [Pair]) -> Int {
+  proved require are_in_order(stops)
+  claim result == stops.count(stop => has_pair(stop, pairs))
+
+  var is_used = List.filled(stops.size, false)
+  for at, pair in pairs {
+    invariant every i in 0..stops.size { is_used[i] == has_pair(stops[i], pairs[..at]) }
+
+    is_used[stop_number(stops, pair) - 1] = true
+  }
+
+  is_used.count(used => used)
 }
 
 type History { turbine: Text, stopped: List<Span>, running: List<Span> }

@@ -106,3 +106,109 @@ test "a meter that drops out during the stops doesn't give silent turbines a lev
         """)
   })
 }
+
+test "one stop gives a level if that's allowed, up to the last repeat of its state" with scenarios {
+  events: List<(Int, Text, State)> = [
+    (0, "T1", :running),
+    (27, "T1", :slowing),
+    (28, "T1", :stopped),
+    (46, "T1", :stopped),
+    (77, "T1", :slowing),
+    (78, "T1", :stopped),
+    (96, "T1", :starting),
+    (98, "T1", :running),
+    (0, "T2", :running),
+    (27, "T2", :slowing),
+    (28, "T2", :stopped),
+    (46, "T2", :starting),
+    (48, "T2", :running),
+    (96, "T2", :starting),
+    (98, "T2", :running),
+  ]
+
+  scenarios.run(main.main, autostart: false, () => {
+    options = "--turbines T1,T2 --min-stops 1"
+    expect assess(120, events, steady_wind, quiet_in_stops, options) == report("""
+      Turbines: T1, T2, with states known until 2026-03-01 02:00:00 UTC
+      Trimmed: 2 min after each change of state, and 1 min before
+      Pairs: dry, at most 60 min apart, with wind within 0.5 m/s and 30 degrees
+      Caution: T1 is unknown between stopped at 2026-03-01 00:46:00 and slowing at 2026-03-01 01:17:00
+      Caution: T2 is unknown between running at 2026-03-01 00:48:00 and starting at 2026-03-01 01:36:00
+
+      Turbine contribution by wind speed (levels in dB)
+      m/s  Stops  Pairs  Running  Background  Difference  Turbines
+        6      1      3     40.0        33.0         7.0  39.0
+
+      Stops (1 usable of 2)
+      No.  From (UTC)           To                   Outcome
+        1  2026-03-01 00:28:00  2026-03-01 00:46:00  usable: 3 of 5 readings paired
+                                                       2 trimmed as slowing or starting
+        2  2026-03-01 01:18:00  2026-03-01 01:36:00  unusable: the turbines weren't all stopped at once
+                                                       T2 not known to have stopped
+      """)
+  })
+}
+
+test "stops are counted at each wind speed, and after the pairs" with scenarios {
+  scenarios.run(main.main, autostart: false, () => {
+    expect assess(
+      120,
+      stopping([(28, 46), (78, 91)]),
+      at => if at < 60 { "6.0,240" } else { "8.0,240" },
+      at => if at == 90 { "40.0" } else { quiet_in_stops(at) },
+    )
+      == report("""
+        Turbines: T1, with states known until 2026-03-01 02:00:00 UTC
+        Trimmed: 2 min after each change of state, and 1 min before
+        Pairs: dry, at most 60 min apart, with wind within 0.5 m/s and 30 degrees
+
+        Turbine contribution by wind speed (levels in dB)
+        m/s  Stops  Pairs  Running  Background  Difference  Turbines
+          6      1      3     40.0        33.0         7.0  inconclusive: fewer than 2 stops
+          8      1      2     40.0        33.0         7.0  inconclusive: fewer than 3 pairs
+
+        Stops (2 usable of 2)
+        No.  From (UTC)           To                   Outcome
+          1  2026-03-01 00:28:00  2026-03-01 00:46:00  usable: 3 of 5 readings paired
+                                                         2 trimmed as slowing or starting
+          2  2026-03-01 01:18:00  2026-03-01 01:31:00  usable: 2 of 4 readings paired
+                                                         2 trimmed as slowing or starting
+        """)
+  })
+}
+
+test "stops are counted before the difference is judged" with scenarios {
+  scenarios.run(main.main, autostart: false, () => {
+    expect assess(
+      120,
+      stopping([(28, 46), (78, 96)]),
+      steady_wind,
+      at => if quiet_in_stops(at) == "33.0" { "39.0" } else { "40.0" },
+      "--turbines T1 --min-stops 3",
+    )
+      == report("""
+        Turbines: T1, with states known until 2026-03-01 02:00:00 UTC
+        Trimmed: 2 min after each change of state, and 1 min before
+        Pairs: dry, at most 60 min apart, with wind within 0.5 m/s and 30 degrees
+
+        Turbine contribution by wind speed (levels in dB)
+        m/s  Stops  Pairs  Running  Background  Difference  Turbines
+          6      2      6     40.0        39.0         1.0  inconclusive: fewer than 3 stops
+
+        Stops (2 usable of 2)
+        No.  From (UTC)           To                   Outcome
+          1  2026-03-01 00:28:00  2026-03-01 00:46:00  usable: 3 of 5 readings paired
+                                                         2 trimmed as slowing or starting
+          2  2026-03-01 01:18:00  2026-03-01 01:36:00  usable: 3 of 5 readings paired
+                                                         2 trimmed as slowing or starting
+        """)
+  })
+}
+
+test "--min-stops has to be at least 1" with scenarios {
+  scenarios.run(main.main, autostart: false, () => {
+    options = "--turbines T1 --min-stops 0"
+    result = assess(60, stopping([(28, 36)]), steady_wind, quiet_in_stops, options)
+    expect result.exit_code == 2 and result.stdout == "" and result.stderr.contains("--min-stops")
+  })
+}
