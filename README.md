@@ -49,6 +49,7 @@ Times need a zone, as in `2026-03-01T22:00:00Z` or `2026-03-01 23:00:00+01:00`.
   log is complete.
 - In the other logs, a missing row or a blank value is a gap. A gap in the rain log isn't dry
   weather. Rows that overlap in time are refused, even if one is blank.
+- A `direction` column that's blank throughout is ignored, and pairs go by speed alone.
 - A level from -50 to 0 dB, or a speed from 99 to 150 m/s, is a logger's mark for "no data". It acts
   just like a blank value, and a caution counts such rows. Both are rounded to 0.01 first.
 

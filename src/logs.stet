@@ -27,13 +27,28 @@ pub fn parse_events(text: Str, until: Moment?) -> EventLog {
   EventLog { events, end: until else (latest + 1us) }
 }
 
+// A blank direction is a gap only if some other row has one, since a mast may have no vane.
 pub fn parse_wind(text: Str) -> Series<Wind> {
-  parse_series(text, "speed", ["direction"], parse_wind_row)
+  var has_vane = false
+  var rows = parse_rows(text, "speed", ["direction"], row => {
+    if has_direction(row) { has_vane = true }
+    parse_wind_row(row)
+  })
+
+  for edit row in rows {
+    if has_vane and row.value is :measured(Wind { direction: none, .. }) { row.value = :blank }
+  }
+
+  to_series(rows)
 }
 
-pub fn parse_rain(text: Str) -> Series<Rain> { parse_series(text, "mm", [], parse_rain_row) }
+pub fn parse_rain(text: Str) -> Series<Rain> {
+  to_series(parse_rows(text, "mm", [], parse_rain_row))
+}
 
-pub fn parse_sound(text: Str) -> Series<Level> { parse_series(text, "level", [], parse_level) }
+pub fn parse_sound(text: Str) -> Series<Level> {
+  to_series(parse_rows(text, "level", [], parse_level))
+}
 
 fn parse_event(row: NamedRow) -> Event {
   turbine = cell(row, "turbine")
@@ -47,11 +62,15 @@ fn parse_wind_row(row: NamedRow) -> Entry<Wind> {
   number = parse_number(row, "speed") else return :blank
   logged = round_speed(number) else fail invalid(row, "speed", "from 0 to 150 m/s")
   speed = Speed.of(logged) else return :no_data
-  if not row.names.has("direction") { return :measured(Wind { speed, direction: none }) }
+  if not has_direction(row) { return :measured(Wind { speed, direction: none }) }
 
-  degrees = parse_number(row, "direction") else return :blank
+  degrees = parse_number(row, "direction") else panic("the direction isn't blank")
   direction = round_direction(degrees) else fail invalid(row, "direction", "from 0 to 360 degrees")
   :measured(Wind { speed, direction })
+}
+
+fn has_direction(row: NamedRow) -> Bool {
+  row.names.has("direction") and not cell(row, "direction").is_empty()
 }
 
 fn parse_rain_row(row: NamedRow) -> Entry<Rain> {
@@ -78,12 +97,12 @@ fn round_level(level: F64) -> LoggedLevel? {
 // North may be written as 0 or as 360.
 fn round_direction(degrees: F64) -> Direction? { (try degrees.round().to_int(0, 360)) % 360 }
 
-fn parse_series<T: Copy + Owned>(
+fn parse_rows<T: Copy + Owned>(
   text: Str,
   column: Str,
   optional: [Str],
   parse_value: fn(NamedRow) -> Entry<T> fails BadLog,
-) -> Series<T> {
+) -> List<Reading<Entry<T>>> {
   var rows = List<Reading<Entry<T>>>()
   for_each_row(text, ["start", "end", column], optional, row => {
     (start, end) = (parse_time(row, "start"), parse_time(row, "end"))
@@ -91,6 +110,10 @@ fn parse_series<T: Copy + Owned>(
     rows.push(Reading { span: Span { start, end }, value: parse_value(row), line: row.line })
   })
 
+  rows
+}
+
+fn to_series<T: Copy + Owned>(take rows: List<Reading<Entry<T>>>) -> Series<T> {
   series.from_entries(rows) catch overlap {
     fail BadLog { line: overlap.line, problem: "its time overlaps line {overlap.other_line}'s" }
   }

@@ -74,6 +74,22 @@ test "directions are optional, and 360 is north" {
     .all(wind => wind.direction == 0)
 }
 
+test "a direction column that's blank throughout is as good as none" {
+  speed = each("6", "", "99.9")
+  blank = parse_wind("start,end,speed,direction\n{first},5,\n{second},{speed}, ")
+  absent = parse_wind("start,end,speed\n{first},5\n{second},{speed}")
+  expect blank.readings == absent.readings and blank.no_data_rows == absent.no_data_rows
+}
+
+test "one filled direction makes a gap of each blank one, before it or after" {
+  speed = each("6", "", "99.9")
+  var rows: List<Text> = ["{first},5,", "{second},{speed},90"]
+  if each(false, true) { rows.reverse() }
+  log = parse_wind("start,end,speed,direction\n{rows.join("\n")}")
+  expect log.during(minutes(0, 10)).is_empty()
+  expect log.during(minutes(10, 20)).size == Int(speed == "6")
+}
+
 test "a marker for a missing value isn't taken as a measurement" {
   marker = each("-999", "NaN", "inf", "n/a")
   expect parse_sound("start,end,level\n{first},{marker}") fails BadLog { line: 2, .. }

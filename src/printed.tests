@@ -34,11 +34,14 @@ fn events_csv(world: World) -> Text {
 
 fn has_directions(world: World) -> Bool { world.wind.any(row => row.2.direction is not none) }
 
+// Half of the logs with no directions have a blank column for them.
 fn wind_csv(world: World) -> Text {
-  (column, direction) = if has_directions(world) { (",direction", ",0") } else { ("", "") }
+  has_column = has_directions(world) or world.wind.size % 2 == 0
+  (column, blank) = if has_column { (",direction", ",") } else { ("", "") }
+  direction = if has_directions(world) { ",0" } else { blank }
   marks = series_rows(world.wind_marks, speed => "{speed}{direction}")
   measured = series_rows(world.wind, mean => {
-    if mean.direction is some(degrees) { "{mean.speed},{degrees}" } else { "{mean.speed}" }
+    if mean.direction is some(degrees) { "{mean.speed},{degrees}" } else { "{mean.speed}{blank}" }
   })
 
   csv_text("start,end,speed{column}", measured + marks)

@@ -212,3 +212,24 @@ test "--min-stops has to be at least 1" with scenarios {
     expect result.exit_code == 2 and result.stdout == "" and result.stderr.contains("--min-stops")
   })
 }
+
+test "a mast with no vane pairs by speed alone" with scenarios {
+  scenarios.run(main.main, autostart: false, () => {
+    expect assess(120, stopping([(28, 46), (78, 96)]), _ => "6.0,", quiet_in_stops) == report("""
+      Turbines: T1, with states known until 2026-03-01 02:00:00 UTC
+      Trimmed: 2 min after each change of state, and 1 min before
+      Pairs: dry, at most 60 min apart, with wind within 0.5 m/s (no directions were logged)
+
+      Turbine contribution by wind speed (levels in dB)
+      m/s  Stops  Pairs  Running  Background  Difference  Turbines
+        6      2      6     40.0        33.0         7.0  39.0
+
+      Stops (2 usable of 2)
+      No.  From (UTC)           To                   Outcome
+        1  2026-03-01 00:28:00  2026-03-01 00:46:00  usable: 3 of 5 readings paired
+                                                       2 trimmed as slowing or starting
+        2  2026-03-01 01:18:00  2026-03-01 01:36:00  usable: 3 of 5 readings paired
+                                                       2 trimmed as slowing or starting
+      """)
+  })
+}
