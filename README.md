@@ -21,7 +21,8 @@ That prints [example/report.txt](example/report.txt), which includes:
      10      2      8     44.4        42.0         2.4  inconclusive: difference under 3 dB
 
 `--turbines` has to name every turbine that can be heard at the meter. Add `--pairs` to print the
-pairs as CSV instead, each with its lines in the sound log. `--help` lists all the options.
+pairs as CSV instead, each with its lines in the sound log. The cautions then go to standard
+error. `--help` lists all the options.
 
 It exits with 0 after any report, even an inconclusive one, with 1 for a mistake in a log, with 2 for
 a bad option or an unreadable file, and with 3 if the output couldn't be written. A month of

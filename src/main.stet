@@ -103,6 +103,9 @@ fn main() -> u8 {
     }
   }
 
+  // This isn't io.print_error, whose escapes could make the lines differ from the report's.
+  if options.pairs { _ = Stderr.write(report.cautions(survey)) }
+
   output = assess(survey, options)
   io.with_stdout(add => add(output)) catch e {
     return report_error(3, "the output is incomplete: {e}")

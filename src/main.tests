@@ -85,6 +85,15 @@ test "the report says what it left out or couldn't check" with scenarios {
   })
 }
 
+test "--pairs gives just the report's cautions, however long or odd a name is" with scenarios {
+  with_example(() => {
+    expect run("--pairs").stderr == ""
+    name = each<Text>("T\u{1b}[31m", "T\u{2028}\u{200b}\u{202e}4", "T".repeat(5_000))
+    write_file("events", example_events + "2026-03-01T20:00:00Z,{name},running\n")
+    expect run("--pairs").stderr == "{run().stdout.lines()[3]}\n"
+  })
+}
+
 test "a survey with no stops says so" with scenarios {
   with_example(() => {
     write_file("events", "time,turbine,state\n2026-03-01T20:00:00Z,T1,running\n")

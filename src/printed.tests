@@ -1,7 +1,7 @@
 // Writes each random survey as CSV, runs the real main on it, and compares what it prints with the
 // model. This covers the way in and the way out, which no claim does.
 import random
-import server/scenarios { run_command }
+import server/scenarios { CommandResult, run_command }
 import ./estimates { Criteria }
 import ./main
 import ./model { Fit, Group, World }
@@ -56,7 +56,7 @@ fn sound_csv(world: World) -> Text {
   csv_text("start,end,level", series_rows(world.sound, level => level.text()) + marks)
 }
 
-fn printed(world: World, extra_option: Str = "") -> Text {
+fn printed(world: World, extra_option: Str = "") -> CommandResult {
   arguments: List<Text> = [
     "--events events --wind wind --rain rain --sound sound --turbines {world.turbines.join(",")}",
     "--events-until {stamp(world.log_end)} --max-gap {world.max_gap}m",
@@ -72,8 +72,8 @@ fn printed(world: World, extra_option: Str = "") -> Text {
   scenarios.write_file("rain", rain_csv(world))
   scenarios.write_file("sound", sound_csv(world))
   result = run_command(arguments.join(" "))
-  expect result.exit_code == 0 and result.stderr == ""
-  result.stdout
+  expect result.exit_code == 0
+  result
 }
 
 // Returns the lines of one part of the report. The example's report tests how columns line up.
@@ -223,7 +223,9 @@ fn expected_stops(world: World) -> List<Text> {
 test "the printed report is the model's" (seed: u32) with scenarios {
   world = model.random_world(seed)
   scenarios.run(main.main, autostart: false, () => {
-    report = printed(world)
+    result = printed(world)
+    expect result.stderr == ""
+    report = result.stdout
     expect section(report, 0) == expected_basis(world)
     expect section(report, 2) == expected_stops(world)
 
@@ -247,7 +249,7 @@ fn expected_cells(fit: Fit, sound: Str) -> Text {
   "{line},{row},{fit.wind.speed},{fit.wind.direction.map(degrees => "{degrees}") else ""}"
 }
 
-test "the printed pairs are the model's" (seed: u32) with scenarios {
+test "the printed pairs, and the cautions beside them, are the model's" (seed: u32) with scenarios {
   world = model.random_world(seed)
   (all_stops, groups, sound) = (world.stops(), world.groups(), sound_csv(world))
   expected = world.pairs().map(((background, running)) => {
@@ -257,6 +259,8 @@ test "the printed pairs are the model's" (seed: u32) with scenarios {
   })
 
   scenarios.run(main.main, autostart: false, () => {
-    expect printed(world, "--pairs").lines()[1..].map(line => Text(line)) == expected
+    result = printed(world, "--pairs")
+    expect result.stdout.lines()[1..].map(line => Text(line)) == expected
+    expect result.stderr == expected_basis(world)[3..].map(caution => "{caution}\n").join("")
   })
 }

@@ -16,7 +16,11 @@ pub fn basis(survey: Survey, limits: Limits) -> Text {
     "Pairs: dry, at most {length(limits.max_gap)} apart, with wind within {tolerance(survey, limits)}",
   ]
 
-  (lines + cautions(survey)).map(line => "{printf.replace_control_chars(line)}\n").join("")
+  join_lines(lines) + cautions(survey)
+}
+
+fn join_lines(lines: [Text]) -> Text {
+  lines.map(line => "{printf.replace_control_chars(line)}\n").join("")
 }
 
 fn tolerance(survey: Survey, limits: Limits) -> Text {
@@ -28,7 +32,7 @@ fn tolerance(survey: Survey, limits: Limits) -> Text {
   }
 }
 
-fn cautions(survey: Survey) -> List<Text> {
+pub fn cautions(survey: Survey) -> Text {
   var lines = List<Text>()
   logged = Set.of(survey.events.events.map(event => event.turbine))
   ignored = logged.difference(Set.of(survey.turbines)).keys().sorted()
@@ -58,7 +62,7 @@ fn cautions(survey: Survey) -> List<Text> {
     }
   }
 
-  lines
+  join_lines(lines)
 }
 
 pub fn contribution(pairs: [Pair], all_stops: [Stop], criteria: Criteria) -> Text {

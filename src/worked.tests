@@ -233,3 +233,25 @@ test "a mast with no vane pairs by speed alone" with scenarios {
       """)
   })
 }
+
+test "--pairs writes the cautions to standard error" with scenarios {
+  var events = stopping([(28, 36)])
+  events.push((0, "T2", :running))
+  scenarios.run(main.main, autostart: false, () => {
+    result = assess(
+      60,
+      events,
+      steady_wind,
+      at => if at == 30 { "33.0" } else { "40.0" },
+      "--turbines T1 --pairs",
+    )
+    expect result == CommandResult {
+      stdout: "stop,speed_bin,background_line,background_start,background_end,background_level,"
+        + "background_speed,background_direction,running_line,running_start,running_end,"
+        + "running_level,running_speed,running_direction\n"
+        + "1,6,8,2026-03-01T00:30:00Z,2026-03-01T00:35:00Z,33.00,6.00,240,"
+        + "6,2026-03-01T00:20:00Z,2026-03-01T00:25:00Z,40.00,6.00,240\n",
+      stderr: "Caution: in the event log, but taken to be out of earshot: T2\n",
+    }
+  })
+}
