@@ -57,6 +57,8 @@ pub fn find_pairs(survey: Survey, limits: Limits) -> List<Pair> {
     surveys.settled_time_avoids_missing_events(
       survey, :stopped, pair.background.reading.span, limits.trim,
     )
+
+    // The same reason holds for the running reading.
     surveys.settled_time_avoids_missing_events(
       survey, :running, pair.running.reading.span, limits.trim,
     )
