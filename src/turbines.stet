@@ -38,6 +38,7 @@ spec fn is_lapse(log: EventLog, turbine: Text, lapse: Lapse) -> Bool {
     }
 }
 
+// The turbine's reports give this state throughout the span, and no lapse casts doubt on them.
 pub spec fn is_known(log: EventLog, turbine: Text, state: State, span: Span) -> Bool {
   is_reported(log, turbine, state, span) and every lapse: Lapse {
     if is_lapse(log, turbine, lapse) { not lapse.span.overlaps(span) }
@@ -88,7 +89,7 @@ pub fn EventLog.periods_of(self, turbine: Text, state: State) -> List<Span> {
   }
 
   events = @events_of(turbine)
-  lapses = @lapses(turbine)
+  lapses = @lapses_among(turbine, events)
   lapse_starts = Set.of(lapses.map(lapse => lapse.span.start))
   prove every lapse in lapses { lapse_starts.has(lapse.span.start) }
   prove are_lapse_starts(self, turbine, lapse_starts)
@@ -172,18 +173,25 @@ pub fn EventLog.conflicts(self, turbine: Text) -> List<Moment> {
   times
 }
 
-// Returns a turbine's lapses, in order.
+// These are all of the turbine's lapses and no others, in order.
+spec fn are_lapses(log: EventLog, turbine: Text, lapses: [Lapse]) -> Bool {
+  (every lapse: Lapse { lapses.has(lapse) == is_lapse(log, turbine, lapse) })
+    and every j in 0..lapses.size {
+      every i in 0..j { lapses[i].span.end <= lapses[j].span.start }
+    }
+}
+
 pub fn EventLog.lapses(self, turbine: Text) -> List<Lapse> {
-  claim every lapse in result { is_lapse(self, turbine, lapse) }
-  claim every lapse: Lapse {
-    if is_lapse(self, turbine, lapse) { result.has(lapse) }
-  }
+  claim are_lapses(self, turbine, result)
 
-  claim every j in 0..result.size {
-    every i in 0..j { result[i].span.end <= result[j].span.start }
-  }
+  @lapses_among(turbine, @events_of(turbine))
+}
 
-  events = @events_of(turbine)
+// This takes the turbine's events from its caller, since gathering them is the slow part.
+fn EventLog.lapses_among(self, turbine: Text, events: [Event]) -> List<Lapse> {
+  proved require events == @events_of(turbine)
+  claim are_lapses(self, turbine, result)
+
   instants = events.chunks_by(event => event.time)
   proof instants_are_whole(events)
   prove every event in @events {
