@@ -28,8 +28,8 @@ None.
 - Only sound readings can't be used twice. One wind or rain row may describe any number of them.
 - Levels are averaged as decibels, and not as energy. Every pair counts equally, however long its
   readings are, and there's no least length for a reading or a stop.
-- `--min-stops` is compared with a row's Stops figure, which counts the listed stops that gave that row
-  a pair. It's checked after the number of pairs, and before the difference.
+- `--min-stops` is at least 1. It's compared with a row's Stops figure, which counts the listed stops
+  that gave that row a pair.
 - A stop is a period when all the named turbines were stopped. A turbine's stop that includes no such
   period is listed as unusable, joined with any others like it that it overlaps or touches.
 - A reading that's unusable for several reasons is counted under the first of: trimming, rain, no
@@ -58,5 +58,6 @@ None.
 - A log with two columns of one name is refused only if that column is one that it reads.
 - A pair whose mean speed is halfway between two groups goes in the faster one.
 - Verdicts use unrounded means, so a difference that prints as 3.0 may still be under 3 dB.
-- With `--pairs`, the report's caution lines go to standard error, and the exit code is still 0.
+- With `--pairs`, standard error gets exactly the report's caution lines. The exit code is still 0, even
+  if those couldn't be written.
 - Times are printed in UTC, and in the report to the second.

@@ -69,6 +69,22 @@ Times need a zone, as in `2026-03-01T22:00:00Z` or `2026-03-01 23:00:00+01:00`.
    2 stops (`--min-stops`), if R − B is under 3 dB (`--min-difference`), or if R − B is no more than
    twice its standard error.
 
+## Limits that remain
+
+Each of these can still give a wrong level, with no caution.
+
+- **A missing event that leaves no trace.** If a log goes from `stopped` to `stopped` with a whole run
+  left out, that run counts as background. Only the two sequences above show that an event is missing.
+- **Other marks for "no data".** A speed of 0, a level of 99.9 or a stuck sensor's last value is taken
+  as measured.
+- **A last row that's cut inside its number** is read as it stands, so 41.5 cut to 4 is 4 dB.
+- **Very long wind rows.** One row for a whole day makes all of that day's winds similar.
+- **Readings of unequal length.** A one-second reading may be paired with a ten-minute one, and every
+  pair counts equally.
+- **Chance lulls in two stops.** If traffic happens to pause during both, the turbines are blamed for
+  it. A higher `--min-stops` makes that less likely. A stop that's broken by `unknown` or by
+  conflicting events is listed as two, and counts as two.
+
 ## What's proved, and what's tested
 
 Proved, for any logs once they've been read, of the results that are handed on to be printed:
@@ -79,8 +95,10 @@ Proved, for any logs once they've been read, of the results that are handed on t
   is known to be stopped. During its running reading, and likewise around it, every one is known to
   be running.
 - **Missing events.** No reading is used from a time when a named turbine's events show a missing
-  restart or stop. The stretches that are found for the cautions are exactly those, in order, but for
-  any that starts at a conflict.
+  restart or stop. Each such stretch is found for a caution, in order, unless it starts at a conflict,
+  and no other is.
+- **No data.** No reading has a level of 0 dB or less, or a speed of 99 m/s or more. That such a row
+  leaves a gap, and is counted for its caution, is only tested.
 - **Rain.** Dry rain records cover both readings, and no wet one overlaps either.
 - **Wind.** Wind records cover both readings, and the two mean winds are within the tolerances. A
   mean speed is those records' time-weighted mean, to the nearest 0.01 m/s, and is never outside their
