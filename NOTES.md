@@ -18,6 +18,9 @@ None.
    running.
 8. A "no data" value never affects a pair or a level, except as a gap does.
 9. No turbine level rests on fewer stops than `--min-stops`.
+10. No reading from outside the hours or the sector is in a pair, or affects which others are paired.
+11. The turbines are said to exceed a limit only where the report gives them a level above it.
+12. The limit is called met only if every speed named meets it, each with enough pairs and stops.
 
 ## Other rules
 - The assessor names the "nearby" turbines. They aren't taken from the event log, since a turbine that
@@ -32,8 +35,18 @@ None.
   that gave that row a pair.
 - A stop is a period when all the named turbines were stopped. A turbine's stop that includes no such
   period is listed as unusable, joined with any others like it that it overlaps or touches.
-- A reading that's unusable for several reasons is counted under the first of: trimming, rain, no
-  rain record, no wind, no partner.
+- A reading that's unusable for several reasons is counted under the first of: trimming, the hours,
+  rain, no rain record, no wind, the sector, no partner.
+- A running reading from outside the hours or the sector isn't usable. A background reading with only
+  those in reach has "no usable running reading nearby".
+- The hours apply to a reading itself, and not to the trimmed time around it. A reading leaves out
+  the instant of its end, so it may end just as the clocks jump out of the hours.
+- `--hours` needs two digits on each side of a colon. Zone names are case-sensitive, and old ones
+  such as US/Eastern work.
+- The report gives a sector's bearings as they were written, so 360 stays 360.
+- In `--limit`, a range such as 6-6 isn't rising, and 38.50 has two decimals, so both are refused.
+  `--hours`, `--sector` and `--limit` take no spaces or signs, and each may be given only once.
+- A speed that `--limit` doesn't name has no effect on the result, however loud it is.
 - A reading is "too far from any time when all turbines ran" only if every running period, before
   trimming, is more than `--max-gap` from it.
 - The trims apply at every edge of a period, including the start and the end of the event log.
@@ -57,7 +70,8 @@ None.
   negative rain.
 - A log with two columns of one name is refused only if that column is one that it reads.
 - A pair whose mean speed is halfway between two groups goes in the faster one.
-- Verdicts use unrounded means, so a difference that prints as 3.0 may still be under 3 dB.
+- Whether a speed gets a level goes by unrounded means, so a difference that prints as 3.0 may still
+  be under 3 dB. Verdicts against a limit go by the Running and Turbines figures as printed.
 - With `--pairs`, standard error gets exactly the report's caution lines. The exit code is still 0, even
   if those couldn't be written.
 - Times are printed in UTC, and in the report to the second.
