@@ -3,7 +3,7 @@ import ./pairing { Limits }
 import ./rain { Rain }
 import ./series { Reading, Series }
 import ./spans { Span }
-import ./surveys { Level, Survey, Trim }
+import ./surveys { Conditions, Level, Survey, Trim }
 import ./turbines { Event, EventLog, State }
 import ./wind { Speed, Tolerance, Wind }
 
@@ -50,6 +50,7 @@ pub fn limits(max_gap: Duration = 1h, trim: Duration = 0s) -> Limits {
     trim: Trim { after_change: trim, before_change: trim },
     max_gap,
     wind: Tolerance { speed: 0.5, angle: 30 },
+    conditions: Conditions {},
   }
 }
 

@@ -7,8 +7,9 @@ import ./logs { BadLog }
 import ./pair_list
 import ./pairing { Limits }
 import ./report
+import ./sectors { Sector }
 import ./stops
-import ./surveys { Survey, Trim, Wait }
+import ./surveys { Conditions, Survey, Trim, Wait }
 import ./turbines { Turbines }
 import ./wind
 
@@ -26,10 +27,11 @@ data Options {
   max_gap: Wait = 1h,      // most time between the readings of a pair
   // most difference in wind speed within a pair, in m/s
   speed_tolerance: wind.SpeedDifference = 0.5,
-  direction_tolerance: wind.Angle = 30,         // most difference in wind direction, in degrees
+  direction_tolerance: wind.Angle = 30,  // most difference in wind direction, in degrees
   min_difference: estimates.MinDifference = 3,  // least difference that can be separated, in dB
-  min_pairs: estimates.MinPairs = 3,            // fewest pairs for an estimate at one wind speed
-  min_stops: estimates.MinStops = 2,            // fewest stops that those pairs may come from
+  min_pairs: estimates.MinPairs = 3,  // fewest pairs for an estimate at one wind speed
+  min_stops: estimates.MinStops = 2,  // fewest stops that those pairs may come from
+  sector: Sector?,  // keep only wind from these bearings, clockwise, as in 330-30
 } where turbine_names(turbines).all(name => not name.is_empty()), "--turbines has a blank name"
 
 Options is cli.Cli { turbines as "--turbines NAMES" }
@@ -47,6 +49,7 @@ fn Options.limits(self) -> Limits {
     trim: Trim { after_change: @trim_after, before_change: @trim_before },
     max_gap: @max_gap,
     wind: wind.Tolerance { speed: @speed_tolerance, angle: @direction_tolerance },
+    conditions: Conditions { sector: @sector },
   }
 }
 
@@ -68,13 +71,21 @@ fn read_survey(options: Options) -> Survey {
     }
   }
 
-  Survey {
+  survey = Survey {
     turbines: names,
     events,
     wind: read_log(options.wind, logs.parse_wind),
     rain: read_log(options.rain, logs.parse_rain),
     sound: read_log(options.sound, logs.parse_sound),
   }
+
+  if options.sector is not none and not survey.has_directions() {
+    fail Failure.bad_log(
+      "{options.wind.text()}: no directions were logged, and --sector needs them"
+    )
+  }
+
+  survey
 }
 
 fn assess(survey: Survey, options: Options) -> Text {

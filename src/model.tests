@@ -6,8 +6,9 @@ import ./estimates { Criteria, Doubt, Verdict }
 import ./fixtures { minute }
 import ./pairing { Limits }
 import ./rain { Rain }
+import ./sectors { Sector }
 import ./stops { Holdouts, Loss, Outcome, Stop, Tally }
-import ./surveys { Decibels, Level, Sample, Survey, Trim }
+import ./surveys { Conditions, Decibels, Level, Sample, Survey, Trim }
 import ./turbines { State }
 import ./wind { Direction, MetersPerSecond, Speed, Tolerance, Wind }
 
@@ -32,6 +33,7 @@ pub data World {
   max_gap: Int,
   tolerance: Tolerance,
   criteria: Criteria,
+  sector: Sector? = none,
 }
 
 pub fn random_world(seed: u32) -> World {
@@ -71,7 +73,17 @@ pub fn random_world(seed: u32) -> World {
     world.wind_marks.push((start, end, MetersPerSecond.units(rng.between(9_900, 15_000))))
   }
 
+  if rng.chance(0.3) { world.sector = random_sector(edit rng, world) }
   world
+}
+
+// One of its bearings is a logged direction, or just beside it. A log with none can't have a
+// sector.
+fn random_sector(edit rng: random.Rng, world: World) -> Sector? {
+  directions = world.wind.filter_map(row => row.2.direction)
+  edge = (try rng.choice(directions) + rng.between(359, 361)) % 360
+  other = (edge + rng.between(1, 359)) % 360
+  if rng.chance(0.5) { Sector { from: edge, to: other } } else { Sector { from: other, to: edge } }
 }
 
 // It's usually louder while turbine A runs. The noise may be absent, or may drown that difference.
@@ -207,6 +219,18 @@ fn World.is_similar(self, a: Wind, b: Wind) -> Bool {
     and [turn - 360, turn, turn + 360].any(way => way.abs() <= @tolerance.angle)
 }
 
+// Turns clockwise from the first bearing, a degree at a time.
+fn World.is_in_sector(self, mean: Wind) -> Bool {
+  sector = @sector else return true
+  var bearing: Int = sector.from % 360
+  while mean.direction != bearing {
+    if bearing == sector.to % 360 { return false }
+    bearing = (bearing + 1) % 360
+  }
+
+  true
+}
+
 // A reading's mean wind, or why it's unfit to use.
 type Fitness = fit(Wind) | unfit(Loss)
 
@@ -220,7 +244,9 @@ fn World.fitness(self, state: State, start: Int, end: Int) -> Fitness {
   if weather.has(none) { return :unfit(:rejected(:rain_unknown)) }
   winds = each_minute(@wind, start, end).filter_map(each => each)
   if winds.size < end - start { return :unfit(:rejected(:wind_unknown)) }
-  :fit(mean_wind(winds) else return :unfit(:rejected(:wind_unknown)))
+  mean = mean_wind(winds) else return :unfit(:rejected(:wind_unknown))
+  if not @is_in_sector(mean) { return :unfit(:rejected(:outside_sector)) }
+  :fit(mean)
 }
 
 // A sound reading that's fit to use.
@@ -405,7 +431,8 @@ fn World.survey(self) -> Survey {
 
 fn World.limits(self) -> Limits {
   trim = Trim { after_change: @trim_after * 1m, before_change: @trim_before * 1m }
-  Limits { trim, max_gap: @max_gap * 1m, wind: @tolerance }
+  conditions = Conditions { sector: @sector }
+  Limits { trim, max_gap: @max_gap * 1m, wind: @tolerance, conditions }
 }
 
 fn fit_of(sample: Sample) -> Fit {
@@ -448,8 +475,11 @@ test "the groups, their mean levels and their verdicts are the model's" (seed: u
 
 test "the readings that are kept, and their mean winds, are the model's" (seed: u32) {
   world = random_world(seed)
+  limits = world.limits()
   for state in [State.stopped, :running] {
-    expect world.survey().samples(state, world.limits().trim).map(sample => fit_of(sample))
+    expect world.survey()
+        .samples(state, limits.trim, limits.conditions)
+        .map(sample => fit_of(sample))
       == world.fit_readings(state)
   }
 }
@@ -506,7 +536,7 @@ test "the random surveys reach every fate" {
     }
   }
 
-  expect pair_count >= 100 and losses.size == 8
+  expect pair_count >= 100 and losses.size == 9
 }
 
 test "the random surveys pair winds across north, and lose some pairs to direction alone" {

@@ -1,11 +1,11 @@
 // Pairs each background sample with a comparable running one.
 import ./pools { Pool }
-import ./surveys { Sample, Survey, Trim, Wait }
+import ./surveys { Conditions, Sample, Survey, Trim, Wait }
 import ./turbines
 import ./wind
 
 // `max_gap` is the most time between the end of one reading of a pair and the start of the other.
-pub data Limits { trim: Trim, max_gap: Wait, wind: wind.Tolerance }
+pub data Limits { trim: Trim, max_gap: Wait, wind: wind.Tolerance, conditions: Conditions }
 
 pub data Pair { background: Sample, running: Sample }
 
@@ -18,8 +18,8 @@ pub spec fn is_comparable(pair: Pair, limits: Limits) -> Bool {
 
 // The logs allow these two readings to be a pair.
 pub spec fn is_allowed(survey: Survey, pair: Pair, limits: Limits) -> Bool {
-  surveys.is_usable(survey, :stopped, pair.background, limits.trim)
-    and surveys.is_usable(survey, :running, pair.running, limits.trim)
+  surveys.is_usable(survey, :stopped, pair.background, limits.trim, limits.conditions)
+    and surveys.is_usable(survey, :running, pair.running, limits.trim, limits.conditions)
     and is_comparable(pair, limits)
 }
 
@@ -68,6 +68,11 @@ pub fn find_pairs(survey: Survey, limits: Limits) -> List<Pair> {
     surveys.is_measured(survey, pair.background) and surveys.is_measured(survey, pair.running)
   }
 
+  claim every pair in result {
+    surveys.meets(limits.conditions, pair.background)
+      and surveys.meets(limits.conditions, pair.running)
+  }
+
   claim every pair in result { is_comparable(pair, limits) }
   claim shares_nothing(result)
 
@@ -97,8 +102,8 @@ pub fn find_pairs(survey: Survey, limits: Limits) -> List<Pair> {
     }
   }
 
-  background = survey.samples(:stopped, limits.trim)
-  running = survey.samples(:running, limits.trim)
+  background = survey.samples(:stopped, limits.trim, limits.conditions)
+  running = survey.samples(:running, limits.trim, limits.conditions)
   prove every a in background {
     every b in running { not a.reading.span.overlaps(b.reading.span) }
   } by {

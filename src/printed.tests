@@ -64,6 +64,7 @@ fn printed(world: World, extra_option: Str = "") -> CommandResult {
     "--speed-tolerance {world.tolerance.speed} --direction-tolerance {world.tolerance.angle}",
     "--min-difference {world.criteria.min_difference} --min-pairs {world.criteria.min_pairs}",
     "--min-stops {world.criteria.min_stops}",
+    world.sector.map(sector => "--sector {sector.from}-{sector.to}") else "",
     extra_option,
   ]
 
@@ -91,11 +92,22 @@ fn expected_basis(world: World) -> List<Text> {
     "(no directions were logged)"
   }
 
-  ignored = model.names[world.turbines.size..]
   var lines: List<Text> = [
     "Turbines: {world.turbines.join(", ")}, with states known until {clock(world.log_end)} UTC",
     "Trimmed: {world.trim_after} min after each change of state, and {world.trim_before} min before",
     "Pairs: dry, at most {world.max_gap} min apart, with wind within {speed} m/s {angle}",
+  ]
+
+  if world.sector is some(sector) {
+    lines.push("Sector: wind from {sector.from} to {sector.to} degrees")
+  }
+
+  lines + expected_cautions(world)
+}
+
+fn expected_cautions(world: World) -> List<Text> {
+  ignored = model.names[world.turbines.size..]
+  var lines: List<Text> = [
     "Caution: in the event log, but taken to be out of earshot: {ignored.join(", ")}",
   ]
 
@@ -167,6 +179,7 @@ table loss_words(loss: Loss) -> Str {
   :rejected(:rain)             => "in rain"
   :rejected(:rain_unknown)     => "with no rain record"
   :rejected(:wind_unknown)     => "with no record of a steady wind"
+  :rejected(:outside_sector)   => "with wind from outside the sector"
   :unpaired(:nothing_running)  => "too far from any time when all turbines ran"
   :unpaired(:running_unusable) => "with no usable running reading nearby"
   :unpaired(:wind_differs)     => "with no running reading nearby in a similar wind"
@@ -261,6 +274,6 @@ test "the printed pairs, and the cautions beside them, are the model's" (seed: u
   scenarios.run(main.main, autostart: false, () => {
     result = printed(world, "--pairs")
     expect result.stdout.lines()[1..].map(line => Text(line)) == expected
-    expect result.stderr == expected_basis(world)[3..].map(caution => "{caution}\n").join("")
+    expect result.stderr == expected_cautions(world).map(caution => "{caution}\n").join("")
   })
 }

@@ -10,11 +10,15 @@ import ./surveys { Survey }
 // States the limits that were used, and anything in the logs that the assessor might not expect.
 pub fn basis(survey: Survey, limits: Limits) -> Text {
   (after, before) = (length(limits.trim.after_change), length(limits.trim.before_change))
-  lines: List<Text> = [
+  var lines: List<Text> = [
     "Turbines: {survey.turbines.join(", ")}, with states known until {clock(survey.events.end)} UTC",
     "Trimmed: {after} after each change of state, and {before} before",
     "Pairs: dry, at most {length(limits.max_gap)} apart, with wind within {tolerance(survey, limits)}",
   ]
+
+  if limits.conditions.sector is some(sector) {
+    lines.push("Sector: wind from {sector.from} to {sector.to} degrees")
+  }
 
   join_lines(lines) + cautions(survey)
 }
@@ -25,7 +29,7 @@ fn join_lines(lines: [Text]) -> Text {
 
 fn tolerance(survey: Survey, limits: Limits) -> Text {
   speed = "{limits.wind.speed.text().without_trailing_zeros()} m/s"
-  if survey.wind.readings.any(reading => reading.value.direction is not none) {
+  if survey.has_directions() {
     "{speed} and {limits.wind.angle} degrees"
   } else {
     "{speed} (no directions were logged)"
@@ -174,6 +178,7 @@ table describe_loss(loss: Loss) -> Str {
   :rejected(:rain)             => "in rain"
   :rejected(:rain_unknown)     => "with no rain record"
   :rejected(:wind_unknown)     => "with no record of a steady wind"
+  :rejected(:outside_sector)   => "with wind from outside the sector"
   :unpaired(:nothing_running)  => "too far from any time when all turbines ran"
   :unpaired(:running_unusable) => "with no usable running reading nearby"
   :unpaired(:wind_differs)     => "with no running reading nearby in a similar wind"

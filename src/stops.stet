@@ -123,7 +123,7 @@ pub fn find_stops(survey: Survey, pairs: [Pair], limits: Limits) -> List<Stop> {
 
   comparison = Comparison {
     running_periods: survey.periods(:running),
-    running_samples: survey.samples(:running, limits.trim),
+    running_samples: survey.samples(:running, limits.trim, limits.conditions),
     paired_starts: Set.of(pairs.map(pair => pair.background.reading.span.start)),
     limits,
   }
@@ -295,7 +295,7 @@ fn Comparison.loss(
   claim (result is none) == @paired_starts.has(reading.span.start)
 
   if @paired_starts.has(reading.span.start) { return none }
-  match survey.screen(reading, [still], @limits.trim) {
+  match survey.screen(reading, [still], @limits.trim, @limits.conditions) {
     :rejected(rejection) => :rejected(rejection)
     :usable(sample) => :unpaired(@miss(sample, edit pool))
   }

@@ -1,5 +1,6 @@
 // The four logs of a survey, and which of its sound readings are fit to use.
 import ./rain { Rain }
+import ./sectors { Sector }
 import ./series { Reading, Series }
 import ./spans { Span }
 import ./turbines { EventLog, State, Turbines }
@@ -24,10 +25,13 @@ pub type Wait = Duration where it >= 0s
 // time to slow down or speed up after its event, and pumps and yaw motors run before one.
 pub data Trim { after_change: Wait, before_change: Wait }
 
+// What a permit's limit applies to. Readings from any other conditions are left out.
+pub data Conditions { sector: Sector? = none }
+
 // A sound reading that's fit to use, and the wind during it.
 pub data Sample { reading: Reading<Level>, wind: Wind }
 
-pub type Rejection = trimmed | rain | rain_unknown | wind_unknown
+pub type Rejection = trimmed | rain | rain_unknown | wind_unknown | outside_sector
 
 pub type Screening = usable(Sample) | rejected(Rejection)
 
@@ -75,9 +79,31 @@ pub spec fn is_measured(survey: Survey, sample: Sample) -> Bool {
     and wind.is_mean(survey.wind, sample.reading.span, sample.wind)
 }
 
+// If there's a sector, the wind is known to be from it.
+pub spec fn is_in_sector(conditions: Conditions, mean: Wind) -> Bool {
+  sector = conditions.sector else return true
+  mean.direction is some(direction) and sectors.is_inside(sector, direction)
+}
+
+pub spec fn meets(conditions: Conditions, sample: Sample) -> Bool {
+  is_in_sector(conditions, sample.wind)
+}
+
 // The sample can stand for the farm in a state.
-pub spec fn is_usable(survey: Survey, state: State, sample: Sample, trim: Trim) -> Bool {
-  is_settled(survey, state, sample.reading.span, trim) and is_measured(survey, sample)
+pub spec fn is_usable(
+  survey: Survey,
+  state: State,
+  sample: Sample,
+  trim: Trim,
+  conditions: Conditions,
+) -> Bool {
+  is_settled(survey, state, sample.reading.span, trim)
+    and is_measured(survey, sample)
+    and meets(conditions, sample)
+}
+
+pub fn Survey.has_directions(self) -> Bool {
+  @wind.readings.any(reading => reading.value.direction is not none)
 }
 
 // Each sample ends before any later one starts.
@@ -96,6 +122,7 @@ pub spec fn is_spoiled(
   span: Span,
   periods: [Span],
   trim: Trim,
+  conditions: Conditions,
   rejection: Rejection,
 ) -> Bool {
   match rejection {
@@ -105,14 +132,22 @@ pub spec fn is_spoiled(
     }
     :rain_unknown => not series.is_covered(survey.rain.readings, span)
     :wind_unknown => wind.during(survey.wind, span) is none
+    :outside_sector =>
+      wind.during(survey.wind, span) is some(mean) and not is_in_sector(conditions, mean)
   }
 }
 
 // Decides whether a reading can stand for one of these periods.
-pub fn Survey.screen(self, reading: Reading<Level>, periods: [Span], trim: Trim) -> Screening {
+pub fn Survey.screen(
+  self,
+  reading: Reading<Level>,
+  periods: [Span],
+  trim: Trim,
+  conditions: Conditions,
+) -> Screening {
   proved require spans.are_apart(periods)
   claim if result is :rejected(rejection) {
-    is_spoiled(self, reading.span, periods, trim, rejection)
+    is_spoiled(self, reading.span, periods, trim, conditions, rejection)
   }
 
   claim if result is :usable(sample) {
@@ -120,6 +155,7 @@ pub fn Survey.screen(self, reading: Reading<Level>, periods: [Span], trim: Trim)
       and spans.encloses(periods, trim.around(reading.span))
       and rain.is_known_dry(@rain, reading.span)
       and wind.during(@wind, reading.span) == sample.wind
+      and meets(conditions, sample)
   }
 
   needed = trim.around(reading.span)
@@ -130,18 +166,24 @@ pub fn Survey.screen(self, reading: Reading<Level>, periods: [Span], trim: Trim)
   weather = rain.during(@rain, reading.span) else return :rejected(:rain_unknown)
   if weather == :wet { return :rejected(:rain) }
   mean_wind = wind.during(@wind, reading.span) else return :rejected(:wind_unknown)
+  if conditions.sector is some(sector)
+      and not (mean_wind.direction is some(direction) and sector.has(direction)) {
+    return :rejected(:outside_sector)
+  }
+
   :usable(Sample { reading, wind: mean_wind })
 }
 
 // Returns the readings that can stand for the farm in a state.
-pub fn Survey.samples(self, state: State, trim: Trim) -> List<Sample> {
+pub fn Survey.samples(self, state: State, trim: Trim, conditions: Conditions) -> List<Sample> {
   claim every sample in result { is_settled(self, state, sample.reading.span, trim) }
   claim every sample in result { is_measured(self, sample) }
+  claim every sample in result { meets(conditions, sample) }
   claim is_in_order(result)
 
   // No usable reading is left out.
   claim every sample: Sample {
-    if is_usable(self, state, sample, trim) { result.has(sample) }
+    if is_usable(self, state, sample, trim, conditions) { result.has(sample) }
   }
 
   periods = @periods(state)
@@ -152,12 +194,13 @@ pub fn Survey.samples(self, state: State, trim: Trim) -> List<Sample> {
     }
 
     invariant every sample: Sample {
-      if @sound.readings[..at].has(sample.reading) and is_usable(self, state, sample, trim) {
+      if @sound.readings[..at].has(sample.reading)
+          and is_usable(self, state, sample, trim, conditions) {
         samples.has(sample)
       }
     }
 
-    if @screen(reading, periods, trim) is :usable(sample) { samples.push(sample) }
+    if @screen(reading, periods, trim, conditions) is :usable(sample) { samples.push(sample) }
   }
 
   samples

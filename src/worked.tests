@@ -31,8 +31,8 @@ fn series_csv(columns: Str, length: Int, step: Int, cells: fn(Int) -> Str) -> Te
 }
 
 // T1 runs from the start. It takes a minute to slow down for each stop, and two to start again.
-fn stopping(stops: [(Int, Int)]) -> List<(Int, Text, State)> {
-  var events: List<(Int, Text, State)> = [(0, "T1", :running)]
+pub fn stopping(stops: [(Int, Int)], from: Int = 0) -> List<(Int, Text, State)> {
+  var events: List<(Int, Text, State)> = [(from, "T1", :running)]
   for (stop, restart) in stops {
     events.push((stop - 1, "T1", :slowing))
     events.push((stop, "T1", :stopped))
@@ -43,13 +43,13 @@ fn stopping(stops: [(Int, Int)]) -> List<(Int, Text, State)> {
   events
 }
 
-fn steady_wind(_at: Int) -> Str { "6.0,240" }
+pub fn steady_wind(_at: Int) -> Str { "6.0,240" }
 
 fn quiet_in_stops(at: Int) -> Str {
   if at % 50 is 30..=40 { "33.0" } else { "40.0" }
 }
 
-fn report(text: Str) -> CommandResult { CommandResult { stdout: "{text}\n" } }
+pub fn report(text: Str) -> CommandResult { CommandResult { stdout: "{text}\n" } }
 
 test "the running after a missing restart isn't background" with scenarios {
   events = stopping([(28, 46), (78, 96), (128, 146)]).filter(event => not (46 <= event.0 <= 48))

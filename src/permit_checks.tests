@@ -1,0 +1,110 @@
+// Surveys that were checked against a permit's terms by hand, run through the real main. Times are
+// minutes after midnight, UTC, on 1 March 2026.
+import server/scenarios { CommandResult, run_command, write_file }
+import ./fixtures { minute }
+import ./main
+import ./worked { report, steady_wind, stopping }
+
+// The wind and the sound are logged every 5 minutes during `logged`, and it's dry throughout. Each
+// function gives the cells of the row that starts at a minute.
+fn assess(
+  logged: [(Int, Int)],
+  stops: [(Int, Int)],
+  wind: fn(Int) -> Str,
+  level: fn(Int) -> Str,
+  options: Str,
+) -> CommandResult {
+  (start, end) = (logged[0].0, logged[logged.size - 1].1)
+  events = stopping(stops, from: start - 10)
+    .map(((at, turbine, state)) => "{minute(at)},{turbine},{state.name}\n")
+  write_file("events", "time,turbine,state\n{events.join("")}")
+  write_file("wind", series_csv("speed,direction", logged, wind))
+  write_file("rain", "start,end,mm\n{minute(start)},{minute(end)},0\n")
+  write_file("sound", series_csv("level", logged, level))
+  files = "--events events --wind wind --rain rain --sound sound"
+  run_command("--turbines T1 {files} --events-until {minute(end + 5)} {options}")
+}
+
+fn series_csv(columns: Str, logged: [(Int, Int)], cells: fn(Int) -> Str) -> Text {
+  var text = "start,end,{columns}\n"
+  for (start, end) in logged {
+    for at in start..end by 5 { text.add("{minute(at)},{minute(at + 5)},{cells(at)}\n") }
+  }
+
+  text
+}
+
+fn is_inside(stops: [(Int, Int)], at: Int) -> Bool {
+  stops.any(((stop, restart)) => stop <= at and at + 5 <= restart)
+}
+
+fn quiet_in(stops: [(Int, Int)], at: Int) -> Str {
+  if is_inside(stops, at) { "33.0" } else { "40.0" }
+}
+
+fn assess_one_stop(options: Str, wind: Str = steady_wind(0)) -> CommandResult {
+  assess([(0, 40)], [(13, 26)], _ => wind, at => quiet_in([(13, 26)], at), options)
+}
+
+fn expect_refused(options: Str, option: Str) {
+  result = assess_one_stop(options)
+  expect result.exit_code == 2 and result.stdout == "" and result.stderr.contains(option)
+}
+
+table veering(at: Int) -> Str {
+  30     => "6.0,329"
+  35     => "6.0,330"
+  40     => "6.0,345"
+  45     => "6.0,350"
+  85     => "6.0,30"
+  90     => "6.0,31"
+  95     => "6.0,15"
+  100    => "6.0,20"
+  0..=60 => "6.0,340"
+  else   => "6.0,10"
+}
+
+test "a sector through north keeps its two bearings, and nothing beyond" with scenarios {
+  stops = [(28, 51), (83, 106)]
+  scenarios.run(main.main, autostart: false, () => {
+    expect assess([(0, 125)], stops, veering, at => quiet_in(stops, at), "--sector 330-30")
+      == report("""
+        Turbines: T1, with states known until 2026-03-01 02:10:00 UTC
+        Trimmed: 2 min after each change of state, and 1 min before
+        Pairs: dry, at most 60 min apart, with wind within 0.5 m/s and 30 degrees
+        Sector: wind from 330 to 30 degrees
+
+        Turbine contribution by wind speed (levels in dB)
+        m/s  Stops  Pairs  Running  Background  Difference  Turbines
+          6      2      6     40.0        33.0         7.0  39.0
+
+        Stops (2 usable of 2)
+        No.  From (UTC)           To                   Outcome
+          1  2026-03-01 00:28:00  2026-03-01 00:51:00  usable: 3 of 6 readings paired
+                                                         2 trimmed as slowing or starting
+                                                         1 with wind from outside the sector
+          2  2026-03-01 01:23:00  2026-03-01 01:46:00  usable: 3 of 6 readings paired
+                                                         2 trimmed as slowing or starting
+                                                         1 with wind from outside the sector
+        """)
+  })
+}
+
+test "a sector needs directions in the wind log" with scenarios {
+  scenarios.run(main.main, autostart: false, () => {
+    // A direction beside "no data" is no use either.
+    wind = each("6.0,", "99.9,240")
+    expect assess_one_stop("--sector 195-285 {each("", "--pairs")}", wind) == CommandResult {
+      exit_code: 1,
+      stderr: "quiet: wind: no directions were logged, and --sector needs them\n",
+    }
+  })
+}
+
+test "a bad sector exits with 2, and is named" with scenarios {
+  scenarios.run(main.main, autostart: false, () => {
+    for sector in ["''", "0-360", "30-361", "-10-30", "10-20 --sector 30-40"] {
+      expect_refused("--sector {sector}", "--sector")
+    }
+  })
+}
