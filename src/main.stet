@@ -3,6 +3,7 @@ import cli
 import io
 import system
 import ./estimates { Criteria }
+import ./hours { Hours, Window, ZoneName }
 import ./logs { BadLog }
 import ./pair_list
 import ./pairing { Limits }
@@ -31,8 +32,12 @@ data Options {
   min_difference: estimates.MinDifference = 3,  // least difference that can be separated, in dB
   min_pairs: estimates.MinPairs = 3,  // fewest pairs for an estimate at one wind speed
   min_stops: estimates.MinStops = 2,  // fewest stops that those pairs may come from
+  hours: Window?,  // keep only these hours, as in 23:00-07:00
+  zone: ZoneName?,  // whose clock --hours goes by, as in Europe/London
   sector: Sector?,  // keep only wind from these bearings, clockwise, as in 330-30
-} where turbine_names(turbines).all(name => not name.is_empty()), "--turbines has a blank name"
+}
+  where turbine_names(turbines).all(name => not name.is_empty()), "--turbines has a blank name",
+    (hours is none) == (zone is none), "--hours and --zone each need the other"
 
 Options is cli.Cli { turbines as "--turbines NAMES" }
 
@@ -49,9 +54,11 @@ fn Options.limits(self) -> Limits {
     trim: Trim { after_change: @trim_after, before_change: @trim_before },
     max_gap: @max_gap,
     wind: wind.Tolerance { speed: @speed_tolerance, angle: @direction_tolerance },
-    conditions: Conditions { sector: @sector },
+    conditions: Conditions { hours: @local_hours(), sector: @sector },
   }
 }
+
+fn Options.local_hours(self) -> Hours? { Hours.new(try @hours, try @zone) }
 
 fn Options.criteria(self) -> Criteria {
   Criteria { min_difference: @min_difference, min_pairs: @min_pairs, min_stops: @min_stops }

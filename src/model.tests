@@ -4,6 +4,7 @@
 import random
 import ./estimates { Criteria, Doubt, Verdict }
 import ./fixtures { minute }
+import ./hours { Hours, Window }
 import ./pairing { Limits }
 import ./rain { Rain }
 import ./sectors { Sector }
@@ -18,7 +19,8 @@ const length = 120
 pub const names: List<Text> = ["A", "B", "C", "D"]
 
 // Times are in minutes. A row has a start, an end and a value. The rows with a logger's mark for
-// "no data" are kept apart, and the model sees just the gaps that they leave.
+// "no data" are kept apart, and the model sees just the gaps that they leave. The hours are
+// in minutes after the survey starts, each day.
 pub data World {
   turbines: List<Text>,
   events: List<(Int, Text, State)>,
@@ -33,6 +35,7 @@ pub data World {
   max_gap: Int,
   tolerance: Tolerance,
   criteria: Criteria,
+  hours: Window? = none,
   sector: Sector? = none,
 }
 
@@ -73,8 +76,26 @@ pub fn random_world(seed: u32) -> World {
     world.wind_marks.push((start, end, MetersPerSecond.units(rng.between(9_900, 15_000))))
   }
 
-  if rng.chance(0.3) { world.sector = random_sector(edit rng, world) }
   world
+}
+
+// The same survey, with a permit's hours, its sector or both.
+fn restricted_world(seed: u32) -> World {
+  var rng = random.new(~seed), world = random_world(seed)
+  if rng.chance(0.7) { world.sector = random_sector(edit rng, world) }
+  if world.sector is none or rng.chance(0.5) { world.hours = random_hours(edit rng) }
+  world
+}
+
+// A restricted survey has fewer pairs to check, so a test runs on the whole one too.
+pub fn each_world(seed: u32) -> World {
+  if each(false, true) { restricted_world(seed) } else { random_world(seed) }
+}
+
+// They keep one stretch of the survey, or all but that stretch.
+fn random_hours(edit rng: random.Rng) -> Window {
+  from = rng.below(length)
+  Window { from, to: (from + rng.between(1, length - 1)) % length }
 }
 
 // One of its bearings is a logged direction, or just beside it. A log with none can't have a
@@ -219,6 +240,15 @@ fn World.is_similar(self, a: Wind, b: Wind) -> Bool {
     and [turn - 360, turn, turn + 360].any(way => way.abs() <= @tolerance.angle)
 }
 
+fn World.is_in_hours(self, start: Int, end: Int) -> Bool {
+  window = @hours else return true
+  for at in start..end {
+    if (at - window.from + 1440) % 1440 >= (window.to - window.from + 1440) % 1440 { return false }
+  }
+
+  true
+}
+
 // Turns clockwise from the first bearing, a degree at a time.
 fn World.is_in_sector(self, mean: Wind) -> Bool {
   sector = @sector else return true
@@ -239,6 +269,7 @@ fn World.fitness(self, state: State, start: Int, end: Int) -> Fitness {
     return :unfit(:rejected(:trimmed))
   }
 
+  if not @is_in_hours(start, end) { return :unfit(:rejected(:outside_hours)) }
   weather = each_minute(@rain, start, end)
   if weather.has(:wet) { return :unfit(:rejected(:rain)) }
   if weather.has(none) { return :unfit(:rejected(:rain_unknown)) }
@@ -431,7 +462,7 @@ fn World.survey(self) -> Survey {
 
 fn World.limits(self) -> Limits {
   trim = Trim { after_change: @trim_after * 1m, before_change: @trim_before * 1m }
-  conditions = Conditions { sector: @sector }
+  conditions = Conditions { hours: @hours.map(window => Hours.new(window, "UTC")), sector: @sector }
   Limits { trim, max_gap: @max_gap * 1m, wind: @tolerance, conditions }
 }
 
@@ -441,7 +472,7 @@ fn fit_of(sample: Sample) -> Fit {
 }
 
 test "the pairs and the stops are the model's" (seed: u32) {
-  world = random_world(seed)
+  world = each_world(seed)
   pairs = pairing.find_pairs(world.survey(), world.limits())
   expect pairs.map(pair => (fit_of(pair.background), fit_of(pair.running))) == world.pairs()
 
@@ -455,7 +486,7 @@ test "the pairs and the stops are the model's" (seed: u32) {
 }
 
 test "the groups, their mean levels and their verdicts are the model's" (seed: u32) {
-  world = random_world(seed)
+  world = each_world(seed)
   groups = world.groups()
   pairs = pairing.find_pairs(world.survey(), world.limits())
   bins = estimates.bins(pairs, stops.find_stops(world.survey(), pairs, world.limits()))
@@ -474,7 +505,7 @@ test "the groups, their mean levels and their verdicts are the model's" (seed: u
 }
 
 test "the readings that are kept, and their mean winds, are the model's" (seed: u32) {
-  world = random_world(seed)
+  world = each_world(seed)
   limits = world.limits()
   for state in [State.stopped, :running] {
     expect world.survey()
@@ -482,6 +513,25 @@ test "the readings that are kept, and their mean winds, are the model's" (seed: 
         .map(sample => fit_of(sample))
       == world.fit_readings(state)
   }
+}
+
+test "the readings outside the hours or the sector might as well not be logged" (seed: u32) {
+  world = restricted_world(seed)
+  inside =
+    Set.of((world.fit_readings(:stopped) + world.fit_readings(:running)).map(fit => fit.start))
+  cut = World {
+    ..world,
+    sound: world.sound.filter(row => inside.has(row.0)),
+    hours: none,
+    sector: none,
+  }
+
+  expect found_pairs(world) == found_pairs(cut)
+}
+
+fn found_pairs(world: World) -> List<(Fit, Fit)> {
+  pairing.find_pairs(world.survey(), world.limits())
+    .map(pair => (fit_of(pair.background), fit_of(pair.running)))
 }
 
 // With so few minutes, events often tie, repeat, or come at the end of the log.
@@ -526,9 +576,11 @@ test "whenever a turbine stops, the report has a stop before it restarts" (seed:
 }
 
 test "the random surveys reach every fate" {
+  (is_restricted, seeds, reasons) = each((false, 100, 8), (true, 200, 10))
   var pair_count = 0, losses = Set<Loss>()
-  for seed in 0..100 {
-    for _, fate in random_world(u32(seed)).fates() {
+  for seed in 0..seeds {
+    world = if is_restricted { restricted_world(u32(seed)) } else { random_world(u32(seed)) }
+    for _, fate in world.fates() {
       match fate {
         :paired(_) => pair_count += 1
         :lost(loss) => losses.add(loss)
@@ -536,7 +588,7 @@ test "the random surveys reach every fate" {
     }
   }
 
-  expect pair_count >= 100 and losses.size == 9
+  expect pair_count >= 100 and losses.size == reasons
 }
 
 test "the random surveys pair winds across north, and lose some pairs to direction alone" {

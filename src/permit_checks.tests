@@ -108,3 +108,70 @@ test "a bad sector exits with 2, and is named" with scenarios {
     }
   })
 }
+
+test "the hours go by the zone's clock, and leave out a loud evening" with scenarios {
+  stops = [(1303, 1331), (1368, 1386)]
+  scenarios.run(main.main, autostart: false, () => {
+    expect assess(
+      [(1280, 1410)],
+      stops,
+      steady_wind,
+      at => if at < 1320 { "48.0" } else { quiet_in(stops, at) },
+      "--hours 23:00-07:00 --zone Europe/Berlin",
+    )
+      == report("""
+        Turbines: T1, with states known until 2026-03-01 23:35:00 UTC
+        Trimmed: 2 min after each change of state, and 1 min before
+        Pairs: dry, at most 60 min apart, with wind within 0.5 m/s and 30 degrees
+        Hours: 23:00 to 07:00 in Europe/Berlin
+
+        Turbine contribution by wind speed (levels in dB)
+        m/s  Stops  Pairs  Running  Background  Difference  Turbines
+          6      2      5     40.0        33.0         7.0  39.0
+
+        Stops (2 usable of 2)
+        No.  From (UTC)           To                   Outcome
+          1  2026-03-01 21:43:00  2026-03-01 22:11:00  usable: 2 of 7 readings paired
+                                                         3 outside the hours
+                                                         2 trimmed as slowing or starting
+          2  2026-03-01 22:48:00  2026-03-01 23:06:00  usable: 3 of 5 readings paired
+                                                         2 trimmed as slowing or starting
+        """)
+  })
+}
+
+test "--pairs passes over closer running readings from outside the hours or the sector"
+    with scenarios {
+  scenarios.run(main.main, autostart: false, () => {
+    expect assess(
+      [(0, 70)],
+      [(28, 41)],
+      at => if at == 45 { "6.0,290" } else { "6.0,280" },
+      at => quiet_in([(28, 41)], at),
+      "--trim-after 0s --trim-before 0s --hours 00:22-02:00 --zone UTC --sector 195-285 --pairs",
+    )
+      == CommandResult {
+        stdout: "stop,speed_bin,background_line,background_start,background_end,background_level,"
+          + "background_speed,background_direction,running_line,running_start,running_end,"
+          + "running_level,running_speed,running_direction\n"
+          + "1,6,8,2026-03-01T00:30:00Z,2026-03-01T00:35:00Z,33.00,6.00,280,"
+          + "12,2026-03-01T00:50:00Z,2026-03-01T00:55:00Z,40.00,6.00,280\n"
+          + "1,6,9,2026-03-01T00:35:00Z,2026-03-01T00:40:00Z,33.00,6.00,280,"
+          + "13,2026-03-01T00:55:00Z,2026-03-01T01:00:00Z,40.00,6.00,280\n",
+      }
+  })
+}
+
+test "bad hours or a bad zone exit with 2, and are named" with scenarios {
+  scenarios.run(main.main, autostart: false, () => {
+    expect_refused("--hours 23:00-07:00", "--zone")
+    expect_refused("--zone UTC", "--hours")
+    for window in ["''", "07:00-07:00", "23:00-24:00", "23:00-7:00"] {
+      expect_refused("--hours {window} --zone UTC", "--hours")
+    }
+
+    for name in ["''", "Europe/Atlantis", "europe/london", "Europe", "+01:00", "JST-9", "../UTC"] {
+      expect_refused("--hours 23:00-07:00 --zone {name}", "--zone")
+    }
+  })
+}

@@ -15,6 +15,9 @@ fn clock(minute: Int) -> Text {
 
 fn stamp(minute: Int) -> Text { clock(minute).replace(" ", "T") + "Z" }
 
+// Berlin is an hour ahead, so its midnight falls in a survey too.
+fn in_berlin(minute: Int) -> Text { clock(minute + 60)[11..16] }
+
 // The rows are shuffled, though the same way each time.
 fn csv_text(header: Str, take rows: List<Text>) -> Text {
   var rng = random.new(1)
@@ -64,6 +67,8 @@ fn printed(world: World, extra_option: Str = "") -> CommandResult {
     "--speed-tolerance {world.tolerance.speed} --direction-tolerance {world.tolerance.angle}",
     "--min-difference {world.criteria.min_difference} --min-pairs {world.criteria.min_pairs}",
     "--min-stops {world.criteria.min_stops}",
+    world.hours.map(window => "--hours {in_berlin(window.from)}-{in_berlin(window.to)}") else "",
+    if world.hours is none { "" } else { "--zone Europe/Berlin" },
     world.sector.map(sector => "--sector {sector.from}-{sector.to}") else "",
     extra_option,
   ]
@@ -97,6 +102,10 @@ fn expected_basis(world: World) -> List<Text> {
     "Trimmed: {world.trim_after} min after each change of state, and {world.trim_before} min before",
     "Pairs: dry, at most {world.max_gap} min apart, with wind within {speed} m/s {angle}",
   ]
+
+  if world.hours is some(window) {
+    lines.push("Hours: {in_berlin(window.from)} to {in_berlin(window.to)} in Europe/Berlin")
+  }
 
   if world.sector is some(sector) {
     lines.push("Sector: wind from {sector.from} to {sector.to} degrees")
@@ -176,6 +185,7 @@ fn expect_row(row: Str, group: Group, criteria: Criteria, all_stops: [(Int, Int,
 
 table loss_words(loss: Loss) -> Str {
   :rejected(:trimmed)          => "trimmed as slowing or starting"
+  :rejected(:outside_hours)    => "outside the hours"
   :rejected(:rain)             => "in rain"
   :rejected(:rain_unknown)     => "with no rain record"
   :rejected(:wind_unknown)     => "with no record of a steady wind"
@@ -234,7 +244,7 @@ fn expected_stops(world: World) -> List<Text> {
 }
 
 test "the printed report is the model's" (seed: u32) with scenarios {
-  world = model.random_world(seed)
+  world = model.each_world(seed)
   scenarios.run(main.main, autostart: false, () => {
     result = printed(world)
     expect result.stderr == ""
@@ -263,7 +273,7 @@ fn expected_cells(fit: Fit, sound: Str) -> Text {
 }
 
 test "the printed pairs, and the cautions beside them, are the model's" (seed: u32) with scenarios {
-  world = model.random_world(seed)
+  world = model.each_world(seed)
   (all_stops, groups, sound) = (world.stops(), world.groups(), sound_csv(world))
   expected = world.pairs().map(((background, running)) => {
     group = groups.first_where(group => group.pairs.has((background, running)))

@@ -3,6 +3,7 @@ import printf
 import time
 import unicode
 import ./estimates { Bin, Criteria, Doubt }
+import ./hours
 import ./pairing { Limits, Pair }
 import ./stops { Holdouts, Loss, Outcome, Stop, Tally }
 import ./surveys { Survey }
@@ -15,6 +16,11 @@ pub fn basis(survey: Survey, limits: Limits) -> Text {
     "Trimmed: {after} after each change of state, and {before} before",
     "Pairs: dry, at most {length(limits.max_gap)} apart, with wind within {tolerance(survey, limits)}",
   ]
+
+  if limits.conditions.hours is some(chosen) {
+    (from, to) = (hours.clock_text(chosen.window.from), hours.clock_text(chosen.window.to))
+    lines.push("Hours: {from} to {to} in {chosen.zone_name}")
+  }
 
   if limits.conditions.sector is some(sector) {
     lines.push("Sector: wind from {sector.from} to {sector.to} degrees")
@@ -175,6 +181,7 @@ fn describe_tally(tally: Tally) -> List<Text> {
 
 table describe_loss(loss: Loss) -> Str {
   :rejected(:trimmed)          => "trimmed as slowing or starting"
+  :rejected(:outside_hours)    => "outside the hours"
   :rejected(:rain)             => "in rain"
   :rejected(:rain_unknown)     => "with no rain record"
   :rejected(:wind_unknown)     => "with no record of a steady wind"

@@ -1,4 +1,5 @@
 // The four logs of a survey, and which of its sound readings are fit to use.
+import ./hours { Hours }
 import ./rain { Rain }
 import ./sectors { Sector }
 import ./series { Reading, Series }
@@ -26,12 +27,12 @@ pub type Wait = Duration where it >= 0s
 pub data Trim { after_change: Wait, before_change: Wait }
 
 // What a permit's limit applies to. Readings from any other conditions are left out.
-pub data Conditions { sector: Sector? = none }
+pub data Conditions { hours: Hours? = none, sector: Sector? = none }
 
 // A sound reading that's fit to use, and the wind during it.
 pub data Sample { reading: Reading<Level>, wind: Wind }
 
-pub type Rejection = trimmed | rain | rain_unknown | wind_unknown | outside_sector
+pub type Rejection = trimmed | outside_hours | rain | rain_unknown | wind_unknown | outside_sector
 
 pub type Screening = usable(Sample) | rejected(Rejection)
 
@@ -79,6 +80,11 @@ pub spec fn is_measured(survey: Survey, sample: Sample) -> Bool {
     and wind.is_mean(survey.wind, sample.reading.span, sample.wind)
 }
 
+pub spec fn is_in_hours(conditions: Conditions, span: Span) -> Bool {
+  chosen = conditions.hours else return true
+  hours.is_within_throughout(chosen, span)
+}
+
 // If there's a sector, the wind is known to be from it.
 pub spec fn is_in_sector(conditions: Conditions, mean: Wind) -> Bool {
   sector = conditions.sector else return true
@@ -86,7 +92,7 @@ pub spec fn is_in_sector(conditions: Conditions, mean: Wind) -> Bool {
 }
 
 pub spec fn meets(conditions: Conditions, sample: Sample) -> Bool {
-  is_in_sector(conditions, sample.wind)
+  is_in_hours(conditions, sample.reading.span) and is_in_sector(conditions, sample.wind)
 }
 
 // The sample can stand for the farm in a state.
@@ -127,6 +133,7 @@ pub spec fn is_spoiled(
 ) -> Bool {
   match rejection {
     :trimmed => not spans.encloses(periods, trim.around(span))
+    :outside_hours => not is_in_hours(conditions, span)
     :rain => any record in survey.rain.readings {
       record.span.overlaps(span) and record.value == :wet
     }
@@ -161,6 +168,10 @@ pub fn Survey.screen(
   needed = trim.around(reading.span)
   if not spans.overlapping(periods, needed).any(period => period.contains(needed)) {
     return :rejected(:trimmed)
+  }
+
+  if conditions.hours is some(chosen) and not chosen.contain(reading.span) {
+    return :rejected(:outside_hours)
   }
 
   weather = rain.during(@rain, reading.span) else return :rejected(:rain_unknown)
