@@ -19,6 +19,9 @@ pub type Doubt = too_few_pairs | too_few_stops | small_difference | scattered
 
 pub type Verdict = separated(decibels: F64) | inconclusive(Doubt)
 
+// In dB, to the tenth that the report prints.
+pub type Figure = Decimal(1)
+
 // The pairs whose wind speed is nearest to a whole number of meters per second, and how many
 // stops they're from.
 pub data Bin { speed: Int, pairs: List<Pair>, stop_count: Int }
@@ -78,6 +81,11 @@ pub fn Bin.background_level(self) -> F64 { mean(@pairs, pair => pair.background.
 
 fn mean(pairs: [Pair], level: fn(Pair) -> Decibels) -> F64 {
   F64(pairs.sum(pair => level(pair))) / F64(pairs.size)
+}
+
+// The table of levels and the verdicts against a limit both round by this, so they always agree.
+pub fn to_figure(decibels: F64) -> Figure {
+  Figure.units((10.0 * decibels).round().to_int() else panic("a level is finite"))
 }
 
 fn difference(pair: Pair) -> Decibels { pair.running.reading.value - pair.background.reading.value }

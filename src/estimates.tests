@@ -3,7 +3,7 @@ import ./series { Reading }
 import ./surveys { Level, Sample }
 import ./wind { Speed, Wind }
 
-const criteria = Criteria { min_difference: 3, min_pairs: 3, min_stops: 2 }
+pub const criteria = Criteria { min_difference: 3, min_pairs: 3, min_stops: 2 }
 
 fn sample(level: Level, speed: Speed) -> Sample {
   Sample {
@@ -13,7 +13,7 @@ fn sample(level: Level, speed: Speed) -> Sample {
 }
 
 // Each row has a running level and a background level.
-fn bin_of(levels: [(Level, Level)], stop_count: Int = 2) -> Bin {
+pub fn bin_of(levels: [(Level, Level)], stop_count: Int = 2) -> Bin {
   pairs = levels.map(((running, background)) => {
     Pair { running: sample(running, 6), background: sample(background, 6) }
   })
@@ -69,4 +69,11 @@ test "pairs are binned by the nearest whole speed" {
   stop = Stop { span: minutes(0, 1), outcome: :measured(stops.Tally { paired: pairs.size }) }
   expect bins(pairs, [stop]).map(bin => (bin.speed, bin.pairs.size))
     == [(0, 1), (5, 1), (6, 2), (8, 1)]
+}
+
+test "a figure is rounded as a float would be printed, at every half hundredth" {
+  for units in -40_000..=40_000 {
+    decibels = F64(units) / 200.0
+    expect to_figure(decibels).text() == decibels.round_to(1).to_fixed(1)
+  }
 }

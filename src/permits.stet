@@ -1,10 +1,8 @@
-// A permit's noise limit at each wind speed.
+// A permit's noise limit at each wind speed, and whether the turbines meet it.
+import ./estimates { Bin, Criteria, Figure }
 
 // In meters per second.
 pub type WholeSpeed = Int where 0 <= it <= 99
-
-// In dB, to the tenth that the report prints.
-pub type Figure = Decimal(1)
 
 pub type Limit = Figure where 0 < it <= 200
 
@@ -17,6 +15,20 @@ pub type Permit { pub readonly terms: List<Term> }
   claim every j in 0..@terms.size {
     every i in 0..j { @terms[i].speed < @terms[j].speed }
   }
+
+// How the turbines stand against the limit at one speed.
+pub type Verdict =
+  | exceeds(margin: Figure)
+  | meets(margin: Figure)
+  | meets_with_background
+  | undecided
+  | no_pairs
+
+pub data Finding { term: Term, verdict: Verdict }
+
+pub type Conclusion = exceeded(speeds: List<Int>) | undecided(speeds: List<Int>) | met
+
+pub data Judgment { findings: List<Finding>, conclusion: Conclusion }
 
 pub Permit is Shown {
   fn text(self) -> Text { @terms.map(term => "{term.speed}={term.limit}").join(",") }
@@ -66,3 +78,35 @@ fn parse_limit(text: Str) -> Limit? {
   if decimals is some(tenths) and tenths.size != 1 { return none }
   Limit.of(try Figure.read(text))
 }
+
+// `bins` are the rows of the table of levels.
+pub fn Permit.judge(self, bins: [Bin], criteria: Criteria) -> Judgment {
+  findings = @terms.map(term => Finding { term, verdict: judge_term(term, bins, criteria) })
+  Judgment { findings, conclusion: conclude(findings) }
+}
+
+fn judge_term(term: Term, bins: [Bin], criteria: Criteria) -> Verdict {
+  bin = bins.first_where(bin => bin.speed == term.speed) else return :no_pairs
+  match bin.verdict(criteria) {
+    :separated(decibels) => {
+      level = estimates.to_figure(decibels)
+      if level > term.limit { :exceeds(level - term.limit) } else { :meets(term.limit - level) }
+    }
+    :inconclusive(:too_few_pairs | :too_few_stops) => :undecided
+
+    // The turbines alone can't be louder than they are with the background.
+    :inconclusive(:small_difference | :scattered) => {
+      total = estimates.to_figure(bin.running_level())
+      if total <= term.limit { :meets_with_background } else { :undecided }
+    }
+  }
+}
+
+fn conclude(findings: [Finding]) -> Conclusion {
+  exceeded = findings.filter(finding => finding.verdict is :exceeds(_))
+  if not exceeded.is_empty() { return :exceeded(speeds_of(exceeded)) }
+  undecided = findings.filter(finding => finding.verdict is :undecided | :no_pairs)
+  if undecided.is_empty() { :met } else { :undecided(speeds_of(undecided)) }
+}
+
+fn speeds_of(findings: [Finding]) -> List<Int> { findings.map(finding => Int(finding.term.speed)) }

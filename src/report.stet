@@ -119,7 +119,7 @@ fn describe_doubt(doubt: Doubt, criteria: Criteria) -> Text {
   }
 }
 
-fn tenths(decibels: F64) -> Text { decibels.round_to(1).to_fixed(1) }
+fn tenths(decibels: F64) -> Text { estimates.to_figure(decibels).text() }
 
 // `log_end` is the end of the event log.
 pub fn stop_list(all_stops: [Stop], log_end: Moment) -> Text {
