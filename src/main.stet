@@ -7,6 +7,7 @@ import ./hours { Hours, Window, ZoneName }
 import ./logs { BadLog }
 import ./pair_list
 import ./pairing { Limits }
+import ./permits { Permit }
 import ./report
 import ./sectors { Sector }
 import ./stops
@@ -35,6 +36,7 @@ data Options {
   hours: Window?,  // keep only these hours, as in 23:00-07:00
   zone: ZoneName?,  // whose clock --hours goes by, as in Europe/London
   sector: Sector?,  // keep only wind from these bearings, clockwise, as in 330-30
+  limit: Permit?,  // the most dB allowed at each wind speed, as in 4-6=38,7=40.5
 }
   where turbine_names(turbines).all(name => not name.is_empty()), "--turbines has a blank name",
     (hours is none) == (zone is none), "--hours and --zone each need the other"
@@ -101,11 +103,14 @@ fn assess(survey: Survey, options: Options) -> Text {
   all_stops = stops.find_stops(survey, pairs, limits)
   if options.pairs { return pair_list.to_csv(pairs, all_stops) }
 
-  [
-    report.basis(survey, limits),
-    report.contribution(pairs, all_stops, options.criteria()),
-    report.stop_list(all_stops, survey.events.end),
-  ].join("\n")
+  (bins, criteria) = (estimates.bins(pairs, all_stops), options.criteria())
+  var sections: List<Text> = [report.basis(survey, limits), report.contribution(bins, criteria)]
+  if options.limit is some(permit) {
+    sections.push(report.against_limit(permit.judge(bins, criteria)))
+  }
+
+  sections.push(report.stop_list(all_stops, survey.events.end))
+  sections.join("\n")
 }
 
 fn report_error(exit_code: u8, message: Str) -> u8 {

@@ -5,13 +5,15 @@ import ./fixtures { minute }
 import ./main
 import ./worked { report, steady_wind, stopping }
 
+const untrimmed = "--trim-after 0s --trim-before 0s"
+
 // The wind and the sound are logged every 5 minutes during `logged`, and it's dry throughout. Each
 // function gives the cells of the row that starts at a minute.
 fn assess(
   logged: [(Int, Int)],
   stops: [(Int, Int)],
-  wind: fn(Int) -> Str,
-  level: fn(Int) -> Str,
+  wind: fn(Int) -> Text,
+  level: fn(Int) -> Text,
   options: Str,
 ) -> CommandResult {
   (start, end) = (logged[0].0, logged[logged.size - 1].1)
@@ -25,7 +27,7 @@ fn assess(
   run_command("--turbines T1 {files} --events-until {minute(end + 5)} {options}")
 }
 
-fn series_csv(columns: Str, logged: [(Int, Int)], cells: fn(Int) -> Str) -> Text {
+fn series_csv(columns: Str, logged: [(Int, Int)], cells: fn(Int) -> Text) -> Text {
   var text = "start,end,{columns}\n"
   for (start, end) in logged {
     for at in start..end by 5 { text.add("{minute(at)},{minute(at + 5)},{cells(at)}\n") }
@@ -51,7 +53,7 @@ fn expect_refused(options: Str, option: Str) {
   expect result.exit_code == 2 and result.stdout == "" and result.stderr.contains(option)
 }
 
-table veering(at: Int) -> Str {
+table veering(at: Int) -> Text {
   30     => "6.0,329"
   35     => "6.0,330"
   40     => "6.0,345"
@@ -115,7 +117,7 @@ test "the hours go by the zone's clock, and leave out a loud evening" with scena
     expect assess(
       [(1280, 1410)],
       stops,
-      steady_wind,
+      at => steady_wind(at),
       at => if at < 1320 { "48.0" } else { quiet_in(stops, at) },
       "--hours 23:00-07:00 --zone Europe/Berlin",
     )
@@ -148,7 +150,7 @@ test "--pairs passes over closer running readings from outside the hours or the 
       [(28, 41)],
       at => if at == 45 { "6.0,290" } else { "6.0,280" },
       at => quiet_in([(28, 41)], at),
-      "--trim-after 0s --trim-before 0s --hours 00:22-02:00 --zone UTC --sector 195-285 --pairs",
+      "{untrimmed} --hours 00:22-02:00 --zone UTC --sector 195-285 --limit 6=35 --pairs",
     )
       == CommandResult {
         stdout: "stop,speed_bin,background_line,background_start,background_end,background_level,"
@@ -172,6 +174,160 @@ test "bad hours or a bad zone exit with 2, and are named" with scenarios {
 
     for name in ["''", "Europe/Atlantis", "europe/london", "Europe", "+01:00", "JST-9", "../UTC"] {
       expect_refused("--hours 23:00-07:00 --zone {name}", "--zone")
+    }
+  })
+}
+
+test "the hours follow the clocks into summer time" with scenarios {
+  (saturday, sunday) = (27 * 1440, 28 * 1440)
+  stops = [(saturday + 348, saturday + 376), (sunday + 348, sunday + 376)]
+  scenarios.run(main.main, autostart: false, () => {
+    expect assess(
+      [(saturday + 320, saturday + 395), (sunday + 320, sunday + 395)],
+      stops,
+      at => steady_wind(at),
+      at => quiet_in(stops, at),
+      "--hours 23:00-07:00 --zone Europe/London --limit 6-7=40",
+    )
+      == report("""
+        Turbines: T1, with states known until 2026-03-29 06:40:00 UTC
+        Trimmed: 2 min after each change of state, and 1 min before
+        Pairs: dry, at most 60 min apart, with wind within 0.5 m/s and 30 degrees
+        Hours: 23:00 to 07:00 in Europe/London
+
+        Turbine contribution by wind speed (levels in dB)
+        m/s  Stops  Pairs  Running  Background  Difference  Turbines
+          6      2      7     40.0        33.0         7.0  39.0
+
+        Against the limit (levels in dB)
+        m/s  Limit  Verdict
+          6   40.0  meets by 1.0
+          7   40.0  undecided: no pairs
+        Result: undecided at 7 m/s
+
+        Stops (2 usable of 2)
+        No.  From (UTC)           To                   Outcome
+          1  2026-03-28 05:48:00  2026-03-28 06:16:00  usable: 5 of 7 readings paired
+                                                         2 trimmed as slowing or starting
+          2  2026-03-29 05:48:00  2026-03-29 06:16:00  usable: 2 of 7 readings paired
+                                                         3 outside the hours
+                                                         2 trimmed as slowing or starting
+        """)
+  })
+}
+
+// Each hour has a wind speed, a running level and a background level. There's a stop every half
+// hour.
+fn assess_by_hour(hourly: [(Int, Int, Int)], stop_count: Int, limit: Str) -> CommandResult {
+  stops = List.filled_by(stop_count, at => (30 * at + 8, 30 * at + 21))
+  assess(
+    [(0, 60 * hourly.size)],
+    stops,
+    at => "{hourly[at / 60].0}.0,240",
+    at => "{if is_inside(stops, at) { hourly[at / 60].2 } else { hourly[at / 60].1 }}.0",
+    "{untrimmed} --limit {limit}",
+  )
+}
+
+test "every speed named gets a verdict, and the result lists those exceeded" with scenarios {
+  hourly = [(5, 37, 30), (6, 40, 33), (7, 42, 34), (8, 43, 41), (9, 46, 45), (10, 40, 33)]
+  scenarios.run(main.main, autostart: false, () => {
+    expect assess_by_hour(hourly, 11, "8-10=43,4-6=38,7=40.5") == report("""
+      Turbines: T1, with states known until 2026-03-01 06:05:00 UTC
+      Trimmed: 0 min after each change of state, and 0 min before
+      Pairs: dry, at most 60 min apart, with wind within 0.5 m/s and 30 degrees
+
+      Turbine contribution by wind speed (levels in dB)
+      m/s  Stops  Pairs  Running  Background  Difference  Turbines
+        5      2      4     37.0        30.0         7.0  36.0
+        6      2      4     40.0        33.0         7.0  39.0
+        7      2      4     42.0        34.0         8.0  41.3
+        8      2      4     43.0        41.0         2.0  inconclusive: difference under 3 dB
+        9      2      4     46.0        45.0         1.0  inconclusive: difference under 3 dB
+       10      1      2     40.0        33.0         7.0  inconclusive: fewer than 3 pairs
+
+      Against the limit (levels in dB)
+      m/s  Limit  Verdict
+        4   38.0  undecided: no pairs
+        5   38.0  meets by 2.0
+        6   38.0  exceeds by 1.0
+        7   40.5  exceeds by 0.8
+        8   43.0  meets, even with the background
+        9   43.0  undecided
+       10   43.0  undecided
+      Result: exceeded at 6, 7 m/s
+
+      Stops (11 usable of 11)
+      No.  From (UTC)           To                   Outcome
+        1  2026-03-01 00:08:00  2026-03-01 00:21:00  usable: 2 of 4 readings paired
+                                                       2 trimmed as slowing or starting
+        2  2026-03-01 00:38:00  2026-03-01 00:51:00  usable: 2 of 4 readings paired
+                                                       2 trimmed as slowing or starting
+        3  2026-03-01 01:08:00  2026-03-01 01:21:00  usable: 2 of 4 readings paired
+                                                       2 trimmed as slowing or starting
+        4  2026-03-01 01:38:00  2026-03-01 01:51:00  usable: 2 of 4 readings paired
+                                                       2 trimmed as slowing or starting
+        5  2026-03-01 02:08:00  2026-03-01 02:21:00  usable: 2 of 4 readings paired
+                                                       2 trimmed as slowing or starting
+        6  2026-03-01 02:38:00  2026-03-01 02:51:00  usable: 2 of 4 readings paired
+                                                       2 trimmed as slowing or starting
+        7  2026-03-01 03:08:00  2026-03-01 03:21:00  usable: 2 of 4 readings paired
+                                                       2 trimmed as slowing or starting
+        8  2026-03-01 03:38:00  2026-03-01 03:51:00  usable: 2 of 4 readings paired
+                                                       2 trimmed as slowing or starting
+        9  2026-03-01 04:08:00  2026-03-01 04:21:00  usable: 2 of 4 readings paired
+                                                       2 trimmed as slowing or starting
+       10  2026-03-01 04:38:00  2026-03-01 04:51:00  usable: 2 of 4 readings paired
+                                                       2 trimmed as slowing or starting
+       11  2026-03-01 05:08:00  2026-03-01 05:21:00  usable: 2 of 4 readings paired
+                                                       2 trimmed as slowing or starting
+      """)
+  })
+}
+
+test "equal figures meet the limit, and a speed that isn't named doesn't count" with scenarios {
+  hourly = [(6, 40, 33), (7, 41, 40), (8, 50, 40)]
+  scenarios.run(main.main, autostart: false, () => {
+    expect assess_by_hour(hourly, 6, "6=39,7=41") == report("""
+      Turbines: T1, with states known until 2026-03-01 03:05:00 UTC
+      Trimmed: 0 min after each change of state, and 0 min before
+      Pairs: dry, at most 60 min apart, with wind within 0.5 m/s and 30 degrees
+
+      Turbine contribution by wind speed (levels in dB)
+      m/s  Stops  Pairs  Running  Background  Difference  Turbines
+        6      2      4     40.0        33.0         7.0  39.0
+        7      2      4     41.0        40.0         1.0  inconclusive: difference under 3 dB
+        8      2      4     50.0        40.0        10.0  49.5
+
+      Against the limit (levels in dB)
+      m/s  Limit  Verdict
+        6   39.0  meets by 0.0
+        7   41.0  meets, even with the background
+      Result: met at all these speeds
+
+      Stops (6 usable of 6)
+      No.  From (UTC)           To                   Outcome
+        1  2026-03-01 00:08:00  2026-03-01 00:21:00  usable: 2 of 4 readings paired
+                                                       2 trimmed as slowing or starting
+        2  2026-03-01 00:38:00  2026-03-01 00:51:00  usable: 2 of 4 readings paired
+                                                       2 trimmed as slowing or starting
+        3  2026-03-01 01:08:00  2026-03-01 01:21:00  usable: 2 of 4 readings paired
+                                                       2 trimmed as slowing or starting
+        4  2026-03-01 01:38:00  2026-03-01 01:51:00  usable: 2 of 4 readings paired
+                                                       2 trimmed as slowing or starting
+        5  2026-03-01 02:08:00  2026-03-01 02:21:00  usable: 2 of 4 readings paired
+                                                       2 trimmed as slowing or starting
+        6  2026-03-01 02:38:00  2026-03-01 02:51:00  usable: 2 of 4 readings paired
+                                                       2 trimmed as slowing or starting
+      """)
+  })
+}
+
+test "a bad limit exits with 2, and is named, even with --pairs" with scenarios {
+  scenarios.run(main.main, autostart: false, () => {
+    mode = each("", "--pairs")
+    for limit in ["4-6=38,6=40", "''", "-1=38", "6=0", "6=38.25", "6=38 --limit 7=40"] {
+      expect_refused("--limit {limit} {mode}", "--limit")
     }
   })
 }

@@ -4,7 +4,8 @@ import time
 import unicode
 import ./estimates { Bin, Criteria, Doubt }
 import ./hours
-import ./pairing { Limits, Pair }
+import ./pairing { Limits }
+import ./permits { Conclusion, Judgment, Verdict }
 import ./stops { Holdouts, Loss, Outcome, Stop, Tally }
 import ./surveys { Survey }
 
@@ -75,11 +76,9 @@ pub fn cautions(survey: Survey) -> Text {
   join_lines(lines)
 }
 
-pub fn contribution(pairs: [Pair], all_stops: [Stop], criteria: Criteria) -> Text {
-  proved require stops.are_in_order(all_stops)
-
+pub fn contribution(bins: [Bin], criteria: Criteria) -> Text {
   title = "Turbine contribution by wind speed (levels in dB)\n"
-  if pairs.is_empty() {
+  if bins.is_empty() {
     return "{title}Nothing can be estimated, since no readings were paired.\n"
   }
 
@@ -87,7 +86,7 @@ pub fn contribution(pairs: [Pair], all_stops: [Stop], criteria: Criteria) -> Tex
     ["m/s", "Stops", "Pairs", "Running", "Background", "Difference", "Turbines"],
   ]
 
-  for bin in estimates.bins(pairs, all_stops) {
+  for bin in bins {
     rows.push([
       "{bin.speed}",
       "{bin.stop_count}",
@@ -120,6 +119,41 @@ fn describe_doubt(doubt: Doubt, criteria: Criteria) -> Text {
 }
 
 fn tenths(decibels: F64) -> Text { estimates.to_figure(decibels).text() }
+
+pub fn against_limit(judgment: Judgment) -> Text {
+  var rows: List<List<Text>> = [["m/s", "Limit", "Verdict"]]
+  for finding in judgment.findings {
+    rows.push([
+      "{finding.term.speed}",
+      finding.term.limit.text(),
+      describe_verdict(finding.verdict),
+    ])
+  }
+
+  "Against the limit (levels in dB)\n"
+    + unicode.format_table(rows, [:right, :right])
+    + "Result: {describe_conclusion(judgment.conclusion)}\n"
+}
+
+fn describe_verdict(verdict: Verdict) -> Text {
+  match verdict {
+    :exceeds(margin) => "exceeds by {margin}"
+    :meets(margin) => "meets by {margin}"
+    :meets_with_background => "meets, even with the background"
+    :undecided => "undecided"
+    :no_pairs => "undecided: no pairs"
+  }
+}
+
+fn describe_conclusion(conclusion: Conclusion) -> Text {
+  match conclusion {
+    :exceeded(speeds) => "exceeded at {list_speeds(speeds)}"
+    :undecided(speeds) => "undecided at {list_speeds(speeds)}"
+    :met => "met at all these speeds"
+  }
+}
+
+fn list_speeds(speeds: [Int]) -> Text { "{speeds.map(speed => "{speed}").join(", ")} m/s" }
 
 // `log_end` is the end of the event log.
 pub fn stop_list(all_stops: [Stop], log_end: Moment) -> Text {
