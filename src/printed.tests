@@ -287,3 +287,78 @@ test "the printed pairs, and the cautions beside them, are the model's" (seed: u
     expect result.stderr == expected_cautions(world).map(caution => "{caution}\n").join("")
   })
 }
+
+// In tenths of a dB.
+fn figure(word: Str) -> Int { word.replace(".", "").to_int() else panic("that's a figure") }
+
+fn figure_text(tenths: Int) -> Text { "{tenths / 10}.{tenths % 10}" }
+
+// What a reader would make of a row of the table of levels, given as its words.
+fn expected_verdict(row: [Str], limit: Int, criteria: Criteria) -> Text {
+  if row[6] != "inconclusive:" {
+    over = figure(row[6]) - limit
+    return "{if over > 0 { "exceeds" } else { "meets" }} by {figure_text(over.abs())}"
+  }
+
+  has_enough = row[1].to_int() is some(stops)
+    and stops >= criteria.min_stops
+    and row[2].to_int() is some(pairs)
+    and pairs >= criteria.min_pairs
+  if has_enough and figure(row[3]) <= limit {
+    "meets, even with the background"
+  } else {
+    "undecided"
+  }
+}
+
+fn expected_result(verdicts: [(Int, Text)]) -> Text {
+  for (word, result) in [("exceeds", "exceeded"), ("undecided", "undecided")] {
+    speeds = verdicts.filter(row => row.1.starts_with(word)).map(row => "{row.0}")
+    if not speeds.is_empty() { return "Result: {result} at {speeds.join(", ")} m/s" }
+  }
+
+  "Result: met at all these speeds"
+}
+
+// Each limit is within a tenth of the figure that decides it. A few speeds have no pairs.
+test "--limit adds just the verdicts that a reader would work out from the table" (seed: u32)
+    with scenarios {
+  world = model.each_world(seed)
+  scenarios.run(main.main, autostart: false, () => {
+    plain = printed(world).stdout
+    lines = section(plain, 1)
+    var rng = random.new(seed), entries = List<Text>(), verdicts = List<(Int, Text)>()
+    var expected: List<Text> = ["Against the limit (levels in dB)", "m/s Limit Verdict"]
+    for speed in 0..=99 {
+      row = (lines.first_where(line => line.starts_with("{speed} ")) else "").words().list()
+      is_last_chance = speed == 99 and entries.is_empty()
+      if not is_last_chance and not rng.chance(if row.is_empty() { 0.003 } else { 0.8 }) {
+        continue
+      }
+
+      near = if row.is_empty() {
+        400
+      } else {
+        figure(row[if row[6] == "inconclusive:" { 3 } else { 6 }])
+      }
+
+      limit = max(near + rng.between(-1, 1), 1)
+      verdict = if row.is_empty() {
+        "undecided: no pairs"
+      } else {
+        expected_verdict(row, limit, world.criteria)
+      }
+
+      entries.push("{speed}={figure_text(limit)}")
+      verdicts.push((speed, verdict))
+      expected.push("{speed} {figure_text(limit)} {verdict}")
+    }
+
+    expected.push(expected_result(verdicts))
+    rng.shuffle(edit entries)
+    judged = printed(world, "--limit {entries.join(",")}").stdout
+    var sections = judged.split_text("\n\n").list()
+    expect sections.remove(2).lines().map(line => line.words().list().join(" ")) == expected
+    expect sections.join("\n\n") == plain
+  })
+}
