@@ -65,7 +65,12 @@ pub fn Hours.contain(self, span: Span) -> Bool {
   var start = span.start
   while start < span.end {
     end = min(@zone.next_change(start) else span.end, span.end)
-    if (end - start).micros() > @micros_left(start) { return false }
+    closing = start + @time_left(start)
+    if closing < end {
+      prove not is_within(self, closing)
+      return false
+    }
+
     start = end
   }
 
@@ -73,9 +78,9 @@ pub fn Hours.contain(self, span: Span) -> Bool {
 }
 
 // Returns how long the hours would last from this time, if the clocks didn't change. Outside the
-// hours, that's 0 or less.
-fn Hours.micros_left(self, time: Moment) -> Int {
+// hours, that's 0.
+fn Hours.time_left(self, time: Moment) -> Duration {
   local = time.micros() + 1_000_000 * @zone.offset_at(time).seconds
   (from, to) = (@window.from * micros_in_minute, @window.to * micros_in_minute)
-  (to - from).floor_mod(micros_in_day) - (local - from).floor_mod(micros_in_day)
+  1us * max((to - from).floor_mod(micros_in_day) - (local - from).floor_mod(micros_in_day), 0)
 }

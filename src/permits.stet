@@ -79,8 +79,69 @@ fn parse_limit(text: Str) -> Limit? {
   Limit.of(try Figure.read(text))
 }
 
+spec fn has_enough(bin: Bin, criteria: Criteria) -> Bool {
+  bin.pairs.size >= criteria.min_pairs and bin.stop_count >= criteria.min_stops
+}
+
 // `bins` are the rows of the table of levels.
 pub fn Permit.judge(self, bins: [Bin], criteria: Criteria) -> Judgment {
+  proved require every j in 0..bins.size {
+    every i in 0..j { bins[i].speed < bins[j].speed }
+  }
+
+  claim result.findings.map(finding => finding.term) == @terms
+  claim every finding in result.findings {
+    (finding.verdict is :no_pairs) == every bin in bins { bin.speed != finding.term.speed }
+  }
+
+  claim every finding in result.findings {
+    every bin in bins {
+      if bin.speed == finding.term.speed {
+        limit = finding.term.limit
+        if bin.verdict(criteria) is :separated(decibels) {
+          level = estimates.to_figure(decibels)
+          match finding.verdict {
+            :exceeds(margin) => margin > 0 and level.units == limit.units + margin.units
+            :meets(margin) => margin >= 0 and level.units == limit.units - margin.units
+            else => false
+          }
+        } else if has_enough(bin, criteria) and estimates.to_figure(bin.running_level()) <= limit {
+          finding.verdict is :meets_with_background
+        } else {
+          finding.verdict is :undecided
+        }
+      }
+    }
+  }
+
+  claim follows_from(result.conclusion, result.findings)
+
+  // The turbines are never said to exceed a limit without a level above it.
+  claim if result.conclusion is :exceeded(speeds) {
+    every speed in speeds {
+      any term in @terms {
+        any bin in bins {
+          term.speed == speed
+            and bin.speed == speed
+            and bin.verdict(criteria) is :separated(decibels)
+            and estimates.to_figure(decibels) > term.limit
+        }
+      }
+    }
+  }
+
+  // Nor are they cleared unless every speed was measured well enough, and found to be quiet enough.
+  claim if result.conclusion is :met {
+    every term in @terms {
+      any bin in bins {
+        bin.speed == term.speed and has_enough(bin, criteria) and match bin.verdict(criteria) {
+          :separated(decibels) => estimates.to_figure(decibels) <= term.limit
+          :inconclusive(_) => estimates.to_figure(bin.running_level()) <= term.limit
+        }
+      }
+    }
+  }
+
   findings = @terms.map(term => Finding { term, verdict: judge_term(term, bins, criteria) })
   Judgment { findings, conclusion: conclude(findings) }
 }
@@ -102,7 +163,28 @@ fn judge_term(term: Term, bins: [Bin], criteria: Criteria) -> Verdict {
   }
 }
 
+// The conclusion is the worst of the verdicts, and lists just the speeds that have it.
+spec fn follows_from(conclusion: Conclusion, findings: [Finding]) -> Bool {
+  match conclusion {
+    :exceeded(speeds) => speeds.size > 0 and every speed: Int {
+      speeds.has(speed) == any finding in findings {
+        finding.term.speed == speed and finding.verdict is :exceeds(_)
+      }
+    }
+    :undecided(speeds) => speeds.size > 0
+      and (every finding in findings { finding.verdict is not :exceeds(_) })
+      and every speed: Int {
+        speeds.has(speed) == any finding in findings {
+          finding.term.speed == speed and finding.verdict is :undecided | :no_pairs
+        }
+      }
+    :met => every finding in findings { finding.verdict is :meets(_) | :meets_with_background }
+  }
+}
+
 fn conclude(findings: [Finding]) -> Conclusion {
+  claim follows_from(result, findings)
+
   exceeded = findings.filter(finding => finding.verdict is :exceeds(_))
   if not exceeded.is_empty() { return :exceeded(speeds_of(exceeded)) }
   undecided = findings.filter(finding => finding.verdict is :undecided | :no_pairs)
