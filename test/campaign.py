@@ -1,6 +1,7 @@
 #!/usr/bin/env python3
 """Simulates a month of one-second sound readings beside turbines of a known loudness, and checks
-that the built program, $PROGRAM, finds that loudness."""
+that the built program, $PROGRAM, finds that loudness. Under a permit's hours and sector, it has to
+give the same levels as it does for logs that were cut by hand."""
 import math
 import os
 import random
@@ -84,3 +85,38 @@ for speed in range(4, 11):
     assert abs(float(found[speed]) - turbine_level(speed)) <= 0.3, contribution
 for speed in [12, 13]:
     assert found[speed] == "inconclusive:", contribution
+
+
+def is_at_night(row):
+    """London's clocks go forward at 01:00 UTC on 29 March. No reading crosses the hour."""
+    return (int(row[11:13]) + (row >= "2026-03-29T01")) % 24 in [23, 0, 1, 2, 3, 4, 5, 6]
+
+
+def is_downwind(row):
+    return (int(row.split(",")[3]) - 350) % 360 <= 20
+
+
+def cut_log(name, keep):
+    with open(name) as file:
+        rows = [next(file), *filter(keep, file)]
+    with open(name, "w") as file:
+        file.writelines(rows)
+
+
+def sections(*options):
+    done = subprocess.run([*command, *options], check=True, capture_output=True, text=True)
+    return done.stdout.split("\n\n")
+
+
+_, restricted, verdicts, _ = sections(
+    "--hours", "23:00-07:00", "--zone", "Europe/London", "--sector", "350-10", "--limit", "0-99=40"
+)
+
+# The turbines reach 40 dB between 6 and 7 m/s.
+judged = {int(row.split()[0]): row.split()[2] for row in verdicts.splitlines()[2:-1]}
+assert list(judged) == list(range(100)), verdicts
+assert [judged[speed] for speed in range(4, 11)] == ["meets"] * 3 + ["exceeds"] * 4, verdicts
+
+cut_log("sound.csv", is_at_night)
+cut_log("wind.csv", is_downwind)
+assert restricted == sections()[1] != contribution, restricted
