@@ -43,7 +43,7 @@ None.
   the instant of its end, so it may end just as the clocks jump out of the hours.
 - `--hours` needs two digits on each side of a colon. Zone names are case-sensitive, and old ones
   such as US/Eastern work.
-- The report gives a sector's bearings as they were written, so 360 stays 360.
+- A sector's bearing of 360 is printed as 360, and not as 0.
 - In `--limit`, a range such as 6-6 isn't rising, and 38.50 has two decimals, so both are refused.
   `--hours`, `--sector` and `--limit` take no spaces or signs, and each may be given only once.
 - A speed that `--limit` doesn't name has no effect on the result, however loud it is.

@@ -2,7 +2,7 @@
 
 `quiet` finds the usable stops in a wind farm's logs. It pairs each sound reading from a stop with a
 nearby one from when the turbines ran, and estimates the turbines' own level at each wind speed. It
-also says why each other stop was unusable.
+also says why each other stop was unusable, and can judge the levels against a permit's limit.
 
 ## Running it
 
@@ -24,11 +24,64 @@ That prints [example/report.txt](example/report.txt), which includes:
 pairs as CSV instead, each with its lines in the sound log. The cautions then go to standard
 error. `--help` lists all the options.
 
-It exits with 0 after any report, even an inconclusive one, with 1 for a mistake in a log, with 2 for
-a bad option or an unreadable file, and with 3 if the output couldn't be written. A month of
-one-second sound readings takes about 2 seconds and 300 MB, and a week at ten a second about 5 seconds
-and 700 MB. Pairing can take minutes if the wind too is logged every second, `--max-gap` is many
-hours, and the running readings in reach had the stop's wind speeds but from other directions.
+It exits with 0 after any report, even one that's inconclusive or over the limit, with 1 for a mistake
+in a log, with 2 for a bad option or an unreadable file, and with 3 if the output couldn't be written.
+
+A month of one-second sound readings takes about 2 seconds and 300 MB, and a week at ten a second
+about 5 seconds and 700 MB. Pairing can take minutes if the wind too is logged every second,
+`--max-gap` is many hours, and the running readings in reach had the stop's wind speeds but from other
+directions.
+
+## Checking a permit
+
+Say that a permit allows 39 dB from 5 to 7 m/s and 45 dB at 10 m/s, at night and downwind:
+
+    tmp/main --turbines T1,T2,T3 --events example/events.csv --wind example/wind.csv \
+      --rain example/rain.csv --sound example/sound.csv \
+      --hours 23:00-07:00 --zone Europe/London --sector 195-285 --limit 5-7=39,10=45
+
+The report then includes:
+
+    Hours: 23:00 to 07:00 in Europe/London
+    Sector: wind from 195 to 285 degrees
+
+    Turbine contribution by wind speed (levels in dB)
+    m/s  Stops  Pairs  Running  Background  Difference  Turbines
+      5      1      4     37.6        30.6         7.0  inconclusive: fewer than 2 stops
+      7      2     10     41.0        35.0         6.1  39.8
+     10      2      8     44.4        42.0         2.4  inconclusive: difference under 3 dB
+
+    Against the limit (levels in dB)
+    m/s  Limit  Verdict
+      5   39.0  undecided
+      6   39.0  undecided: no pairs
+      7   39.0  exceeds by 0.8
+     10   45.0  meets, even with the background
+    Result: exceeded at 7 m/s
+
+**Verdicts allow no margin for uncertainty, and add no penalty for tones.**
+
+- `--hours` keeps a reading only if the clock of `--zone` is within those hours throughout it, even
+  when the clocks change. It may start at the first time, or end at the second. The zone is an IANA
+  name, or `UTC`, and each of these options needs the other.
+- `--sector` keeps a reading only if its mean direction is clockwise from the first bearing to the
+  second, both included. Bearings are whole degrees from 0 to 360. A wind log with no directions is
+  refused.
+- `--limit` names whole speeds from 0 to 99, singly or in rising ranges, and none twice. A limit is
+  above 0 and at most 200 dB, with at most one decimal. With `--pairs`, it's checked but not used.
+
+Verdicts use the Running and Turbines figures as they're printed:
+
+| A speed that has | Its verdict |
+|-|-|
+| a level above the limit | `exceeds by` the difference |
+| a level at or below the limit | `meets by` the difference |
+| no level, but enough pairs and stops, and a Running figure at or below the limit | `meets, even with the background` |
+| any other pairs | `undecided` |
+| no pairs | `undecided: no pairs` |
+
+The result lists the speeds that exceed the limit, or else the undecided ones. With none of either,
+it's `met at all these speeds`.
 
 ## The logs
 
@@ -59,7 +112,8 @@ Times need a zone, as in `2026-03-01T22:00:00Z` or `2026-03-01 23:00:00+01:00`.
 1. It finds the periods when all the turbines were stopped, and those when all were running. It trims
    2 minutes from the start of each (`--trim-after`) and 1 from the end (`--trim-before`).
 2. It keeps the sound readings that lie wholly inside what's left, were dry, and have wind records
-   throughout. A reading's wind is the mean of those records, weighted by time.
+   throughout. A reading's wind is the mean of those records, weighted by time. It leaves out those
+   from outside `--hours` or `--sector`, whether they're background or running.
 3. Each background reading, earliest first, takes the closest unused running reading that's at most
    an hour away (`--max-gap`), with wind within 0.5 m/s (`--speed-tolerance`) and 30 degrees
    (`--direction-tolerance`). The earlier one wins a tie.
@@ -84,6 +138,8 @@ Each of these can still give a wrong level, with no caution.
 - **Chance lulls in two stops.** If traffic happens to pause during both, the turbines are blamed for
   it. A higher `--min-stops` makes that less likely. A stop that's broken by `unknown` or by
   conflicting events is listed as two, and counts as two.
+- **A zone whose rules have changed.** `--zone` goes by a copy of IANA's database that's built into the
+  program. After a country changes its clocks' rules, it has to be built with a newer Stet.
 
 ## What's proved, and what's tested
 
@@ -103,18 +159,25 @@ Proved, for any logs once they've been read, of the results that are handed on t
 - **Wind.** Wind records cover both readings, and the two mean winds are within the tolerances. A
   mean speed is those records' time-weighted mean, to the nearest 0.01 m/s, and is never outside their
   range. A mean has a direction if any of the records do.
+- **Hours and sector.** The zone's clock is within the hours at every instant of both readings, and
+  both mean directions are in the sector. This takes the zone database's word for the clock.
 - **Pairs.** Both readings are from the sound log, and within the allowed gap. No sound reading is
   used twice, and no two that are used overlap.
 - **Closest.** Each pair's running reading is the closest that meets these rules, leaving out those in
   earlier pairs. The earlier one wins a tie.
 - **Leftovers.** Two sound readings that could be a pair are never both left over, though choosing
   other partners might give more pairs. This rule and the last take the program's word for a mean
-  direction, and for whether it's steady enough.
+  direction, and for whether it's steady enough. Both cover every reading that's inside the hours and
+  the sector, and no other.
 - **Groups.** Each pair is in exactly one group, the one nearest to its mean wind speed. A group's
   count of stops is how many of the listed stops have one of its background readings.
 - **Verdicts.** A group gets a level if, and only if, it passes all four checks of step 5. Otherwise
   its reason is the first check that it fails. A group never gets a level if just one of its pairs,
   or none, was louder with the turbines running.
+- **The limit.** Each speed named has one verdict, slowest first. It's the one in the table above, with
+  the right difference, and the result follows from those verdicts. So a limit is exceeded only at a
+  speed with a level above it, and it's met only if every speed named has enough pairs and stops, and
+  meets it. Rounding to a tenth, and that the report prints those same figures, are only tested.
 - **Stops.** They're in order and don't overlap. Every still period is listed as a stop. Each
   turbine's own stop either includes one of those, or lies inside a listed partial stop.
 - **Partial stops.** Throughout one, some turbine is known to be stopped, but never all of them. It
@@ -132,6 +195,8 @@ Only tested, by worked examples and against a slow model on random surveys:
 - The exact mean direction, and whether the wind was too unsteady to have one.
 - That a reading never goes unpaired for the sake of a later one, and which reason an unpaired
   reading is counted under.
+- That the pairs are just the same as if the readings from outside the hours or the sector had never
+  been logged. The built program is also compared on a simulated month whose logs were cut by hand.
 - Exactly where a partial stop starts and ends.
 - A group's mean levels, and the subtraction that gives the turbines' level. The built program also
   has to find a known level in a simulated month.

@@ -33,6 +33,31 @@ test "the example's report" with scenarios {
   })
 }
 
+test "README.md's permit check" with scenarios {
+  with_example(() => {
+    result = run("--hours 23:00-07:00 --zone Europe/London --sector 195-285 --limit 5-7=39,10=45")
+    expect result.exit_code == 0
+    expect result.stdout.contains("""
+      Hours: 23:00 to 07:00 in Europe/London
+      Sector: wind from 195 to 285 degrees
+
+      Turbine contribution by wind speed (levels in dB)
+      m/s  Stops  Pairs  Running  Background  Difference  Turbines
+        5      1      4     37.6        30.6         7.0  inconclusive: fewer than 2 stops
+        7      2     10     41.0        35.0         6.1  39.8
+       10      2      8     44.4        42.0         2.4  inconclusive: difference under 3 dB
+
+      Against the limit (levels in dB)
+      m/s  Limit  Verdict
+        5   39.0  undecided
+        6   39.0  undecided: no pairs
+        7   39.0  exceeds by 0.8
+       10   45.0  meets, even with the background
+      Result: exceeded at 7 m/s
+      """)
+  })
+}
+
 test "--pairs traces each pair to its lines in the sound log" with scenarios {
   with_example(() => {
     rows = csv.rows(run("--pairs").stdout, ',')
