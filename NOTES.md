@@ -21,6 +21,8 @@ None.
 10. No reading from outside the hours or the sector is in a pair, or affects which others are paired.
 11. The turbines are said to exceed a limit only where the report gives them a level above it.
 12. The limit is called met only if every speed named meets it, each with enough pairs and stops.
+13. With `--wind-height`, pairs are matched, grouped and judged by speeds at 10 m.
+14. Converting never raises a speed, and a height of 10 changes no pair, level or verdict.
 
 ## Other rules
 - The assessor names the "nearby" turbines. They aren't taken from the event log, since a turbine that
@@ -44,8 +46,9 @@ None.
 - `--hours` needs two digits on each side of a colon. Zone names are case-sensitive, and old ones
   such as US/Eastern work.
 - A sector's bearing of 360 is printed as 360, and not as 0.
-- In `--limit`, a range such as 6-6 isn't rising, and 38.50 has two decimals, so both are refused.
-  `--hours`, `--sector` and `--limit` take no spaces or signs, and each may be given only once.
+- In `--limit`, a range such as 6-6 isn't rising, and 38.50 has two decimals, so both are refused. So
+  are heights written as 80.50 or 1e2. `--hours`, `--sector`, `--limit` and `--wind-height` take no
+  spaces or signs, and each may be given only once.
 - A speed that `--limit` doesn't name has no effect on the result, however loud it is.
 - A reading is "too far from any time when all turbines ran" only if every running period, before
   trimming, is more than `--max-gap` from it.
@@ -68,6 +71,10 @@ None.
 - Speeds and levels are rounded to 0.01 as they're read, and directions to a degree. After that, a speed
   outside 0 to 150, a level outside -50 to 200 or a direction outside 0 to 360 is an error, and so is
   negative rain.
+- Whether a speed is an error or "no data" goes by what was logged, and not by what it would convert
+  to. At any height, 99.9 is a gap and 160 is an error.
+- In rule 14, a speed is what the row gives without `--wind-height`, which is rounded to 0.01. So 6.495
+  is 6.50 at a height of 10, just as it is with none.
 - A log with two columns of one name is refused only if that column is one that it reads.
 - A pair whose mean speed is halfway between two groups goes in the faster one.
 - Whether a speed gets a level goes by unrounded means, so a difference that prints as 3.0 may still
