@@ -1,4 +1,5 @@
 // A permit's noise limit at each wind speed, and whether the turbines meet it.
+import ./decimals
 import ./estimates { Bin, Criteria, Figure }
 
 // In meters per second.
@@ -71,13 +72,7 @@ fn parse_speeds(text: Str) -> (WholeSpeed, WholeSpeed)? {
 
 fn parse_speed(text: Str) -> WholeSpeed? { WholeSpeed.of(try text.parse_digits(10)) }
 
-// Figure.read by itself would also take +38, 38.50 and 3.8e1.
-fn parse_limit(text: Str) -> Limit? {
-  (whole, decimals) = text.cut('.')
-  if whole.parse_digits(10) is none { return none }
-  if decimals is some(tenths) and tenths.size != 1 { return none }
-  Limit.of(try Figure.read(text))
-}
+fn parse_limit(text: Str) -> Limit? { Limit.of(try decimals.parse_plain<Figure>(text)) }
 
 spec fn has_enough(bin: Bin, criteria: Criteria) -> Bool {
   bin.pairs.size >= criteria.min_pairs and bin.stop_count >= criteria.min_stops
