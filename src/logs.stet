@@ -1,6 +1,7 @@
 // Reads the four kinds of log from CSV.
 import csv
 import time
+import ./heights { Height }
 import ./rain { Rain }
 import ./series { Entry, Reading, Series }
 import ./spans { Span }
@@ -28,11 +29,12 @@ pub fn parse_events(text: Str, until: Moment?) -> EventLog {
 }
 
 // A blank direction is a gap only if some other row has one, since a mast may have no vane.
-pub fn parse_wind(text: Str) -> Series<Wind> {
+// Speeds that were logged at a `height` are converted to 10 m.
+pub fn parse_wind(text: Str, height: Height? = none) -> Series<Wind> {
   var has_vane = false
   var rows = parse_rows(text, "speed", ["direction"], row => {
     if has_direction(row) { has_vane = true }
-    parse_wind_row(row)
+    parse_wind_row(row, height)
   })
 
   for edit row in rows {
@@ -58,10 +60,13 @@ fn parse_event(row: NamedRow) -> Event {
   Event { time: parse_time(row, "time"), turbine, state }
 }
 
-fn parse_wind_row(row: NamedRow) -> Entry<Wind> {
+fn parse_wind_row(row: NamedRow, height: Height?) -> Entry<Wind> {
   number = parse_number(row, "speed") else return :blank
   logged = round_speed(number) else fail invalid(row, "speed", "from 0 to 150 m/s")
-  speed = Speed.of(logged) else return :no_data
+
+  // This comes before converting, which would make a mark for "no data" look like a speed.
+  measured = Speed.of(logged) else return :no_data
+  speed = if height is some(logged_at) { logged_at.to_ten_meters(number) } else { measured }
   if not has_direction(row) { return :measured(Wind { speed, direction: none }) }
 
   degrees = parse_number(row, "direction") else panic("the direction isn't blank")

@@ -129,6 +129,31 @@ test "every speed is refused, a gap or a measurement, by its rounded value" {
   }
 }
 
+test "a speed is refused or a gap by what was logged, and not by what it converts to" {
+  height = Height { meters: each<heights.Meters>(10, 10.1, 100, 300) }
+  for hundredths in -100..=15_100 {
+    for speed in spellings(hundredths) {
+      text = "start,end,speed\n{first},{speed}"
+      match hundredths {
+        0..=9_899 => expect values(parse_wind(text, height))[0].speed.units <= hundredths
+        9_900..=15_000 => {
+          log = parse_wind(text, height)
+          expect log.readings.is_empty() and log.no_data_rows == 1
+        }
+        else => expect parse_wind(text, height) fails BadLog { line: 2, .. }
+      }
+    }
+  }
+}
+
+test "a height converts the speeds, and leaves directions and gaps as they are" {
+  height = Height { meters: 100 }
+  expect values(parse_wind("start,end,speed,direction\n{first},8.6,240\n{second},8.6,", height))
+    == [Wind { speed: 5.99, direction: 240 }]
+  expect values(parse_wind("start,end,speed\n{first},\n{second},8.604", height))
+    == [Wind { speed: 6, direction: none }]
+}
+
 test "a damaged table is refused" {
   expect parse_sound("") fails BadLog { line: 1, problem: "there's no column called start" }
   expect parse_sound("start,end,db\n") fails BadLog {
@@ -194,7 +219,7 @@ fn expect_only_what_was_logged<T: Owned>(rows: [Row], parse: fn(Str) -> Series<T
 }
 
 test "a log is refused if two rows share any time, and else has just its values" (rows: Rows) {
-  expect_only_what_was_logged(rows, parse_wind)
+  expect_only_what_was_logged(rows, text => parse_wind(text))
   expect_only_what_was_logged(rows, parse_rain)
   expect_only_what_was_logged(rows, parse_sound)
 }
@@ -267,6 +292,7 @@ test "no damage to a log makes a reader panic" (position: u16, new_byte: u8?) {
   text = input.utf8_lossy()
   { _ = parse_events(text, none) } catch _ {}
   { _ = parse_wind(text) } catch _ {}
+  { _ = parse_wind(text, Height { meters: 100 }) } catch _ {}
   { _ = parse_rain(text) } catch _ {}
   { _ = parse_sound(text) } catch _ {}
 }

@@ -83,7 +83,7 @@ fn read_survey(options: Options) -> Survey {
   survey = Survey {
     turbines: names,
     events,
-    wind: read_log(options.wind, logs.parse_wind),
+    wind: read_log(options.wind, text => logs.parse_wind(text)),
     rain: read_log(options.rain, logs.parse_rain),
     sound: read_log(options.sound, logs.parse_sound),
   }
