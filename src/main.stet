@@ -3,6 +3,7 @@ import cli
 import io
 import system
 import ./estimates { Criteria }
+import ./heights { Height }
 import ./hours { Hours, Window, ZoneName }
 import ./logs { BadLog }
 import ./pair_list
@@ -37,6 +38,7 @@ data Options {
   zone: ZoneName?,  // whose clock --hours goes by, as in Europe/London
   sector: Sector?,  // keep only wind from these bearings, clockwise, as in 330-30
   limit: Permit?,  // the most dB allowed at each wind speed, as in 4-6=38,7=40.5
+  wind_height: Height?,  // how high the wind was logged, in meters, to convert its speeds to 10 m
 }
   where turbine_names(turbines).all(name => not name.is_empty()), "--turbines has a blank name",
     (hours is none) == (zone is none), "--hours and --zone each need the other"
@@ -83,7 +85,7 @@ fn read_survey(options: Options) -> Survey {
   survey = Survey {
     turbines: names,
     events,
-    wind: read_log(options.wind, text => logs.parse_wind(text)),
+    wind: read_log(options.wind, text => logs.parse_wind(text, options.wind_height)),
     rain: read_log(options.rain, logs.parse_rain),
     sound: read_log(options.sound, logs.parse_sound),
   }
@@ -104,7 +106,11 @@ fn assess(survey: Survey, options: Options) -> Text {
   if options.pairs { return pair_list.to_csv(pairs, all_stops) }
 
   (bins, criteria) = (estimates.bins(pairs, all_stops), options.criteria())
-  var sections: List<Text> = [report.basis(survey, limits), report.contribution(bins, criteria)]
+  var sections: List<Text> = [
+    report.basis(survey, limits, options.wind_height),
+    report.contribution(bins, criteria),
+  ]
+
   if options.limit is some(permit) {
     sections.push(report.against_limit(permit.judge(bins, criteria)))
   }

@@ -5,17 +5,16 @@ import ./fixtures { minute }
 import ./main
 import ./worked { report, steady_wind, stopping }
 
-const untrimmed = "--trim-after 0s --trim-before 0s"
+pub const untrimmed = "--trim-after 0s --trim-before 0s"
 
 // The wind and the sound are logged every 5 minutes during `logged`, and it's dry throughout. Each
 // function gives the cells of the row that starts at a minute.
-fn assess(
+pub fn write_logs(
   logged: [(Int, Int)],
   stops: [(Int, Int)],
   wind: fn(Int) -> Text,
   level: fn(Int) -> Text,
-  options: Str,
-) -> CommandResult {
+) {
   (start, end) = (logged[0].0, logged[logged.size - 1].1)
   events = stopping(stops, from: start - 10)
     .map(((at, turbine, state)) => "{minute(at)},{turbine},{state.name}\n")
@@ -23,11 +22,26 @@ fn assess(
   write_file("wind", series_csv("speed,direction", logged, wind))
   write_file("rain", "start,end,mm\n{minute(start)},{minute(end)},0\n")
   write_file("sound", series_csv("level", logged, level))
+}
+
+// `end` is where the logs end.
+pub fn run(end: Int, options: Str) -> CommandResult {
   files = "--events events --wind wind --rain rain --sound sound"
   run_command("--turbines T1 {files} --events-until {minute(end + 5)} {options}")
 }
 
-fn series_csv(columns: Str, logged: [(Int, Int)], cells: fn(Int) -> Text) -> Text {
+pub fn assess(
+  logged: [(Int, Int)],
+  stops: [(Int, Int)],
+  wind: fn(Int) -> Text,
+  level: fn(Int) -> Text,
+  options: Str,
+) -> CommandResult {
+  write_logs(logged, stops, wind, level)
+  run(logged[logged.size - 1].1, options)
+}
+
+pub fn series_csv(columns: Str, logged: [(Int, Int)], cells: fn(Int) -> Text) -> Text {
   var text = "start,end,{columns}\n"
   for (start, end) in logged {
     for at in start..end by 5 { text.add("{minute(at)},{minute(at + 5)},{cells(at)}\n") }
@@ -36,11 +50,11 @@ fn series_csv(columns: Str, logged: [(Int, Int)], cells: fn(Int) -> Text) -> Tex
   text
 }
 
-fn is_inside(stops: [(Int, Int)], at: Int) -> Bool {
+pub fn is_inside(stops: [(Int, Int)], at: Int) -> Bool {
   stops.any(((stop, restart)) => stop <= at and at + 5 <= restart)
 }
 
-fn quiet_in(stops: [(Int, Int)], at: Int) -> Str {
+pub fn quiet_in(stops: [(Int, Int)], at: Int) -> Str {
   if is_inside(stops, at) { "33.0" } else { "40.0" }
 }
 
@@ -48,7 +62,7 @@ fn assess_one_stop(options: Str, wind: Str = steady_wind(0)) -> CommandResult {
   assess([(0, 40)], [(13, 26)], _ => wind, at => quiet_in([(13, 26)], at), options)
 }
 
-fn expect_refused(options: Str, option: Str) {
+pub fn expect_refused(options: Str, option: Str) {
   result = assess_one_stop(options)
   expect result.exit_code == 2 and result.stdout == "" and result.stderr.contains(option)
 }

@@ -3,6 +3,7 @@ import printf
 import time
 import unicode
 import ./estimates { Bin, Criteria, Doubt }
+import ./heights { Height }
 import ./hours
 import ./pairing { Limits }
 import ./permits { Conclusion, Judgment, Verdict }
@@ -10,13 +11,17 @@ import ./stops { Holdouts, Loss, Outcome, Stop, Tally }
 import ./surveys { Survey }
 
 // States the limits that were used, and anything in the logs that the assessor might not expect.
-pub fn basis(survey: Survey, limits: Limits) -> Text {
+pub fn basis(survey: Survey, limits: Limits, wind_height: Height?) -> Text {
   (after, before) = (length(limits.trim.after_change), length(limits.trim.before_change))
   var lines: List<Text> = [
     "Turbines: {survey.turbines.join(", ")}, with states known until {clock(survey.events.end)} UTC",
     "Trimmed: {after} after each change of state, and {before} before",
     "Pairs: dry, at most {length(limits.max_gap)} apart, with wind within {tolerance(survey, limits)}",
   ]
+
+  if wind_height is some(height) {
+    lines.push("Wind: logged at {height} m, and converted to 10 m")
+  }
 
   if limits.conditions.hours is some(chosen) {
     (from, to) = (hours.clock_text(chosen.window.from), hours.clock_text(chosen.window.to))
