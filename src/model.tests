@@ -20,7 +20,8 @@ pub const names: List<Text> = ["A", "B", "C", "D"]
 
 // Times are in minutes. A row has a start, an end and a value. The rows with a logger's mark for
 // "no data" are kept apart, and the model sees just the gaps that they leave. The hours are
-// in minutes after the survey starts, each day.
+// in minutes after the survey starts, each day. The wind is as it was logged, at a height in tenths
+// of a meter.
 pub data World {
   turbines: List<Text>,
   events: List<(Int, Text, State)>,
@@ -37,6 +38,7 @@ pub data World {
   criteria: Criteria,
   hours: Window? = none,
   sector: Sector? = none,
+  wind_height: Int? = none,
 }
 
 pub fn random_world(seed: u32) -> World {
@@ -90,6 +92,16 @@ fn restricted_world(seed: u32) -> World {
 // A restricted survey has fewer pairs to check, so a test runs on the whole one too.
 pub fn each_world(seed: u32) -> World {
   if each(false, true) { restricted_world(seed) } else { random_world(seed) }
+}
+
+// Each of those, with no height and with one. It's main that converts speeds, as it reads the log.
+pub fn each_logged_world(seed: u32) -> World {
+  var rng = random.new(seed ^ 1), world = each_world(seed)
+  if each(false, true) {
+    world.wind_height = [100, 10 * rng.between(10, 300), rng.between(100, 3_000)][rng.below(3)]
+  }
+
+  world
 }
 
 // They keep one stretch of the survey, or all but that stretch.
@@ -210,6 +222,17 @@ fn each_minute<T: Copy + Owned>(rows: [(Int, Int, T)], start: Int, end: Int) -> 
 // Figures that are this close are equal but for the rounding of floats.
 const tie = 1e-10
 
+fn World.wind_at_ten_meters(self) -> List<(Int, Int, Wind)> {
+  tenths = @wind_height else return @wind
+
+  // 10 / 0.05 is 200, and a tenth of a meter is twice 0.05.
+  factor = 200.0.log10() / F64(2 * tenths).log10()
+  @wind.map(((start, end, logged)) => {
+    hundredths = (F64(logged.speed.units) * factor + 0.5).floor().to_int() else panic("it's finite")
+    (start, end, Wind { ..logged, speed: MetersPerSecond.units(hundredths) })
+  })
+}
+
 // Takes the wind at each minute, and returns none if it's too unsteady.
 fn mean_wind(winds: [Wind]) -> Wind? {
   total = winds.sum(each => each.speed.units)
@@ -273,7 +296,7 @@ fn World.fitness(self, state: State, start: Int, end: Int) -> Fitness {
   weather = each_minute(@rain, start, end)
   if weather.has(:wet) { return :unfit(:rejected(:rain)) }
   if weather.has(none) { return :unfit(:rejected(:rain_unknown)) }
-  winds = each_minute(@wind, start, end).filter_map(each => each)
+  winds = each_minute(@wind_at_ten_meters(), start, end).filter_map(each => each)
   if winds.size < end - start { return :unfit(:rejected(:wind_unknown)) }
   mean = mean_wind(winds) else return :unfit(:rejected(:wind_unknown))
   if not @is_in_sector(mean) { return :unfit(:rejected(:outside_sector)) }
@@ -454,7 +477,7 @@ fn World.survey(self) -> Survey {
   Survey {
     turbines: @turbines,
     events: fixtures.event_log(@log_end, @events),
-    wind: fixtures.series_of(@wind),
+    wind: fixtures.series_of(@wind_at_ten_meters()),
     rain: fixtures.series_of(@rain),
     sound: fixtures.series_of(@sound),
   }
@@ -604,6 +627,17 @@ test "the random surveys pair winds across north, and lose some pairs to directi
   }
 
   expect across_north >= 10 and lost_to_direction >= 10
+}
+
+test "in the random surveys, a height changes which readings are paired" {
+  var changed = 0
+  for seed in 0..100 {
+    world = random_world(u32(seed))
+    (logged, converted) = (world.pairs(), World { ..world, wind_height: 1_000 }.pairs())
+    changed += Int(logged.map(pair => pair.1.start) != converted.map(pair => pair.1.start))
+  }
+
+  expect changed >= 10
 }
 
 test "the random surveys miss both restarts and stops" {

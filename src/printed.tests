@@ -70,6 +70,7 @@ fn printed(world: World, extra_option: Str = "") -> CommandResult {
     world.hours.map(window => "--hours {in_berlin(window.from)}-{in_berlin(window.to)}") else "",
     if world.hours is none { "" } else { "--zone Europe/Berlin" },
     world.sector.map(sector => "--sector {sector.from}-{sector.to}") else "",
+    world.wind_height.map(tenths => "--wind-height {figure_text(tenths)}") else "",
     extra_option,
   ]
 
@@ -102,6 +103,10 @@ fn expected_basis(world: World) -> List<Text> {
     "Trimmed: {world.trim_after} min after each change of state, and {world.trim_before} min before",
     "Pairs: dry, at most {world.max_gap} min apart, with wind within {speed} m/s {angle}",
   ]
+
+  if world.wind_height is some(tenths) {
+    lines.push("Wind: logged at {F64(tenths) / 10.0} m, and converted to 10 m")
+  }
 
   if world.hours is some(window) {
     lines.push("Hours: {in_berlin(window.from)} to {in_berlin(window.to)} in Europe/Berlin")
@@ -244,7 +249,7 @@ fn expected_stops(world: World) -> List<Text> {
 }
 
 test "the printed report is the model's" (seed: u32) with scenarios {
-  world = model.each_world(seed)
+  world = model.each_logged_world(seed)
   scenarios.run(main.main, autostart: false, () => {
     result = printed(world)
     expect result.stderr == ""
@@ -273,7 +278,7 @@ fn expected_cells(fit: Fit, sound: Str) -> Text {
 }
 
 test "the printed pairs, and the cautions beside them, are the model's" (seed: u32) with scenarios {
-  world = model.each_world(seed)
+  world = model.each_logged_world(seed)
   (all_stops, groups, sound) = (world.stops(), world.groups(), sound_csv(world))
   expected = world.pairs().map(((background, running)) => {
     group = groups.first_where(group => group.pairs.has((background, running)))
@@ -285,6 +290,17 @@ test "the printed pairs, and the cautions beside them, are the model's" (seed: u
     result = printed(world, "--pairs")
     expect result.stdout.lines()[1..].map(line => Text(line)) == expected
     expect result.stderr == expected_cautions(world).map(caution => "{caution}\n").join("")
+  })
+}
+
+test "a height of 10 adds its line to the report, and changes nothing else" (seed: u32)
+    with scenarios {
+  world = model.each_world(seed)
+  scenarios.run(main.main, autostart: false, () => {
+    var lines = printed(world, "--wind-height 10").stdout.lines().map(line => Text(line))
+    expect lines.remove(3) == "Wind: logged at 10 m, and converted to 10 m"
+    expect "{lines.join("\n")}\n" == printed(world).stdout
+    expect printed(world, "--wind-height 10 --pairs") == printed(world, "--pairs")
   })
 }
 
@@ -323,7 +339,7 @@ fn expected_result(verdicts: [(Int, Text)]) -> Text {
 // Each limit is within a tenth of the figure that decides it. A few speeds have no pairs.
 test "--limit adds just the verdicts that a reader would work out from the table" (seed: u32)
     with scenarios {
-  world = model.each_world(seed)
+  world = model.each_logged_world(seed)
   scenarios.run(main.main, autostart: false, () => {
     plain = printed(world).stdout
     lines = section(plain, 1)
