@@ -1,7 +1,8 @@
 #!/usr/bin/env python3
 """Simulates a month of one-second sound readings beside turbines of a known loudness, and checks
 that the built program, $PROGRAM, finds that loudness. Under a permit's hours and sector, it has to
-give the same levels as it does for logs that were cut by hand."""
+give the same levels as it does for logs that were cut by hand. With --wind-height, the wind at a 100 m
+hub has to give the same verdicts as the wind at 10 m."""
 import math
 import os
 import random
@@ -120,3 +121,22 @@ assert [judged[speed] for speed in range(4, 11)] == ["meets"] * 3 + ["exceeds"] 
 cut_log("sound.csv", is_at_night)
 cut_log("wind.csv", is_downwind)
 assert restricted == sections()[1] != contribution, restricted
+
+
+def raise_to_hub(row):
+    start, end, speed, direction = row.split(",")
+    return f"{start},{end},{float(speed) * math.log(100 / 0.05) / math.log(10 / 0.05):.3f},{direction}"
+
+
+_, *at_ten_meters = sections("--limit", "4-10=40")
+with open("wind.csv") as file:
+    rows = [next(file), *map(raise_to_hub, file)]
+with open("wind.csv", "w") as file:
+    file.writelines(rows)
+
+_, *converted = sections("--limit", "4-10=40", "--wind-height", "100")
+assert converted == at_ten_meters, converted[:2]
+assert "Result: exceeded at 7, 8, 9, 10 m/s" in converted[1], converted[1]
+
+# Unconverted, the turbines seem to meet the limit at speeds where they're over it.
+assert "Result: exceeded at 10 m/s" in sections("--limit", "4-10=40")[2]
