@@ -83,6 +83,27 @@ Verdicts use the Running and Turbines figures as they're printed:
 The result lists the speeds that exceed the limit, or else the undecided ones. With none of either,
 it's `met at all these speeds`.
 
+## Wind from hub height
+
+Permits give their limits by the wind speed at 10 m. If the wind was logged higher up, give that height
+in meters, as in `--wind-height 100`. It's from 10 to 300, with at most one decimal. Each row's speed,
+as it's written, is then multiplied by
+
+    ln(10 / 0.05) / ln(height / 0.05)
+
+and rounded to 0.01 m/s, with a half going up. At 100 m, 8.6 becomes 5.99.
+
+**This is the usual convention, which assumes a roughness length of 0.05 m. The real wind at 10 m may
+differ.**
+
+A reading's mean wind, `--speed-tolerance`, the rows of the table, `--limit` and the speeds in `--pairs`
+all go by the converted speeds. Directions stay as they are, and a mark for "no data" is still a gap.
+The report says, after its `Pairs:` line:
+
+    Wind: logged at 100 m, and converted to 10 m
+
+Without `--wind-height`, speeds are used as they were logged.
+
 ## The logs
 
 Each is a UTF-8 CSV file with a header. Rows may be in any order, and other columns are ignored.
@@ -105,7 +126,8 @@ Times need a zone, as in `2026-03-01T22:00:00Z` or `2026-03-01 23:00:00+01:00`.
   weather. Rows that overlap in time are refused, even if one is blank.
 - A `direction` column that's blank throughout is ignored, and pairs go by speed alone.
 - A level from -50 to 0 dB, or a speed from 99 to 150 m/s, is a logger's mark for "no data". It acts
-  just like a blank value, and a caution counts such rows. Both are rounded to 0.01 first.
+  just like a blank value, and a caution counts such rows. Both are rounded to 0.01 first. It's the
+  logged speed that counts here, and not what `--wind-height` would make of it.
 
 ## The method
 
@@ -131,6 +153,8 @@ Each of these can still give a wrong level, with no caution.
   left out, that run counts as background. Only the two sequences above show that an event is missing.
 - **Other marks for "no data".** A speed of 0, a level of 99.9 or a stuck sensor's last value is taken
   as measured.
+- **Wind from hub height, with no `--wind-height`** or the wrong one. Levels are then put at the wrong
+  speeds, and judged against the wrong limits.
 - **A last row that's cut inside its number** is read as it stands, so 41.5 cut to 4 is 4 dB.
 - **Very long wind rows.** One row for a whole day makes all of that day's winds similar.
 - **Readings of unequal length.** A one-second reading may be paired with a ten-minute one, and every
@@ -143,7 +167,8 @@ Each of these can still give a wrong level, with no caution.
 
 ## What's proved, and what's tested
 
-Proved, for any logs once they've been read, of the results that are handed on to be printed:
+Proved, for any logs once they've been read and their speeds converted, of the results that are handed
+on to be printed:
 
 - **Periods.** The still periods are exactly the time when every named turbine is known to be
   stopped, with none cut in two. The same goes for the running periods.
@@ -154,7 +179,8 @@ Proved, for any logs once they've been read, of the results that are handed on t
   restart or stop. Each such stretch is found for a caution, in order, unless it starts at a conflict,
   and no other is.
 - **No data.** No reading has a level of 0 dB or less, or a speed of 99 m/s or more. That such a row
-  leaves a gap, and is counted for its caution, is only tested.
+  leaves a gap, is counted for its caution, and isn't converted to a lower speed by `--wind-height`, is
+  only tested.
 - **Rain.** Dry rain records cover both readings, and no wet one overlaps either.
 - **Wind.** Wind records cover both readings, and the two mean winds are within the tolerances. A
   mean speed is those records' time-weighted mean, to the nearest 0.01 m/s, and is never outside their
@@ -197,6 +223,9 @@ Only tested, by worked examples and against a slow model on random surveys:
   reading is counted under.
 - That the pairs are just the same as if the readings from outside the hours or the sector had never
   been logged. The built program is also compared on a simulated month whose logs were cut by hand.
+- Converting speeds to 10 m, and that the pairs, groups and verdicts go by those. That it never raises
+  a speed is tried at every height, and that a height of 10 changes none is tried at every 0.001 m/s.
+  The built program also has to give the same verdicts for a simulated month's wind at 100 m and at 10 m.
 - Exactly where a partial stop starts and ends.
 - A group's mean levels, and the subtraction that gives the turbines' level. The built program also
   has to find a known level in a simulated month.
