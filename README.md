@@ -167,20 +167,31 @@ Each of these can still give a wrong level, with no caution.
 
 ## What's proved, and what's tested
 
-Proved, for any logs once they've been read and their speeds converted, of the results that are handed
-on to be printed:
+The proofs hold for any logs. They start once the logs and the options have been read and the speeds
+converted, and they end before anything is printed. They take three things on trust:
+
+- **The calculated levels.** A group's mean levels, the turbines' level, and their rounding to a tenth
+  are only tested. So a verdict against a limit is proved to follow from those figures, but the figures
+  aren't proved to be right.
+- **A reading's mean direction**, and whether the wind was steady enough to have one. Every rule below
+  about similar winds or the sector goes by the direction that the program calculated.
+- **The event log.** A turbine is "known" to be in a state when its events say so, by the rules under
+  [The logs](#the-logs).
+
+These rules are proved:
 
 - **Periods.** The still periods are exactly the time when every named turbine is known to be
   stopped, with none cut in two. The same goes for the running periods.
 - **States.** During a pair's background reading, and the trimmed time around it, every named turbine
   is known to be stopped. During its running reading, and likewise around it, every one is known to
   be running.
-- **Missing events.** No reading is used from a time when a named turbine's events show a missing
-  restart or stop. Each such stretch is found for a caution, in order, unless it starts at a conflict,
-  and no other is.
-- **No data.** No reading has a level of 0 dB or less, or a speed of 99 m/s or more. That such a row
-  leaves a gap, is counted for its caution, and isn't converted to a lower speed by `--wind-height`, is
-  only tested.
+- **Missing events.** No reading is used from between a named turbine's `stopped` and a `slowing` that
+  comes next, or its `running` and a `starting` that comes next. Exactly those stretches are picked for a
+  caution, except any that starts at conflicting events. Events at or after `--events-until` don't count,
+  so a stretch that ends at one of those can still be used, with no caution.
+- **No data.** No level of 0 dB or less is used, and no speed of 99 m/s or more. It's only tested that
+  such a row leaves a gap and is counted for its caution, and that `--wind-height` doesn't turn it into
+  a lower speed.
 - **Rain.** Dry rain records cover both readings, and no wet one overlaps either.
 - **Wind.** Wind records cover both readings, and the two mean winds are within the tolerances. A
   mean speed is those records' time-weighted mean, to the nearest 0.01 m/s, and is never outside their
@@ -192,18 +203,15 @@ on to be printed:
 - **Closest.** Each pair's running reading is the closest that meets these rules, leaving out those in
   earlier pairs. The earlier one wins a tie.
 - **Leftovers.** Two sound readings that could be a pair are never both left over, though choosing
-  other partners might give more pairs. This rule and the last take the program's word for a mean
-  direction, and for whether it's steady enough. Both cover every reading that's inside the hours and
-  the sector, and no other.
+  other partners might give more pairs.
 - **Groups.** Each pair is in exactly one group, the one nearest to its mean wind speed. A group's
   count of stops is how many of the listed stops have one of its background readings.
-- **Verdicts.** A group gets a level if, and only if, it passes all four checks of step 5. Otherwise
-  its reason is the first check that it fails. A group never gets a level if just one of its pairs,
-  or none, was louder with the turbines running.
-- **The limit.** Each speed named has one verdict, slowest first. It's the one in the table above, with
-  the right difference, and the result follows from those verdicts. So a limit is exceeded only at a
-  speed with a level above it, and it's met only if every speed named has enough pairs and stops, and
-  meets it. Rounding to a tenth, and that the report prints those same figures, are only tested.
+- **Level or inconclusive.** A group gets a level if, and only if, it passes all four checks of step 5.
+  Otherwise its reason is the first check that it fails. A group never gets a level if just one of its
+  pairs, or none, was louder with the turbines running.
+- **The limit.** Each speed named has one verdict, slowest first. Each verdict, its difference and the
+  result are as [Checking a permit](#checking-a-permit) says. So a limit is exceeded only at a speed with
+  a level above it. It's met only if every speed named has enough pairs and stops, and meets it.
 - **Stops.** They're in order and don't overlap. Every still period is listed as a stop. Each
   turbine's own stop either includes one of those, or lies inside a listed partial stop.
 - **Partial stops.** Throughout one, some turbine is known to be stopped, but never all of them. It
@@ -227,8 +235,9 @@ Only tested, by worked examples and against a slow model on random surveys:
   a speed is tried at every height, and that a height of 10 changes none is tried at every 0.001 m/s.
   The built program also has to give the same verdicts for a simulated month's wind at 100 m and at 10 m.
 - Exactly where a partial stop starts and ends.
-- A group's mean levels, and the subtraction that gives the turbines' level. The built program also
-  has to find a known level in a simulated month.
+- A group's mean levels, the subtraction that gives the turbines' level, and that the verdicts go by the
+  figures as printed. The built program also has to find a known level in a simulated month. A mean
+  that's exactly halfway between two tenths may round either way, which can change a verdict.
 - Reading the logs and the options, and printing the report and the pairs. Each random survey is
   written as CSV, and what main prints is compared with the model. Its times are whole minutes.
   Refusing a bad log or option has only examples, and a test that damaged logs cause no crash.
