@@ -1,0 +1,123 @@
+// Surveys in which one odd stop or row could decide a permit, run through the real main. Times are
+// minutes after midnight.
+import server/scenarios { CommandResult, run_command, write_file }
+import ./fixtures { minute }
+import ./main
+import ./turbines { State }
+import ./worked { report }
+
+// A start, an end, and the cells that were logged in between.
+type Stretch = (Int, Int, Text)
+
+// It's dry throughout. The wind has a row for each stretch, and the sound has one every `step`.
+fn assess(
+  events: [(Int, Text, State)],
+  until: Int,
+  wind: [Stretch],
+  sound: [Stretch],
+  options: Str,
+  step: Int = 5,
+) -> CommandResult {
+  rows = events.map(((at, turbine, state)) => "{minute(at)},{turbine},{state.name}\n")
+  var readings = List<Stretch>()
+  for (start, end, level) in sound {
+    for at in start..end by step { readings.push((at, at + step, level)) }
+  }
+
+  write_file("events", "time,turbine,state\n{rows.join("")}")
+  write_file("wind", series_csv("speed,direction", wind))
+  write_file("rain", series_csv("mm", [(0, until, "0")]))
+  write_file("sound", series_csv("level", readings))
+  run_command(
+    "--events events --wind wind --rain rain --sound sound --events-until {minute(until)} {options}"
+  )
+}
+
+fn series_csv(columns: Str, stretches: [Stretch]) -> Text {
+  rows = stretches.map(((start, end, cells)) => "{minute(start)},{minute(end)},{cells}\n")
+  "start,end,{columns}\n{rows.join("")}"
+}
+
+fn hourly_wind(speeds: [Int], direction: Str = "240") -> List<Stretch> {
+  List.filled_by(speeds.size, hour => (60 * hour, 60 * hour + 60, "{speeds[hour]}.0,{direction}"))
+}
+
+// The turbine runs from the start, and goes straight from running to stopped and back.
+fn stopping(stops: [(Int, Int)], turbine: Str = "T1") -> List<(Int, Text, State)> {
+  var events: List<(Int, Text, State)> = [(0, turbine, :running)]
+  for (stop, restart) in stops {
+    events.push((stop, turbine, :stopped))
+    events.push((restart, turbine, :running))
+  }
+
+  events
+}
+
+test "a failed start doesn't make one stop count as two" with scenarios {
+  var events = stopping([(60, 100)])
+  events.push((80, "T1", :starting))
+  events.push((81, "T1", :stopped))
+  sound: List<Stretch> = [(0, 60, "42"), (60, 100, "32"), (100, 180, "42")]
+  scenarios.run(main.main, autostart: false, () => {
+    expect assess(events, 180, hourly_wind([6, 6, 6]), sound, "--turbines T1 --limit 6=38")
+      == report("""
+        Turbines: T1, with states known until 2026-03-01 03:00:00 UTC
+        Trimmed: 2 min after each change of state, and 1 min before
+        Pairs: dry, at most 60 min apart, with wind within 0.5 m/s and 30 degrees
+
+        Turbine contribution by wind speed (levels in dB)
+        m/s  Stops  Pairs  Running  Background  Difference  Turbines
+          6      1      4     42.0        32.0        10.0  inconclusive: fewer than 2 stops
+
+        Against the limit (levels in dB)
+        m/s  Limit  Verdict
+          6   38.0  undecided
+        Result: undecided at 6 m/s
+
+        Stops (2 usable of 2)
+        No.  From (UTC)           To                   Outcome
+          1  2026-03-01 01:00:00  2026-03-01 01:20:00  usable: 2 of 4 readings paired
+                                                         2 trimmed as slowing or starting
+          2  2026-03-01 01:21:00  2026-03-01 01:40:00  usable: 2 of 4 readings paired
+                                                         2 trimmed as slowing or starting
+                                                         counts as one with stop 1
+        """)
+  })
+}
+
+test "stops count as one until all the turbines have run, however briefly" with scenarios {
+  var events =
+    stopping([(60, 119), (120, 140)]) + stopping([(60, 99), (100, 119), (120, 140)], "T2")
+  for at in [62, 80] {
+    events.push((at, "T1", :unknown))
+    events.push((at + 1, "T1", :stopped))
+  }
+
+  sound: List<Stretch> = [(0, 60, "42"), (60, 120, "35"), (120, 200, "42")]
+  scenarios.run(main.main, autostart: false, () => {
+    expect assess(events, 240, hourly_wind([6, 6, 6, 6]), sound, "--turbines T1,T2 --min-stops 1")
+      == report("""
+        Turbines: T1, T2, with states known until 2026-03-01 04:00:00 UTC
+        Trimmed: 2 min after each change of state, and 1 min before
+        Pairs: dry, at most 60 min apart, with wind within 0.5 m/s and 30 degrees
+
+        Turbine contribution by wind speed (levels in dB)
+        m/s  Stops  Pairs  Running  Background  Difference  Turbines
+          6      2      8     42.0        36.8         5.3  40.5
+
+        Stops (4 usable of 5)
+        No.  From (UTC)           To                   Outcome
+          1  2026-03-01 01:00:00  2026-03-01 01:02:00  unusable: too short to leave anything after trimming
+          2  2026-03-01 01:03:00  2026-03-01 01:20:00  usable: 2 of 4 readings paired
+                                                         2 trimmed as slowing or starting
+          3  2026-03-01 01:21:00  2026-03-01 01:39:00  usable: 2 of 4 readings paired
+                                                         2 trimmed as slowing or starting
+                                                         counts as one with stop 2
+          4  2026-03-01 01:40:00  2026-03-01 01:59:00  usable: 2 of 4 readings paired
+                                                         2 trimmed as slowing or starting
+                                                         counts as one with stop 2
+          5  2026-03-01 02:00:00  2026-03-01 02:20:00  usable: 2 of 4 readings paired
+                                                         2 trimmed as slowing or starting
+        """)
+  })
+}
