@@ -89,9 +89,31 @@ fn restricted_world(seed: u32) -> World {
   world
 }
 
-// A restricted survey has fewer pairs to check, so a test runs on the whole one too.
+// The same survey, with its longer still periods broken for a minute. One turbine or all of them
+// leave `stopped`, for any other state or for a conflict.
+fn broken_world(seed: u32) -> World {
+  var rng = random.new(seed ^ 2), world = random_world(seed)
+  for (start, end) in world.still_periods() {
+    if end - start < 8 { continue }
+    (at, state) = ((start + end) / 2, [State.starting, :unknown, :running, :slowing][rng.below(4)])
+    is_conflict = rng.chance(0.2)
+    for name in world.turbines.first_items(rng.between(1, 3)) {
+      world.events.push((at, name, state))
+      world.events.push((at + 1, name, :stopped))
+      if is_conflict { world.events.push((at, name, :stopped)) }
+    }
+  }
+
+  world
+}
+
+// A restricted or a broken survey has fewer pairs to check, so a test runs on the whole one too.
 pub fn each_world(seed: u32) -> World {
-  if each(false, true) { restricted_world(seed) } else { random_world(seed) }
+  match each(0..3) {
+    0 => random_world(seed)
+    1 => restricted_world(seed)
+    else => broken_world(seed)
+  }
 }
 
 // Each of those, with no height and with one. It's main that converts speeds, as it reads the log.
@@ -366,17 +388,37 @@ pub fn World.pairs(self) -> List<(Fit, Fit)> {
   })
 }
 
-// The pairs at one wind speed, how many stops they're from, and their mean levels.
+// Returns true if the turbines all ran in any minute from `start` up to `end`.
+pub fn World.has_run(self, start: Int, end: Int) -> Bool {
+  for at in start..end {
+    if @is_all(:running, at, at + 1) { return true }
+  }
+
+  false
+}
+
+// Pairs are from one stop until the turbines have all run again, however that stop is listed.
+fn World.split_by_stop(self, pairs: [(Fit, Fit)]) -> List<List<(Fit, Fit)>> {
+  var found = List<List<(Fit, Fit)>>()
+  for at, pair in pairs {
+    if at == 0 or @has_run(pairs[at - 1].0.end, pair.0.start) { found.push([]) }
+    found[found.size - 1].push(pair)
+  }
+
+  found
+}
+
+// The pairs at one wind speed, all together and by their stops, and their mean levels.
 pub data Group {
   speed: Int,
   pairs: List<(Fit, Fit)>,
-  stop_count: Int,
+  by_stop: List<List<(Fit, Fit)>>,
   background: F64,
   running: F64,
 }
 
 pub fn World.groups(self) -> List<Group> {
-  (all_pairs, still) = (@pairs(), @still_periods())
+  all_pairs = @pairs()
   var groups = List<Group>()
   for speed in 0..=150 {
     pairs = all_pairs.filter(((a, b)) => {
@@ -386,8 +428,7 @@ pub fn World.groups(self) -> List<Group> {
     if pairs.is_empty() { continue }
     background = average(pairs.map(pair => F64(pair.0.level)))
     running = average(pairs.map(pair => F64(pair.1.level)))
-    stop_count = still.count(((start, end)) => pairs.any(pair => start <= pair.0.start < end))
-    groups.push(Group { speed, pairs, stop_count, background, running })
+    groups.push(Group { speed, pairs, by_stop: @split_by_stop(pairs), background, running })
   }
 
   groups
@@ -397,7 +438,7 @@ fn average(numbers: [F64]) -> F64 { numbers.sum() / F64(numbers.size) }
 
 pub fn Group.verdict(self, criteria: Criteria) -> Verdict {
   if @pairs.size < criteria.min_pairs { return :inconclusive(:too_few_pairs) }
-  if @stop_count < criteria.min_stops { return :inconclusive(:too_few_stops) }
+  if @by_stop.size < criteria.min_stops { return :inconclusive(:too_few_stops) }
   rise = @running - @background
   if rise < F64(criteria.min_difference) - tie { return :inconclusive(:small_difference) }
 
@@ -517,7 +558,7 @@ test "the groups, their mean levels and their verdicts are the model's" (seed: u
   for at, bin in bins {
     group = groups[at]
     expect bin.pairs.map(pair => (fit_of(pair.background), fit_of(pair.running))) == group.pairs
-    expect bin.stop_count == group.stop_count
+    expect bin.stop_count == group.by_stop.size
     expect (bin.background_level() - group.background).abs() <= tie
     expect (bin.running_level() - group.running).abs() <= tie
     match (bin.verdict(world.criteria), group.verdict(world.criteria)) {
@@ -653,6 +694,18 @@ test "the random surveys miss both restarts and stops" {
 
   expect surprises.count(state => state == :slowing) >= 10
   expect surprises.count(state => state == :starting) >= 10
+}
+
+test "the broken surveys often pair readings from two pieces of one stop" {
+  var in_pieces = 0
+  for seed in 0..100 {
+    world = broken_world(u32(seed))
+    for pairs in world.groups().flat_map(group => group.by_stop) {
+      in_pieces += Int(not world.is_all(:stopped, pairs[0].0.start, pairs[pairs.size - 1].0.end))
+    }
+  }
+
+  expect in_pieces >= 10
 }
 
 test "the random surveys reach every verdict" {

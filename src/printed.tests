@@ -167,10 +167,9 @@ fn is_rounded(word: Str, level: F64) -> Bool {
     and (shown - level).abs() <= 0.05 + 1e-9
 }
 
-fn expect_row(row: Str, group: Group, criteria: Criteria, all_stops: [(Int, Int, Outcome)]) {
+fn expect_row(row: Str, group: Group, criteria: Criteria) {
   words = row.words().list()
-  stop_count = Set.of(group.pairs.map(pair => stop_number(all_stops, pair.0))).size
-  expect words[..3].join(" ") == "{group.speed} {stop_count} {group.pairs.size}"
+  expect words[..3].join(" ") == "{group.speed} {group.by_stop.size} {group.pairs.size}"
   expect is_rounded(words[3], group.running)
   expect is_rounded(words[4], group.background)
   expect is_rounded(words[5], group.running - group.background)
@@ -233,9 +232,9 @@ fn expected_stops(world: World) -> List<Text> {
     return ["Stops", "None of these turbines is known to have stopped."]
   }
 
-  usable = Set.of(world.pairs().map(pair => stop_number(all_stops, pair.0))).size
+  usable = Set.of(world.pairs().map(pair => stop_number(all_stops, pair.0))).keys()
   var lines: List<Text> = [
-    "Stops ({usable} usable of {all_stops.size})",
+    "Stops ({usable.size} usable of {all_stops.size})",
     "No. From (UTC) To Outcome",
   ]
   for at, (start, end, outcome) in all_stops {
@@ -243,6 +242,9 @@ fn expected_stops(world: World) -> List<Text> {
     reasons = expected_outcome(outcome)
     lines.push("{at + 1} {clock(start)} {until} {reasons[0]}")
     lines.extend(reasons[1..])
+    if not usable.has(at + 1) { continue }
+    same = usable.filter(other => other <= at and not world.has_run(all_stops[other - 1].1, start))
+    if same.min() is some(first) { lines.push("counts as one with stop {first}") }
   }
 
   lines
@@ -264,9 +266,7 @@ test "the printed report is the model's" (seed: u32) with scenarios {
     } else {
       expect rows[0] == "m/s Stops Pairs Running Background Difference Turbines"
       expect rows.size == 1 + groups.size
-      for at, group in groups {
-        expect_row(rows[1 + at], group, world.criteria, world.stops())
-      }
+      for at, group in groups { expect_row(rows[1 + at], group, world.criteria) }
     }
   })
 }
