@@ -17,7 +17,7 @@ None.
 7. Time in which a turbine's own events show a missing restart or stop is never background or
    running.
 8. A "no data" value never affects a pair or a level, except as a gap does.
-9. No turbine level rests on fewer stops than `--min-stops`.
+9. No turbine level rests on fewer stops than `--min-stops`, even if a stop is listed in pieces.
 10. No reading from outside the hours or the sector is in a pair, or affects which others are paired.
 11. The turbines are said to exceed a limit only where the report gives them a level above it.
 12. The limit is called met only if every speed named meets it, each with enough pairs and stops.
@@ -33,8 +33,10 @@ None.
 - Only sound readings can't be used twice. One wind or rain row may describe any number of them.
 - Levels are averaged as decibels, and not as energy. Every pair counts equally, however long its
   readings are, and there's no least length for a reading or a stop.
-- `--min-stops` is at least 1. It's compared with a row's Stops figure, which counts the listed stops
-  that gave that row a pair.
+- `--min-stops` is at least 1. It's compared with a row's Stops figure, which counts the stops that
+  gave that row a pair, with those that count as one counted once.
+- The running that makes two stops count separately is judged before trimming, and needs no readings.
+- `counts as one with stop N` goes by the whole list, so stop N may have its pairs at another speed.
 - A stop is a period when all the named turbines were stopped. A turbine's stop that includes no such
   period is listed as unusable, joined with any others like it that it overlaps or touches.
 - A reading that's unusable for several reasons is counted under the first of: trimming, the hours,

@@ -145,6 +145,11 @@ Times need a zone, as in `2026-03-01T22:00:00Z` or `2026-03-01 23:00:00+01:00`.
    2 stops (`--min-stops`), if R − B is under 3 dB (`--min-difference`), or if R − B is no more than
    twice its standard error.
 
+Listed stops count as one unless, at some time between them, all the turbines were known to be running,
+however briefly. So a stop that's broken by a failed start, by `unknown` or by conflicting events is
+listed in pieces, but counts once in the Stops figure and in step 5. Each usable piece after the first
+has a line such as `counts as one with stop 1`. `--pairs` gives each piece's own number.
+
 ## Limits that remain
 
 Each of these can still give a wrong level, with no caution.
@@ -160,8 +165,7 @@ Each of these can still give a wrong level, with no caution.
 - **Readings of unequal length.** A one-second reading may be paired with a ten-minute one, and every
   pair counts equally.
 - **Chance lulls in two stops.** If traffic happens to pause during both, the turbines are blamed for
-  it. A higher `--min-stops` makes that less likely. A stop that's broken by `unknown` or by
-  conflicting events is listed as two, and counts as two.
+  it. A higher `--min-stops` makes that less likely.
 - **A zone whose rules have changed.** `--zone` goes by a copy of IANA's database that's built into the
   program. After a country changes its clocks' rules, it has to be built with a newer Stet.
 
@@ -205,7 +209,8 @@ These rules are proved:
 - **Leftovers.** Two sound readings that could be a pair are never both left over, though choosing
   other partners might give more pairs.
 - **Groups.** Each pair is in exactly one group, the one nearest to its mean wind speed. A group's
-  count of stops is how many of the listed stops have one of its background readings.
+  count of stops is how many have one of its background readings. Two listed stops count as one exactly
+  when there's no time between them at which all the turbines are known to be running.
 - **Level or inconclusive.** A group gets a level if, and only if, it passes all four checks of step 5.
   Otherwise its reason is the first check that it fails. A group never gets a level if just one of its
   pairs, or none, was louder with the turbines running.

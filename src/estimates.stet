@@ -22,9 +22,11 @@ pub type Verdict = separated(decibels: F64) | inconclusive(Doubt)
 // In dB, to the tenth that the report prints.
 pub type Figure = Decimal(1)
 
-// The pairs whose wind speed is nearest to a whole number of meters per second, and how many
-// stops they're from.
-pub data Bin { speed: Int, pairs: List<Pair>, stop_count: Int }
+// The pairs whose wind speed is nearest to a whole number of meters per second, and the shutdowns
+// that they're from.
+pub data Bin { speed: Int, pairs: List<Pair>, shutdowns: Set<Int> }
+
+pub fn Bin.stop_count(self) -> Int { @shutdowns.size }
 
 // The mean of the pair's two wind speeds rounds to this many meters per second. A half rounds up.
 spec fn is_nearest(speed: Int, pair: Pair) -> Bool {
@@ -37,6 +39,13 @@ pub fn bin_speed(pair: Pair) -> Int {
   claim is_nearest(result, pair)
 
   (pair.background.wind.speed.units + pair.running.wind.speed.units + 100) / 200
+}
+
+// These are just the shutdowns that one of the pairs is from.
+spec fn are_shutdowns(shutdowns: Set<Int>, pairs: [Pair], all_stops: [Stop]) -> Bool {
+  every shutdown: Int {
+    shutdowns.has(shutdown) == any pair in pairs { stops.is_from(all_stops, shutdown, pair) }
+  }
 }
 
 // Returns the bins that have pairs, slowest first.
@@ -63,15 +72,27 @@ pub fn bins(pairs: [Pair], all_stops: [Stop]) -> List<Bin> {
     }
   }
 
-  claim every bin in result {
-    bin.stop_count == all_stops.count(stop => stops.has_pair(stop, bin.pairs))
-  }
+  claim every bin in result { are_shutdowns(bin.shutdowns, bin.pairs, all_stops) }
 
   speeds = Set.of(pairs.map(pair => bin_speed(pair))).keys().sorted()
   speeds.map(speed => {
     at_speed = pairs.filter(pair => bin_speed(pair) == speed)
-    Bin { speed, pairs: at_speed, stop_count: stops.count_with_pairs(all_stops, at_speed) }
+    Bin { speed, pairs: at_speed, shutdowns: shutdowns_of(at_speed, all_stops) }
   })
+}
+
+fn shutdowns_of(pairs: [Pair], all_stops: [Stop]) -> Set<Int> {
+  proved require stops.are_in_order(all_stops)
+  claim are_shutdowns(result, pairs, all_stops)
+
+  var shutdowns = Set<Int>()
+  for at, pair in pairs {
+    invariant are_shutdowns(shutdowns, pairs[..at], all_stops)
+
+    shutdowns.add(stops.shutdown_of(all_stops, pair))
+  }
+
+  shutdowns
 }
 
 // Levels are averaged as decibels and not as energy, so that one passing tractor doesn't take over.
@@ -93,7 +114,7 @@ fn difference(pair: Pair) -> Decibels { pair.running.reading.value - pair.backgr
 pub fn Bin.verdict(self, criteria: Criteria) -> Verdict {
   claim if result is :separated(_) {
     @pairs.size >= criteria.min_pairs
-      and @stop_count >= criteria.min_stops
+      and @stop_count() >= criteria.min_stops
       and excess(@pairs) >= criteria.min_difference.units * @pairs.size
       and not is_within_scatter(@pairs)
   }
@@ -109,7 +130,7 @@ pub fn Bin.verdict(self, criteria: Criteria) -> Verdict {
   // No reason is given unless it's true, so a group that passes every check gets a level.
   claim (result is :inconclusive(:too_few_pairs)) == (@pairs.size < criteria.min_pairs)
   claim (result is :inconclusive(:too_few_stops))
-    == (@pairs.size >= criteria.min_pairs and @stop_count < criteria.min_stops)
+    == (@pairs.size >= criteria.min_pairs and @stop_count() < criteria.min_stops)
   claim if result is :inconclusive(:small_difference) {
     excess(@pairs) < criteria.min_difference.units * @pairs.size
   }
@@ -120,7 +141,7 @@ pub fn Bin.verdict(self, criteria: Criteria) -> Verdict {
 
   proof lone_rise_is_within_scatter(@pairs)
   if @pairs.size < criteria.min_pairs { return :inconclusive(:too_few_pairs) }
-  if @stop_count < criteria.min_stops { return :inconclusive(:too_few_stops) }
+  if @stop_count() < criteria.min_stops { return :inconclusive(:too_few_stops) }
   if @pairs.sum(pair => difference(pair).units) < criteria.min_difference.units * @pairs.size {
     return :inconclusive(:small_difference)
   }

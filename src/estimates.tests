@@ -18,7 +18,7 @@ pub fn bin_of(levels: [(Level, Level)], stop_count: Int = 2) -> Bin {
     Pair { running: sample(running, 6), background: sample(background, 6) }
   })
 
-  Bin { speed: 6, pairs, stop_count }
+  Bin { speed: 6, pairs, shutdowns: Set.of(List.filled_by(stop_count, at => at)) }
 }
 
 fn turbine_level(levels: [(Level, Level)]) -> Text? {
@@ -66,7 +66,12 @@ test "the difference has to be more than twice its standard error" {
 test "pairs are binned by the nearest whole speed" {
   speeds: List<(Speed, Speed)> = [(8, 8), (5.4, 5.6), (5.4, 5.59), (6.49, 6.49), (0, 0.2)]
   pairs = speeds.map(((a, b)) => Pair { running: sample(45, a), background: sample(38, b) })
-  stop = Stop { span: minutes(0, 1), outcome: :measured(stops.Tally { paired: pairs.size }) }
+  stop = Stop {
+    span: minutes(0, 1),
+    shutdown: 0,
+    outcome: :measured(stops.Tally { paired: pairs.size }),
+  }
+
   expect bins(pairs, [stop]).map(bin => (bin.speed, bin.pairs.size))
     == [(0, 1), (5, 1), (6, 2), (8, 1)]
 }

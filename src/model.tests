@@ -541,8 +541,11 @@ test "the pairs and the stops are the model's" (seed: u32) {
   expect pairs.map(pair => (fit_of(pair.background), fit_of(pair.running))) == world.pairs()
 
   found = stops.find_stops(world.survey(), pairs, world.limits())
-  expect found == world.stops()
-    .map(((start, end, outcome)) => Stop { span: fixtures.minutes(start, end), outcome })
+  running = runs(at => world.is_all(:running, at, at + 1))
+  expect found == world.stops().map(((start, end, outcome)) => {
+    shutdown = running.count(period => period.0 < start)
+    Stop { span: fixtures.minutes(start, end), shutdown, outcome }
+  })
 
   for pair in pairs {
     expect found[stops.stop_number(found, pair) - 1].span.contains(pair.background.reading.span)
@@ -558,7 +561,7 @@ test "the groups, their mean levels and their verdicts are the model's" (seed: u
   for at, bin in bins {
     group = groups[at]
     expect bin.pairs.map(pair => (fit_of(pair.background), fit_of(pair.running))) == group.pairs
-    expect bin.stop_count == group.by_stop.size
+    expect bin.stop_count() == group.by_stop.size
     expect (bin.background_level() - group.background).abs() <= tie
     expect (bin.running_level() - group.running).abs() <= tie
     match (bin.verdict(world.criteria), group.verdict(world.criteria)) {

@@ -75,7 +75,7 @@ fn parse_speed(text: Str) -> WholeSpeed? { WholeSpeed.of(try text.parse_digits(1
 fn parse_limit(text: Str) -> Limit? { Limit.of(try decimals.parse_plain<Figure>(text)) }
 
 spec fn has_enough(bin: Bin, criteria: Criteria) -> Bool {
-  bin.pairs.size >= criteria.min_pairs and bin.stop_count >= criteria.min_stops
+  bin.pairs.size >= criteria.min_pairs and bin.stop_count() >= criteria.min_stops
 }
 
 // `bins` are the rows of the table of levels.

@@ -94,7 +94,7 @@ pub fn contribution(bins: [Bin], criteria: Criteria) -> Text {
   for bin in bins {
     rows.push([
       "{bin.speed}",
-      "{bin.stop_count}",
+      "{bin.stop_count()}",
       bin.pairs.size.with_commas(),
       tenths(bin.running_level()),
       tenths(bin.background_level()),
@@ -167,9 +167,16 @@ pub fn stop_list(all_stops: [Stop], log_end: Moment) -> Text {
   }
 
   var rows: List<List<Text>> = [["No.", "From (UTC)", "To", "Outcome"]]
+  var first_usable = Map<Int, Int>()  // Each shutdown's first usable stop, by its number.
   for at, stop in all_stops {
+    var lines = describe_outcome(stop.outcome)
+    if is_usable(stop) {
+      first = first_usable.get_or_insert(stop.shutdown, at + 1)
+      if first != at + 1 { lines.push("counts as one with stop {first}") }
+    }
+
     end = if stop.span.end == log_end { "the end of the log" } else { clock(stop.span.end) }
-    for line_number, line in describe_outcome(stop.outcome) {
+    for line_number, line in lines {
       rows.push(
         if line_number == 0 {
           ["{at + 1}", clock(stop.span.start), end, line]
@@ -180,9 +187,11 @@ pub fn stop_list(all_stops: [Stop], log_end: Moment) -> Text {
     }
   }
 
-  usable = all_stops.count(stop => stop.outcome is :measured(tally) and tally.paired > 0)
+  usable = all_stops.count(is_usable)
   "Stops ({usable} usable of {all_stops.size})\n{unicode.format_table(rows, [:right])}"
 }
+
+fn is_usable(stop: Stop) -> Bool { stop.outcome is :measured(tally) and tally.paired > 0 }
 
 // Returns a headline, and then any details.
 fn describe_outcome(outcome: Outcome) -> List<Text> {

@@ -8,7 +8,10 @@ import ./spans { Span }
 import ./surveys { Level, Rejection, Sample, Survey, Trim }
 import ./turbines
 
-pub data Stop { span: Span, outcome: Outcome }
+// A shutdown lasts until all the turbines are known to have run again, so a failed start or a loss
+// of contact may leave it listed as several stops. They have the same number here, and count as
+// one.
+pub data Stop { span: Span, shutdown: Int, outcome: Outcome }
 
 pub type Outcome = partial(Holdouts) | too_short | no_sound | measured(Tally)
 
@@ -35,6 +38,17 @@ type Comparison {
 
 spec fn is_still(survey: Survey, span: Span) -> Bool {
   every turbine in survey.turbines { turbines.is_known(survey.events, turbine, :stopped, span) }
+}
+
+spec fn is_running(survey: Survey, span: Span) -> Bool {
+  every turbine in survey.turbines { turbines.is_known(survey.events, turbine, :running, span) }
+}
+
+// At some time after one span and before the other, all the turbines are known to be running.
+spec fn runs_between(survey: Survey, earlier: Span, later: Span) -> Bool {
+  any span: Span {
+    earlier.end <= span.start and span.end <= later.start and is_running(survey, span)
+  }
 }
 
 // The turbine is known to be stopped for some of the span.
@@ -121,6 +135,14 @@ pub fn find_stops(survey: Survey, pairs: [Pair], limits: Limits) -> List<Stop> {
 
   claim every stop in result { is_accounted_for(survey, pairs, limits.trim, stop) }
 
+  // Two stops count as one unless all the turbines ran between them.
+  claim every j in 0..result.size {
+    every i in 0..j {
+      (result[i].shutdown != result[j].shutdown)
+        == runs_between(survey, result[i].span, result[j].span)
+    }
+  }
+
   comparison = Comparison {
     running_periods: survey.periods(:running),
     running_samples: survey.samples(:running, limits.trim, limits.conditions),
@@ -138,8 +160,24 @@ pub fn find_stops(survey: Survey, pairs: [Pair], limits: Limits) -> List<Stop> {
       == survey.sound.during(span).count(reading => is_paired(pairs, reading))
   }
 
-  complete = still.map(span => Stop { span, outcome: comparison.outcome(survey, span) })
-  (complete + partial_stops(survey, still)).sorted_by(stop => stop.span.start)
+  running = comparison.running_periods
+  complete = still.map(span => Stop {
+    span,
+    shutdown: runs_before(running, span),
+    outcome: comparison.outcome(survey, span),
+  })
+
+  found = (complete + partial_stops(survey, still, running)).sorted_by(stop => stop.span.start)
+  proof shutdowns_are_apart(survey, running, found)
+  found
+}
+
+// Returns how many of the running periods were over by the start of the span.
+fn runs_before(running: [Span], span: Span) -> Int {
+  proved require spans.are_apart(running)
+  claim are_over(running, result, span)
+
+  running.partition_point(period => period.end <= span.start)
 }
 
 // Returns the number, from 1, of the stop that a pair's background reading is from.
@@ -151,32 +189,26 @@ pub fn stop_number(stops: [Stop], pair: Pair) -> Int {
   from + 1
 }
 
-// One of the pairs has its background reading during the stop.
-pub spec fn has_pair(stop: Stop, pairs: [Pair]) -> Bool {
-  any pair in pairs { stop.span.overlaps(pair.background.reading.span) }
+// The pair's background reading is from one of the shutdown's stops.
+pub spec fn is_from(stops: [Stop], shutdown: Int, pair: Pair) -> Bool {
+  any stop in stops {
+    stop.shutdown == shutdown and stop.span.overlaps(pair.background.reading.span)
+  }
 }
 
-// Returns how many different stops the pairs are from.
-pub fn count_with_pairs(stops: [Stop], pairs: [Pair]) -> Int {
+pub fn shutdown_of(stops: [Stop], pair: Pair) -> Int {
   proved require are_in_order(stops)
-  claim result == stops.count(stop => has_pair(stop, pairs))
+  claim every shutdown: Int { is_from(stops, shutdown, pair) == (shutdown == result) }
 
-  var is_used = List.filled(stops.size, false)
-  for at, pair in pairs {
-    invariant every i in 0..stops.size { is_used[i] == has_pair(stops[i], pairs[..at]) }
-
-    is_used[stop_number(stops, pair) - 1] = true
-  }
-
-  is_used.count(used => used)
+  stops[stop_number(stops, pair) - 1].shutdown
 }
 
 type History { turbine: Text, stopped: List<Span>, running: List<Span> }
   claim spans.are_apart(@stopped) and spans.are_apart(@running)
 
 // A turbine's stop is partial if the farm was never still during it. Those that overlap are joined.
-fn partial_stops(survey: Survey, still: [Span]) -> List<Stop> {
-  proved require spans.are_apart(still)
+fn partial_stops(survey: Survey, still: [Span], running: [Span]) -> List<Stop> {
+  proved require spans.are_apart(still), spans.are_apart(running)
   proved require every span: Span { is_still(survey, span) == spans.encloses(still, span) }
   claim every j in 0..result.size {
     every i in 0..j { result[i].span.end < result[j].span.start }
@@ -190,6 +222,7 @@ fn partial_stops(survey: Survey, still: [Span]) -> List<Stop> {
   }
 
   claim every stop in result { is_partial(survey, stop.span) }
+  claim every stop in result { are_over(running, stop.shutdown, stop.span) }
   claim every stop in result {
     stop.outcome is :partial(named) and are_holdouts(survey, stop.span, named)
   }
@@ -215,7 +248,11 @@ fn partial_stops(survey: Survey, still: [Span]) -> List<Stop> {
     holdouts_are_true(survey, histories, span)
   }
 
-  joined.map(span => Stop { span, outcome: :partial(holdouts(histories, span)) })
+  joined.map(span => Stop {
+    span,
+    shutdown: runs_before(running, span),
+    outcome: :partial(holdouts(histories, span)),
+  })
 }
 
 // Returns the turbines' own stops during which the farm was never still.

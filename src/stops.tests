@@ -34,7 +34,7 @@ test "each reading of a stop is paired or has a reason" {
   ]
 
   expect stops_of(survey, limits(trim: 1m))
-    == [Stop { span: minutes(10, 20), outcome: measured(4, lost) }]
+    == [Stop { span: minutes(10, 20), shutdown: 1, outcome: measured(4, lost) }]
 }
 
 test "a stop that trimming leaves nothing of is too short" {
@@ -72,7 +72,7 @@ test "a reading that rain kept from pairing at exactly the limit isn't called to
 test "a partial stop names the turbines that weren't known to stop" {
   survey = farm([(10, "A", :stopped), (12, "C", :unknown), (20, "A", :running)])
   outcome: Outcome = :partial(Holdouts { running: ["B"], unconfirmed: ["C"] })
-  expect stops_of(survey) == [Stop { span: minutes(10, 20), outcome }]
+  expect stops_of(survey) == [Stop { span: minutes(10, 20), shutdown: 1, outcome }]
 }
 
 test "turbines that stop in turn make one partial stop" {
@@ -85,7 +85,8 @@ test "turbines that stop in turn make one partial stop" {
     (30, "C", :running),
   ])
 
-  expect stops_of(survey) == [Stop { span: minutes(10, 30), outcome: :partial(Holdouts {}) }]
+  expect stops_of(survey)
+    == [Stop { span: minutes(10, 30), shutdown: 1, outcome: :partial(Holdouts {}) }]
 }
 
 test "one turbine's long outage doesn't hide the other stops during it" {
