@@ -3,6 +3,7 @@
 import server/scenarios { CommandResult, run_command, write_file }
 import ./fixtures { minute }
 import ./main
+import ./permit_checks { untrimmed }
 import ./turbines { State }
 import ./worked { report }
 
@@ -119,5 +120,121 @@ test "stops count as one until all the turbines have run, however briefly" with 
           5  2026-03-01 02:00:00  2026-03-01 02:20:00  usable: 2 of 4 readings paired
                                                          2 trimmed as slowing or starting
         """)
+  })
+}
+
+const two_stops: List<(Int, Int)> = [(60, 100), (180, 220)]
+
+test "a lull during one stop doesn't convict silent turbines" with scenarios {
+  wind = hourly_wind([6, 6, 6, 6, 6])
+  sound: List<Stretch> = [(0, 60, "42"), (60, 100, "32"), (100, 300, "42")]
+  scenarios.run(main.main, autostart: false, () => {
+    expect assess(stopping(two_stops), 300, wind, sound, "--turbines T1 --limit 6=38") == report("""
+      Turbines: T1, with states known until 2026-03-01 05:00:00 UTC
+      Trimmed: 2 min after each change of state, and 1 min before
+      Pairs: dry, at most 60 min apart, with wind within 0.5 m/s and 30 degrees
+
+      Turbine contribution by wind speed (levels in dB)
+      m/s  Stops  Pairs  Running  Background  Difference  Turbines
+        6      2     12     42.0        37.0         5.0  inconclusive: difference rests on one stop
+
+      Against the limit (levels in dB)
+      m/s  Limit  Verdict
+        6   38.0  undecided
+      Result: undecided at 6 m/s
+
+      Stops (2 usable of 2)
+      No.  From (UTC)           To                   Outcome
+        1  2026-03-01 01:00:00  2026-03-01 01:40:00  usable: 6 of 8 readings paired
+                                                       2 trimmed as slowing or starting
+        2  2026-03-01 03:00:00  2026-03-01 03:40:00  usable: 6 of 8 readings paired
+                                                       2 trimmed as slowing or starting
+      """)
+  })
+}
+
+test "a tractor during one stop doesn't clear loud turbines" with scenarios {
+  wind = hourly_wind([6, 6, 6, 6, 6])
+  sound: List<Stretch> = [
+    (20, 60, "42"),
+    (60, 70, "35"),
+    (70, 80, "55"),
+    (80, 100, "35"),
+    (100, 180, "42"),
+    (180, 220, "35"),
+    (220, 260, "42"),
+  ]
+
+  scenarios.run(main.main, autostart: false, () => {
+    expect assess(stopping(two_stops), 300, wind, sound, "--turbines T1 --limit 6=40", step: 1)
+      == report("""
+        Turbines: T1, with states known until 2026-03-01 05:00:00 UTC
+        Trimmed: 2 min after each change of state, and 1 min before
+        Pairs: dry, at most 60 min apart, with wind within 0.5 m/s and 30 degrees
+
+        Turbine contribution by wind speed (levels in dB)
+        m/s  Stops  Pairs  Running  Background  Difference  Turbines
+          6      2     74     42.0        37.7         4.3  inconclusive: difference rests on one stop
+
+        Against the limit (levels in dB)
+        m/s  Limit  Verdict
+          6   40.0  undecided
+        Result: undecided at 6 m/s
+
+        Stops (2 usable of 2)
+        No.  From (UTC)           To                   Outcome
+          1  2026-03-01 01:00:00  2026-03-01 01:40:00  usable: 37 of 40 readings paired
+                                                         3 trimmed as slowing or starting
+          2  2026-03-01 03:00:00  2026-03-01 03:40:00  usable: 37 of 40 readings paired
+                                                         3 trimmed as slowing or starting
+        """)
+  })
+}
+
+test "the other stops need exactly the least difference, and scatter comes first" with scenarios {
+  events = stopping([(15, 30), (45, 55), (75, 90), (105, 115), (135, 145), (165, 175)])
+  sound: List<Stretch> = [
+    (0, 15, "40"),
+    (15, 30, "35"),
+    (35, 45, "40"),
+    (45, 55, "37"),
+    (60, 75, "40"),
+    (75, 90, "35"),
+    (95, 105, "40"),
+    (105, 115, "37.01"),
+    (125, 135, "44"),
+    (135, 145, "34"),
+    (155, 165, "44"),
+    (165, 175, "46"),
+  ]
+
+  scenarios.run(main.main, autostart: false, () => {
+    options = "--turbines T1 {untrimmed} --limit 5=39,7=40"
+    expect assess(events, 185, hourly_wind([5, 7, 9]), sound, options) == report("""
+      Turbines: T1, with states known until 2026-03-01 03:05:00 UTC
+      Trimmed: 0 min after each change of state, and 0 min before
+      Pairs: dry, at most 60 min apart, with wind within 0.5 m/s and 30 degrees
+
+      Turbine contribution by wind speed (levels in dB)
+      m/s  Stops  Pairs  Running  Background  Difference  Turbines
+        5      2      5     40.0        35.8         4.2  37.9
+        7      2      5     40.0        35.8         4.2  inconclusive: difference rests on one stop
+        9      2      4     44.0        40.0         4.0  inconclusive: difference lost in the scatter
+
+      Against the limit (levels in dB)
+      m/s  Limit  Verdict
+        5   39.0  meets by 1.1
+        7   40.0  meets, even with the background
+      Result: met at all these speeds
+
+      Stops (6 usable of 6)
+      No.  From (UTC)           To                   Outcome
+        1  2026-03-01 00:15:00  2026-03-01 00:30:00  usable: 3 of 3 readings paired
+        2  2026-03-01 00:45:00  2026-03-01 00:55:00  usable: 2 of 2 readings paired
+        3  2026-03-01 01:15:00  2026-03-01 01:30:00  usable: 3 of 3 readings paired
+        4  2026-03-01 01:45:00  2026-03-01 01:55:00  usable: 2 of 2 readings paired
+        5  2026-03-01 02:15:00  2026-03-01 02:25:00  usable: 2 of 2 readings paired
+        6  2026-03-01 02:45:00  2026-03-01 02:55:00  usable: 2 of 2 readings paired
+      """)
   })
 }
