@@ -48,6 +48,17 @@ spec fn are_shutdowns(shutdowns: Set<Int>, pairs: [Pair], all_stops: [Stop]) -> 
   }
 }
 
+// Some of the pairs are from other shutdowns, and their mean difference is large enough by itself.
+spec fn stands_without(
+  shutdown: Int,
+  pairs: [Pair],
+  all_stops: [Stop],
+  criteria: Criteria,
+) -> Bool {
+  others = pairs.filter(pair => not stops.is_from(all_stops, shutdown, pair))
+  others.size > 0 and excess(others) >= criteria.min_difference.units * others.size
+}
+
 // Returns the bins that have pairs, slowest first.
 pub fn bins(pairs: [Pair], all_stops: [Stop]) -> List<Bin> {
   proved require stops.are_in_order(all_stops)
@@ -73,6 +84,16 @@ pub fn bins(pairs: [Pair], all_stops: [Stop]) -> List<Bin> {
   }
 
   claim every bin in result { are_shutdowns(bin.shutdowns, bin.pairs, all_stops) }
+
+  // Unless one stop is allowed to be enough, no level depends on one, even if it's listed in
+  // pieces.
+  claim every bin in result {
+    every criteria: Criteria {
+      if criteria.min_stops > 1 and bin.verdict(criteria) is :separated(_) {
+        every shutdown: Int { stands_without(shutdown, bin.pairs, all_stops, criteria) }
+      }
+    }
+  }
 
   speeds = Set.of(pairs.map(pair => bin_speed(pair))).keys().sorted()
   speeds.map(speed => {
