@@ -23,6 +23,8 @@ None.
 12. The limit is called met only if every speed named meets it, each with enough pairs and stops.
 13. With `--wind-height`, pairs are matched, grouped and judged by speeds at 10 m.
 14. Converting never raises a speed, and a height of 10 changes no pair, level or verdict.
+15. Unless `--min-stops` is 1, no level depends on one stop for its difference, even a stop that's
+    listed in pieces.
 
 ## Other rules
 - The assessor names the "nearby" turbines. They aren't taken from the event log, since a turbine that
@@ -36,6 +38,8 @@ None.
 - `--min-stops` is at least 1. It's compared with a row's Stops figure, which counts the stops that
   gave that row a pair, with those that count as one counted once.
 - The running that makes two stops count separately is judged before trimming, and needs no readings.
+- With a stop left out, only the mean difference is checked again, and not the number of pairs or stops,
+  or the scatter. A level that passes is still worked out from all the pairs.
 - `counts as one with stop N` goes by the whole list, so stop N may have its pairs at another speed.
 - A stop is a period when all the named turbines were stopped. A turbine's stop that includes no such
   period is listed as unusable, joined with any others like it that it overlaps or touches.

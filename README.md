@@ -143,7 +143,8 @@ Times need a zone, as in `2026-03-01T22:00:00Z` or `2026-03-01 23:00:00+01:00`.
    10 log₁₀(10^(R/10) − 10^(B/10)), where R and B are the group's mean running and background levels.
 5. A group is inconclusive if it has fewer than 3 pairs (`--min-pairs`), if they're from fewer than
    2 stops (`--min-stops`), if R − B is under 3 dB (`--min-difference`), or if R − B is no more than
-   twice its standard error.
+   twice its standard error. Last, unless `--min-stops` is 1, it's inconclusive if leaving out any one
+   stop's pairs would take R − B under `--min-difference`. Nothing is paired again for that.
 
 Listed stops count as one unless, at some time between them, all the turbines were known to be running,
 however briefly. So a stop that's broken by a failed start, by `unknown` or by conflicting events is
@@ -164,6 +165,8 @@ Each of these can still give a wrong level, with no caution.
 - **Very long wind rows.** One row for a whole day makes all of that day's winds similar.
 - **Readings of unequal length.** A one-second reading may be paired with a ten-minute one, and every
   pair counts equally.
+- **An odd stop that leaves enough difference.** If R − B is large enough without each stop in turn, a
+  lull or a tractor in one of them is still averaged into the level.
 - **Chance lulls in two stops.** If traffic happens to pause during both, the turbines are blamed for
   it. A higher `--min-stops` makes that less likely.
 - **A zone whose rules have changed.** `--zone` goes by a copy of IANA's database that's built into the
@@ -211,9 +214,10 @@ These rules are proved:
 - **Groups.** Each pair is in exactly one group, the one nearest to its mean wind speed. A group's
   count of stops is how many have one of its background readings. Two listed stops count as one exactly
   when there's no time between them at which all the turbines are known to be running.
-- **Level or inconclusive.** A group gets a level if, and only if, it passes all four checks of step 5.
+- **Level or inconclusive.** A group gets a level if, and only if, it passes all five checks of step 5.
   Otherwise its reason is the first check that it fails. A group never gets a level if just one of its
-  pairs, or none, was louder with the turbines running.
+  pairs, or none, was louder with the turbines running. Unless `--min-stops` is 1, it never gets one
+  that depends on one stop for its difference, even a stop that's listed in pieces.
 - **The limit.** Each speed named has one verdict, slowest first. Each verdict, its difference and the
   result are as [Checking a permit](#checking-a-permit) says. So a limit is exceeded only at a speed with
   a level above it. It's met only if every speed named has enough pairs and stops, and meets it.

@@ -15,18 +15,22 @@ pub type MinStops = Int where it >= 1
 // What it takes to separate the turbines from the background.
 pub data Criteria { min_difference: MinDifference, min_pairs: MinPairs, min_stops: MinStops }
 
-pub type Doubt = too_few_pairs | too_few_stops | small_difference | scattered
+pub type Doubt = too_few_pairs | too_few_stops | small_difference | scattered | rests_on_one_stop
 
 pub type Verdict = separated(decibels: F64) | inconclusive(Doubt)
 
 // In dB, to the tenth that the report prints.
 pub type Figure = Decimal(1)
 
-// The pairs whose wind speed is nearest to a whole number of meters per second, and the shutdowns
-// that they're from.
-pub data Bin { speed: Int, pairs: List<Pair>, shutdowns: Set<Int> }
+// The pairs whose wind speed is nearest to a whole number of meters per second, and the share of
+// each shutdown that they're from.
+pub data Bin { speed: Int, pairs: List<Pair>, shares: Map<Int, Share> }
 
-pub fn Bin.stop_count(self) -> Int { @shutdowns.size }
+// How many of a bin's pairs are from one shutdown, and the sum of their differences, in hundredths
+// of a dB.
+pub data Share { pair_count: Int = 0, excess: Int = 0 }
+
+pub fn Bin.stop_count(self) -> Int { @shares.size }
 
 // The mean of the pair's two wind speeds rounds to this many meters per second. A half rounds up.
 spec fn is_nearest(speed: Int, pair: Pair) -> Bool {
@@ -41,10 +45,14 @@ pub fn bin_speed(pair: Pair) -> Int {
   (pair.background.wind.speed.units + pair.running.wind.speed.units + 100) / 200
 }
 
-// These are just the shutdowns that one of the pairs is from.
-spec fn are_shutdowns(shutdowns: Set<Int>, pairs: [Pair], all_stops: [Stop]) -> Bool {
+// Each shutdown that any of the pairs are from has its share of them, and no other has one.
+spec fn are_shares(shares: Map<Int, Share>, pairs: [Pair], all_stops: [Stop]) -> Bool {
   every shutdown: Int {
-    shutdowns.has(shutdown) == any pair in pairs { stops.is_from(all_stops, shutdown, pair) }
+    own = pairs.filter(pair => stops.is_from(all_stops, shutdown, pair))
+    match shares.get(shutdown) {
+      some(share) => own.size > 0 and share.pair_count == own.size and share.excess == excess(own)
+      none => own.size == 0
+    }
   }
 }
 
@@ -83,7 +91,7 @@ pub fn bins(pairs: [Pair], all_stops: [Stop]) -> List<Bin> {
     }
   }
 
-  claim every bin in result { are_shutdowns(bin.shutdowns, bin.pairs, all_stops) }
+  claim every bin in result { are_shares(bin.shares, bin.pairs, all_stops) }
 
   // Unless one stop is allowed to be enough, no level depends on one, even if it's listed in
   // pieces.
@@ -93,27 +101,45 @@ pub fn bins(pairs: [Pair], all_stops: [Stop]) -> List<Bin> {
         every shutdown: Int { stands_without(shutdown, bin.pairs, all_stops, criteria) }
       }
     }
+  } by {
+    shares_show_what_stands(bin, all_stops, criteria)
+  }
+
+  // Nor is a level refused for resting on one stop unless it does.
+  claim every bin in result {
+    every criteria: Criteria {
+      if bin.verdict(criteria) is :inconclusive(:rests_on_one_stop) {
+        any shutdown: Int { not stands_without(shutdown, bin.pairs, all_stops, criteria) }
+      }
+    }
+  } by {
+    shares_show_what_stands(bin, all_stops, criteria)
+    prove any shutdown, share in bin.shares {
+      not stands_without(shutdown, bin.pairs, all_stops, criteria)
+    }
   }
 
   speeds = Set.of(pairs.map(pair => bin_speed(pair))).keys().sorted()
   speeds.map(speed => {
     at_speed = pairs.filter(pair => bin_speed(pair) == speed)
-    Bin { speed, pairs: at_speed, shutdowns: shutdowns_of(at_speed, all_stops) }
+    Bin { speed, pairs: at_speed, shares: shares_of(at_speed, all_stops) }
   })
 }
 
-fn shutdowns_of(pairs: [Pair], all_stops: [Stop]) -> Set<Int> {
+fn shares_of(pairs: [Pair], all_stops: [Stop]) -> Map<Int, Share> {
   proved require stops.are_in_order(all_stops)
-  claim are_shutdowns(result, pairs, all_stops)
+  claim are_shares(result, pairs, all_stops)
 
-  var shutdowns = Set<Int>()
+  var shares = Map<Int, Share>()
   for at, pair in pairs {
-    invariant are_shutdowns(shutdowns, pairs[..at], all_stops)
+    invariant are_shares(shares, pairs[..at], all_stops)
 
-    shutdowns.add(stops.shutdown_of(all_stops, pair))
+    edit share = shares.get_or_insert(stops.shutdown_of(all_stops, pair), Share {})
+    share.pair_count += 1
+    share.excess += difference(pair).units
   }
 
-  shutdowns
+  shares
 }
 
 // Levels are averaged as decibels and not as energy, so that one passing tractor doesn't take over.
@@ -138,6 +164,8 @@ pub fn Bin.verdict(self, criteria: Criteria) -> Verdict {
       and @stop_count() >= criteria.min_stops
       and excess(@pairs) >= criteria.min_difference.units * @pairs.size
       and not is_within_scatter(@pairs)
+      and (criteria.min_stops == 1
+        or every _, share in @shares { leaves_enough(@pairs, share, criteria) })
   }
 
   // Turbines are never blamed for a sound that was at least as loud without them.
@@ -160,21 +188,44 @@ pub fn Bin.verdict(self, criteria: Criteria) -> Verdict {
     excess(@pairs) >= criteria.min_difference.units * @pairs.size and is_within_scatter(@pairs)
   }
 
+  claim if result is :inconclusive(:rests_on_one_stop) {
+    criteria.min_stops > 1
+      and excess(@pairs) >= criteria.min_difference.units * @pairs.size
+      and not is_within_scatter(@pairs)
+      and any _, share in @shares { not leaves_enough(@pairs, share, criteria) }
+  }
+
   proof lone_rise_is_within_scatter(@pairs)
   if @pairs.size < criteria.min_pairs { return :inconclusive(:too_few_pairs) }
   if @stop_count() < criteria.min_stops { return :inconclusive(:too_few_stops) }
-  if @pairs.sum(pair => difference(pair).units) < criteria.min_difference.units * @pairs.size {
-    return :inconclusive(:small_difference)
+
+  total = @pairs.sum(pair => difference(pair).units)
+  if not criteria.is_enough(total, @pairs.size) { return :inconclusive(:small_difference) }
+  if is_lost_in_scatter(@pairs) { return :inconclusive(:scattered) }
+  if criteria.min_stops > 1 and @shares.any((_, share) => {
+    not criteria.is_enough(total - share.excess, @pairs.size - share.pair_count)
+  }) {
+    return :inconclusive(:rests_on_one_stop)
   }
 
-  if is_lost_in_scatter(@pairs) { return :inconclusive(:scattered) }
   :separated(subtract_energy(@running_level(), @background_level()))
+}
+
+// Returns true if differences that add up to `total` hundredths of a dB have a large enough mean.
+fn Criteria.is_enough(self, total: Int, pair_count: Int) -> Bool {
+  pair_count > 0 and total >= @min_difference.units * pair_count
 }
 
 // How much louder the running readings are than the background ones, in all, in hundredths of a dB.
 spec fn excess(pairs: [Pair]) -> Int {
   pairs.sum(pair => pair.running.reading.value.units)
     - pairs.sum(pair => pair.background.reading.value.units)
+}
+
+// Taking the share away leaves some pairs, and a mean difference that's large enough.
+spec fn leaves_enough(pairs: [Pair], share: Share, criteria: Criteria) -> Bool {
+  left = pairs.size - share.pair_count
+  left > 0 and excess(pairs) - share.excess >= criteria.min_difference.units * left
 }
 
 // How much louder a pair's running reading is, in hundredths of a dB.

@@ -5,20 +5,24 @@ import ./wind { Speed, Wind }
 
 pub const criteria = Criteria { min_difference: 3, min_pairs: 3, min_stops: 2 }
 
-fn sample(level: Level, speed: Speed) -> Sample {
+fn sample(level: Level, speed: Speed, at: Int = 0) -> Sample {
   Sample {
-    reading: Reading { span: minutes(0, 1), value: level, line: 2 },
+    reading: Reading { span: minutes(at, at + 1), value: level, line: 2 },
     wind: Wind { speed, direction: none },
   }
 }
 
-// Each row has a running level and a background level.
+fn stop_at(at: Int, shutdown: Int) -> Stop {
+  Stop { span: minutes(at, at + 1), shutdown, outcome: :measured(stops.Tally { paired: 1 }) }
+}
+
+// Each row has a running level and a background level. They're dealt to the shutdowns in turn.
 pub fn bin_of(levels: [(Level, Level)], stop_count: Int = 2) -> Bin {
-  pairs = levels.map(((running, background)) => {
-    Pair { running: sample(running, 6), background: sample(background, 6) }
+  pairs = List.filled_by(levels.size, at => {
+    Pair { running: sample(levels[at].0, 6), background: sample(levels[at].1, 6, at) }
   })
 
-  Bin { speed: 6, pairs, shutdowns: Set.of(List.filled_by(stop_count, at => at)) }
+  bins(pairs, List.filled_by(levels.size, at => stop_at(at, at % stop_count)))[0]
 }
 
 fn turbine_level(levels: [(Level, Level)]) -> Text? {
@@ -58,21 +62,25 @@ test "one loud reading isn't taken for the turbines" {
 
 test "the difference has to be more than twice its standard error" {
   // Differences of 2 and 6 have a mean of 4 and a standard error of 2.
-  two_pairs = Criteria { ..criteria, min_pairs: 2 }
+  two_pairs = Criteria { ..criteria, min_pairs: 2, min_stops: 1 }
   expect bin_of([(42, 40), (46, 40)]).verdict(two_pairs) == :inconclusive(:scattered)
   expect bin_of([(42.01, 40), (46, 40)]).verdict(two_pairs) is :separated(_)
+}
+
+test "the difference has to hold with any one stop left out, unless one stop is enough" {
+  // The third stop has differences of 9, and the others have 3, but for one that's given here.
+  (last, holds) = each<(Level, Bool)>((43, true), (42.99, false))
+  bin = bin_of([(43, 40), (43, 40), (49, 40), (43, 40), (last, 40), (49, 40)], stop_count: 3)
+  level = bin.verdict(Criteria { ..criteria, min_stops: 1 })
+  expect level is :separated(_)
+  expect bin.verdict(Criteria { ..criteria, min_stops: each(2, 3) })
+    == if holds { level } else { :inconclusive(:rests_on_one_stop) }
 }
 
 test "pairs are binned by the nearest whole speed" {
   speeds: List<(Speed, Speed)> = [(8, 8), (5.4, 5.6), (5.4, 5.59), (6.49, 6.49), (0, 0.2)]
   pairs = speeds.map(((a, b)) => Pair { running: sample(45, a), background: sample(38, b) })
-  stop = Stop {
-    span: minutes(0, 1),
-    shutdown: 0,
-    outcome: :measured(stops.Tally { paired: pairs.size }),
-  }
-
-  expect bins(pairs, [stop]).map(bin => (bin.speed, bin.pairs.size))
+  expect bins(pairs, [stop_at(0, 0)]).map(bin => (bin.speed, bin.pairs.size))
     == [(0, 1), (5, 1), (6, 2), (8, 1)]
 }
 

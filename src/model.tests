@@ -107,12 +107,34 @@ fn broken_world(seed: u32) -> World {
   world
 }
 
+// The broken survey, with a lull or a tractor during its longest stop, and limits that give it many
+// pairs. Their difference is near the least that's allowed.
+fn odd_world(seed: u32) -> World {
+  var rng = random.new(seed ^ 3)
+  world = broken_world(seed)
+  (from, to) =
+    random_world(seed).still_periods().max_by(still => still.1 - still.0) else return world
+  (rise, change) = (rng.between(100, 500), rng.between(-900, 300))
+  World {
+    ..world,
+    sound: world.sound.map(((start, end, _)) => {
+      steady = if world.state("A", start) == :running { 4_000 + rise } else { 4_000 }
+      odd = if from <= start < to { change } else { 0 }
+      (start, end, Level(Decibels.units(steady + odd + rng.below(50))))
+    }),
+    max_gap: length,
+    tolerance: Tolerance { speed: 2, angle: 180 },
+    criteria: Criteria { min_difference: 3, min_pairs: 3, min_stops: 2 },
+  }
+}
+
 // A restricted or a broken survey has fewer pairs to check, so a test runs on the whole one too.
 pub fn each_world(seed: u32) -> World {
-  match each(0..3) {
+  match each(0..4) {
     0 => random_world(seed)
     1 => restricted_world(seed)
-    else => broken_world(seed)
+    2 => broken_world(seed)
+    else => odd_world(seed)
   }
 }
 
@@ -446,6 +468,14 @@ pub fn Group.verdict(self, criteria: Criteria) -> Verdict {
   variance = deviations.sum(deviation => deviation * deviation) / F64(@pairs.size - 1)
   standard_error = (variance / F64(@pairs.size)).sqrt()
   if rise <= 2.0 * standard_error + tie { return :inconclusive(:scattered) }
+  if criteria.min_stops != 1 {
+    for left_out in @by_stop {
+      others = @pairs.filter(pair => not left_out.has(pair))
+      left = average(others.map(((background, running)) => F64(running.level - background.level)))
+      if left < F64(criteria.min_difference) - tie { return :inconclusive(:rests_on_one_stop) }
+    }
+  }
+
   :separated(10.0 * (10.0.pow(@running / 10.0) - 10.0.pow(@background / 10.0)).log10())
 }
 
@@ -712,7 +742,7 @@ test "the broken surveys often pair readings from two pieces of one stop" {
 }
 
 test "the random surveys reach every verdict" {
-  var counts = Map<Doubt?, Int>()
+  var counts = Map<Doubt?, Int>(), on_one_stop = 0
   for seed in 0..100 {
     world = random_world(u32(seed))
     for group in world.groups() {
@@ -720,9 +750,17 @@ test "the random surveys reach every verdict" {
         if group.verdict(world.criteria) is :inconclusive(doubt) { doubt } else { none }
       )
     }
+
+    odd = odd_world(u32(seed))
+    on_one_stop += odd.groups().count(group => {
+      group.verdict(odd.criteria) is :inconclusive(:rests_on_one_stop)
+    })
   }
 
-  expect counts.size == 5 and counts.all((_, count) => count >= 3)
+  // It's left to the odd surveys to rest on one stop often.
+  expect counts.size == 6
+  expect counts.all((doubt, count) => count >= 3 or doubt == Doubt.rests_on_one_stop)
+  expect on_one_stop >= 10
 }
 
 test "the random surveys reach every kind of partial stop" {

@@ -238,3 +238,18 @@ test "the other stops need exactly the least difference, and scatter comes first
       """)
   })
 }
+
+test "a stop that's listed in pieces is left out whole" with scenarios {
+  var events = stopping(two_stops)
+  events.push((80, "T1", :unknown))
+  events.push((81, "T1", :stopped))
+
+  // With just one piece left out, the difference would still be 6 dB.
+  sound: List<Stretch> = [(0, 60, "42"), (60, 100, "30"), (100, 195, "42"), (220, 300, "42")]
+  scenarios.run(main.main, autostart: false, () => {
+    result = assess(events, 300, hourly_wind([6, 6, 6, 6, 6]), sound, "--turbines T1")
+    expect result.stdout.contains(
+      "  6      2      6     42.0        34.0         8.0  inconclusive: difference rests on one stop"
+    )
+  })
+}

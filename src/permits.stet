@@ -151,7 +151,7 @@ fn judge_term(term: Term, bins: [Bin], criteria: Criteria) -> Verdict {
     :inconclusive(:too_few_pairs | :too_few_stops) => :undecided
 
     // The turbines alone can't be louder than they are with the background.
-    :inconclusive(:small_difference | :scattered) => {
+    :inconclusive(:small_difference | :scattered | :rests_on_one_stop) => {
       total = estimates.to_figure(bin.running_level())
       if total <= term.limit { :meets_with_background } else { :undecided }
     }

@@ -184,6 +184,7 @@ fn expect_row(row: Str, group: Group, criteria: Criteria) {
     :inconclusive(:small_difference) =>
       expect last == "inconclusive: difference under {F64(criteria.min_difference)} dB"
     :inconclusive(:scattered) => expect last == "inconclusive: difference lost in the scatter"
+    :inconclusive(:rests_on_one_stop) => expect last == "inconclusive: difference rests on one stop"
   }
 }
 

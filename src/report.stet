@@ -120,6 +120,7 @@ fn describe_doubt(doubt: Doubt, criteria: Criteria) -> Text {
     :small_difference =>
       "difference under {criteria.min_difference.text().without_trailing_zeros()} dB"
     :scattered => "difference lost in the scatter"
+    :rests_on_one_stop => "difference rests on one stop"
   }
 }
 

@@ -1,4 +1,4 @@
-// The algebra behind the claims about scatter.
+// The algebra behind the claims about scatter, and about leaving a stop out.
 part of estimates
 
 spec fn square_sum(pairs: [Pair]) -> Int { pairs.sum(pair => rise(pair) * rise(pair)) }
@@ -36,4 +36,23 @@ proof fn lone_rise_is_bounded(pairs: [Pair]) {
   }
 
   if pairs.size > 0 { lone_rise_is_bounded(pairs[..pairs.size - 1]) }
+}
+
+// The code takes a shutdown's share from the totals, and doesn't add up the other pairs again.
+proof fn shares_show_what_stands(bin: Bin, all_stops: [Stop], criteria: Criteria) {
+  require are_shares(bin.shares, bin.pairs, all_stops)
+  claim every shutdown: Int {
+    stands_without(shutdown, bin.pairs, all_stops, criteria)
+      == leaves_enough(bin.pairs, bin.shares.get(shutdown) else Share {}, criteria)
+  } by {
+    parts_add_up(bin.pairs, all_stops, shutdown)
+  }
+}
+
+proof fn parts_add_up(pairs: [Pair], all_stops: [Stop], shutdown: Int) {
+  spec own = pairs.filter(pair => stops.is_from(all_stops, shutdown, pair))
+  spec others = pairs.filter(pair => not stops.is_from(all_stops, shutdown, pair))
+  claim own.size + others.size == pairs.size and excess(own) + excess(others) == excess(pairs)
+
+  if pairs.size > 0 { parts_add_up(pairs[..pairs.size - 1], all_stops, shutdown) }
 }
