@@ -253,3 +253,57 @@ test "a stop that's listed in pieces is left out whole" with scenarios {
     )
   })
 }
+
+test "a mean that's halfway between two tenths goes to the higher" with scenarios {
+  events = stopping([(15, 30), (45, 60), (75, 90), (105, 120), (135, 145), (165, 175)])
+  sound: List<Stretch> = [
+    (0, 5, "38.4"),
+    (5, 10, "38.5"),
+    (10, 15, "38.4"),
+    (15, 30, "37"),
+    (30, 35, "38.5"),
+    (35, 40, "38.4"),
+    (40, 45, "38.5"),
+    (45, 75, "37"),
+    (75, 80, "38.4"),
+    (80, 85, "38.5"),
+    (85, 90, "38.4"),
+    (90, 105, "37"),
+    (105, 110, "38.5"),
+    (110, 115, "38.4"),
+    (115, 120, "38.5"),
+    (125, 140, "40"),
+    (140, 145, "40.1"),
+    (155, 170, "40"),
+    (170, 175, "40.1"),
+  ]
+
+  scenarios.run(main.main, autostart: false, () => {
+    options = "--turbines T1 {untrimmed} --limit 6=38.4"
+    expect assess(events, 185, hourly_wind([6, 8, 10]), sound, options) == report("""
+      Turbines: T1, with states known until 2026-03-01 03:05:00 UTC
+      Trimmed: 0 min after each change of state, and 0 min before
+      Pairs: dry, at most 60 min apart, with wind within 0.5 m/s and 30 degrees
+
+      Turbine contribution by wind speed (levels in dB)
+      m/s  Stops  Pairs  Running  Background  Difference  Turbines
+        6      2      6     38.5        37.0         1.5  inconclusive: difference under 3 dB
+        8      2      6     37.0        38.5        -1.4  inconclusive: difference under 3 dB
+       10      2      4     40.0        40.1         0.0  inconclusive: difference under 3 dB
+
+      Against the limit (levels in dB)
+      m/s  Limit  Verdict
+        6   38.4  undecided
+      Result: undecided at 6 m/s
+
+      Stops (6 usable of 6)
+      No.  From (UTC)           To                   Outcome
+        1  2026-03-01 00:15:00  2026-03-01 00:30:00  usable: 3 of 3 readings paired
+        2  2026-03-01 00:45:00  2026-03-01 01:00:00  usable: 3 of 3 readings paired
+        3  2026-03-01 01:15:00  2026-03-01 01:30:00  usable: 3 of 3 readings paired
+        4  2026-03-01 01:45:00  2026-03-01 02:00:00  usable: 3 of 3 readings paired
+        5  2026-03-01 02:15:00  2026-03-01 02:25:00  usable: 2 of 2 readings paired
+        6  2026-03-01 02:45:00  2026-03-01 02:55:00  usable: 2 of 2 readings paired
+      """)
+  })
+}
