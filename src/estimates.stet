@@ -151,6 +151,34 @@ fn mean(pairs: [Pair], level: fn(Pair) -> Decibels) -> F64 {
   F64(pairs.sum(pair => level(pair))) / F64(pairs.size)
 }
 
+// The figure is the tenth that's nearest to `total / count` hundredths, or the higher of two.
+spec fn is_rounded_mean(figure: Figure, total: Int, count: Int) -> Bool {
+  (10 * figure.units - 5) * count <= total < (10 * figure.units + 5) * count
+}
+
+// The table of levels and the verdicts against a limit both go by this, so they always agree.
+pub fn Bin.running_figure(self) -> Figure {
+  claim is_rounded_mean(result, @pairs.sum(pair => pair.running.reading.value.units), @pairs.size)
+
+  to_figure(@running_level())
+}
+
+pub fn Bin.background_figure(self) -> Figure {
+  claim is_rounded_mean(
+    result,
+    @pairs.sum(pair => pair.background.reading.value.units),
+    @pairs.size,
+  )
+
+  to_figure(@background_level())
+}
+
+pub fn Bin.difference_figure(self) -> Figure {
+  claim is_rounded_mean(result, excess(@pairs), @pairs.size)
+
+  to_figure(@running_level() - @background_level())
+}
+
 // The table of levels and the verdicts against a limit both round by this, so they always agree.
 pub fn to_figure(decibels: F64) -> Figure {
   Figure.units((10.0 * decibels).round().to_int() else panic("a level is finite"))

@@ -100,7 +100,7 @@ pub fn Permit.judge(self, bins: [Bin], criteria: Criteria) -> Judgment {
             :meets(margin) => margin >= 0 and level.units == limit.units - margin.units
             else => false
           }
-        } else if has_enough(bin, criteria) and estimates.to_figure(bin.running_level()) <= limit {
+        } else if has_enough(bin, criteria) and bin.running_figure() <= limit {
           finding.verdict is :meets_with_background
         } else {
           finding.verdict is :undecided
@@ -131,7 +131,7 @@ pub fn Permit.judge(self, bins: [Bin], criteria: Criteria) -> Judgment {
       any bin in bins {
         bin.speed == term.speed and has_enough(bin, criteria) and match bin.verdict(criteria) {
           :separated(decibels) => estimates.to_figure(decibels) <= term.limit
-          :inconclusive(_) => estimates.to_figure(bin.running_level()) <= term.limit
+          :inconclusive(_) => bin.running_figure() <= term.limit
         }
       }
     }
@@ -152,8 +152,7 @@ fn judge_term(term: Term, bins: [Bin], criteria: Criteria) -> Verdict {
 
     // The turbines alone can't be louder than they are with the background.
     :inconclusive(:small_difference | :scattered | :rests_on_one_stop) => {
-      total = estimates.to_figure(bin.running_level())
-      if total <= term.limit { :meets_with_background } else { :undecided }
+      if bin.running_figure() <= term.limit { :meets_with_background } else { :undecided }
     }
   }
 }

@@ -160,23 +160,20 @@ fn stop_number(all_stops: [(Int, Int, Outcome)], background: Fit) -> Int {
   all_stops.count(stop => stop.0 <= background.start)
 }
 
-// A level is printed to the nearest tenth, and an exact half may go either way.
-fn is_rounded(word: Str, level: F64) -> Bool {
-  word.to_float() is some(shown)
-    and word == shown.to_fixed(1)
-    and (shown - level).abs() <= 0.05 + 1e-9
-}
+// A level is printed to the nearest tenth, and a half goes up. The model's floats may put an exact
+// half a little low.
+fn rounded(level: F64) -> Text { ((10.0 * level + 0.5 + 1e-9).floor() / 10.0).to_fixed(1) }
 
 fn expect_row(row: Str, group: Group, criteria: Criteria) {
   words = row.words().list()
   expect words[..3].join(" ") == "{group.speed} {group.by_stop.size} {group.pairs.size}"
-  expect is_rounded(words[3], group.running)
-  expect is_rounded(words[4], group.background)
-  expect is_rounded(words[5], group.running - group.background)
+  expect words[3] == rounded(group.running)
+  expect words[4] == rounded(group.background)
+  expect words[5] == rounded(group.running - group.background)
 
   last = words[6..].join(" ")
   match group.verdict(criteria) {
-    :separated(level) => expect is_rounded(last, level)
+    :separated(level) => expect last == rounded(level)
     :inconclusive(:too_few_pairs) =>
       expect last == "inconclusive: fewer than {criteria.min_pairs} pairs"
     :inconclusive(:too_few_stops) =>

@@ -96,9 +96,9 @@ pub fn contribution(bins: [Bin], criteria: Criteria) -> Text {
       "{bin.speed}",
       "{bin.stop_count()}",
       bin.pairs.size.with_commas(),
-      tenths(bin.running_level()),
-      tenths(bin.background_level()),
-      tenths(bin.running_level() - bin.background_level()),
+      bin.running_figure().text(),
+      bin.background_figure().text(),
+      bin.difference_figure().text(),
       turbine_level(bin, criteria),
     ])
   }
@@ -108,7 +108,7 @@ pub fn contribution(bins: [Bin], criteria: Criteria) -> Text {
 
 fn turbine_level(bin: Bin, criteria: Criteria) -> Text {
   match bin.verdict(criteria) {
-    :separated(decibels) => tenths(decibels)
+    :separated(decibels) => estimates.to_figure(decibels).text()
     :inconclusive(doubt) => "inconclusive: {describe_doubt(doubt, criteria)}"
   }
 }
@@ -123,8 +123,6 @@ fn describe_doubt(doubt: Doubt, criteria: Criteria) -> Text {
     :rests_on_one_stop => "difference rests on one stop"
   }
 }
-
-fn tenths(decibels: F64) -> Text { estimates.to_figure(decibels).text() }
 
 pub fn against_limit(judgment: Judgment) -> Text {
   var rows: List<List<Text>> = [["m/s", "Limit", "Verdict"]]
