@@ -25,6 +25,7 @@ None.
 14. Converting never raises a speed, and a height of 10 changes no pair, level or verdict.
 15. Unless `--min-stops` is 1, no level depends on one stop for its difference, even a stop that's
     listed in pieces.
+16. The same mean always prints as the same figure.
 
 ## Other rules
 - The assessor names the "nearby" turbines. They aren't taken from the event log, since a turbine that
@@ -85,6 +86,8 @@ None.
 - A pair whose mean speed is halfway between two groups goes in the faster one.
 - Whether a speed gets a level goes by unrounded means, so a difference that prints as 3.0 may still
   be under 3 dB. Verdicts against a limit go by the Running and Turbines figures as printed.
+- Difference and Turbines come from the unrounded means, and not from the printed Running and
+  Background, so Difference may be a tenth away from what those two give.
 - With `--pairs`, standard error gets exactly the report's caution lines. The exit code is still 0, even
   if those couldn't be written.
 - Times are printed in UTC, and in the report to the second.

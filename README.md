@@ -141,6 +141,8 @@ Times need a zone, as in `2026-03-01T22:00:00Z` or `2026-03-01 23:00:00+01:00`.
    (`--direction-tolerance`). The earlier one wins a tie.
 4. Pairs are grouped by their mean wind speed, to the nearest m/s. The turbines' level is
    10 log₁₀(10^(R/10) − 10^(B/10)), where R and B are the group's mean running and background levels.
+   Running, Background and Difference are each the exact mean, rounded to a tenth. A half goes to the
+   higher figure, so 38.45 is 38.5, and -1.45 is -1.4.
 5. A group is inconclusive if it has fewer than 3 pairs (`--min-pairs`), if they're from fewer than
    2 stops (`--min-stops`), if R − B is under 3 dB (`--min-difference`), or if R − B is no more than
    twice its standard error. Last, unless `--min-stops` is 1, it's inconclusive if leaving out any one
@@ -177,9 +179,8 @@ Each of these can still give a wrong level, with no caution.
 The proofs hold for any logs. They start once the logs and the options have been read and the speeds
 converted, and they end before anything is printed. They take three things on trust:
 
-- **The calculated levels.** A group's mean levels, the turbines' level, and their rounding to a tenth
-  are only tested. So a verdict against a limit is proved to follow from those figures, but the figures
-  aren't proved to be right.
+- **The turbines' level.** Working it out and rounding it to a tenth are only tested. So a verdict
+  against a limit is proved to follow from that figure, but the figure isn't proved to be right.
 - **A reading's mean direction**, and whether the wind was steady enough to have one. Every rule below
   about similar winds or the sector goes by the direction that the program calculated.
 - **The event log.** A turbine is "known" to be in a state when its events say so, by the rules under
@@ -214,6 +215,8 @@ These rules are proved:
 - **Groups.** Each pair is in exactly one group, the one nearest to its mean wind speed. A group's
   count of stops is how many have one of its background readings. Two listed stops count as one exactly
   when there's no time between them at which all the turbines are known to be running.
+- **Figures.** Running, Background and Difference are the exact means of a group's pairs, to the nearest
+  tenth, with a half going to the higher. So the same mean always gives the same figure.
 - **Level or inconclusive.** A group gets a level if, and only if, it passes all five checks of step 5.
   Otherwise its reason is the first check that it fails. A group never gets a level if just one of its
   pairs, or none, was louder with the turbines running. Unless `--min-stops` is 1, it never gets one
@@ -244,9 +247,9 @@ Only tested, by worked examples and against a slow model on random surveys:
   a speed is tried at every height, and that a height of 10 changes none is tried at every 0.001 m/s.
   The built program also has to give the same verdicts for a simulated month's wind at 100 m and at 10 m.
 - Exactly where a partial stop starts and ends.
-- A group's mean levels, the subtraction that gives the turbines' level, and that the verdicts go by the
-  figures as printed. The built program also has to find a known level in a simulated month. A mean
-  that's exactly halfway between two tenths may round either way, which can change a verdict.
+- The subtraction that gives the turbines' level, that the same means always give the same one, and that
+  the verdicts go by the figures as printed. The built program also has to find a known level in a
+  simulated month.
 - Reading the logs and the options, and printing the report and the pairs. Each random survey is
   written as CSV, and what main prints is compared with the model. Its times are whole minutes.
   Refusing a bad log or option has only examples, and a test that damaged logs cause no crash.

@@ -147,8 +147,9 @@ pub fn Bin.running_level(self) -> F64 { mean(@pairs, pair => pair.running.readin
 
 pub fn Bin.background_level(self) -> F64 { mean(@pairs, pair => pair.background.reading.value) }
 
+// It divides just once, so the same mean gives the same float from any number of pairs.
 fn mean(pairs: [Pair], level: fn(Pair) -> Decibels) -> F64 {
-  F64(pairs.sum(pair => level(pair))) / F64(pairs.size)
+  F64(pairs.sum(pair => level(pair).units)) / F64(100 * pairs.size)
 }
 
 // The figure is the tenth that's nearest to `total / count` hundredths, or the higher of two.
@@ -160,7 +161,7 @@ spec fn is_rounded_mean(figure: Figure, total: Int, count: Int) -> Bool {
 pub fn Bin.running_figure(self) -> Figure {
   claim is_rounded_mean(result, @pairs.sum(pair => pair.running.reading.value.units), @pairs.size)
 
-  to_figure(@running_level())
+  round_mean(@pairs.sum(pair => pair.running.reading.value.units), @pairs.size)
 }
 
 pub fn Bin.background_figure(self) -> Figure {
@@ -170,16 +171,20 @@ pub fn Bin.background_figure(self) -> Figure {
     @pairs.size,
   )
 
-  to_figure(@background_level())
+  round_mean(@pairs.sum(pair => pair.background.reading.value.units), @pairs.size)
 }
 
 pub fn Bin.difference_figure(self) -> Figure {
   claim is_rounded_mean(result, excess(@pairs), @pairs.size)
 
-  to_figure(@running_level() - @background_level())
+  round_mean(@pairs.sum(pair => difference(pair).units), @pairs.size)
 }
 
-// The table of levels and the verdicts against a limit both round by this, so they always agree.
+fn round_mean(hundredths: Int, count: Int) -> Figure {
+  Figure.units((hundredths + 5 * count).floor_div(10 * count))
+}
+
+// The table and the verdicts both round the turbines' level by this, so they always agree.
 pub fn to_figure(decibels: F64) -> Figure {
   Figure.units((10.0 * decibels).round().to_int() else panic("a level is finite"))
 }
