@@ -8,6 +8,7 @@ import ./hours { Hours, Window }
 import ./pairing { Limits }
 import ./rain { Rain }
 import ./sectors { Sector }
+import ./spans { Span }
 import ./stops { Holdouts, Loss, Outcome, Stop, Tally }
 import ./surveys { Conditions, Decibels, Level, Sample, Survey, Trim }
 import ./turbines { State }
@@ -236,7 +237,7 @@ fn World.logged_state(self, turbine: Str, at: Int) -> State {
 // Returns the turbine's first event after a minute, if that shows that a restart or stop is
 // missing.
 pub fn World.surprise_after(self, turbine: Str, at: Int) -> (Int, State)? {
-  later = @events.filter(event => event.1 == turbine and at < event.0 < @log_end)
+  later = @events.filter(event => event.1 == turbine and at < event.0)
   next = try later.map(event => event.0).min()
   surprise: State = match @logged_state(turbine, at) {
     :stopped => :slowing
@@ -645,6 +646,21 @@ test "a crowded event log gives the model's periods" (events: List<(Early, State
   for state in [State.stopped, :running] {
     expect world.survey().periods(state)
       == runs(at => world.state("A", at) == state).map(((from, to)) => fixtures.minutes(from, to))
+  }
+}
+
+test "ending the event log early changes nothing that's known before then" (
+  events: List<(Early, State)>,
+  end: Early,
+) {
+  rows = events.map(((at, state)) => (Int(at), Text("A"), state))
+  (cut, whole) = (fixtures.event_log(end, rows), fixtures.event_log(length, rows))
+  expect cut.lapses("A") == whole.lapses("A").filter(lapse => lapse.span.start < cut.end)
+  for state in State.all {
+    expect cut.periods_of("A", state)
+      == whole.periods_of("A", state)
+        .filter(period => period.start < cut.end)
+        .map(period => Span { ..period, end: min(period.end, cut.end) })
   }
 }
 

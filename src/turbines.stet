@@ -69,9 +69,10 @@ pub spec fn avoids_missing_events(log: EventLog, turbine: Text, span: Span) -> B
 }
 
 // A turbine has nothing between these two events, though it can't go straight from one to the next.
+// Where the log is said to end has no bearing on that.
 spec fn shows_missing_event(log: EventLog, first: Event, next: Event) -> Bool {
   first.turbine == next.turbine
-    and first.time < next.time < log.end
+    and first.time < next.time
     and (first.state, next.state) is (:stopped, :slowing) | (:running, :starting)
     and every other in log.events {
       not (other.turbine == first.turbine and first.time < other.time < next.time)
