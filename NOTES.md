@@ -15,7 +15,7 @@ None.
 6. Every stop is in the report: with its pairs, with the reason that it gave none, or as a caution
    that an event is missing.
 7. Time in which a turbine's own events show a missing restart or stop is never background or
-   running.
+   running, whatever `--events-until` says.
 8. A "no data" value never affects a pair or a level, except as a gap does.
 9. No turbine level rests on fewer stops than `--min-stops`, even if a stop is listed in pieces.
 10. No reading from outside the hours or the sector is in a pair, or affects which others are paired.
@@ -62,8 +62,8 @@ None.
 - The trims apply at every edge of a period, including the start and the end of the event log.
 - A named turbine with no events is an error. Names are case-sensitive, but states and column names
   aren't.
-- An event shows a missing restart or stop even if it conflicts with another, but not if it's from
-  `--events-until` on. If the event before it is in a conflict, only the conflict gets a caution.
+- An event shows a missing restart or stop even if it conflicts with another. If the event before it is
+  in a conflict, only the conflict gets a caution. A conflict from `--events-until` on gets none.
 - The report cautions about turbines that are logged but not named, then about conflicting events,
   and then about missing ones. Those two kinds are in the order of `--turbines`, and then of time.
   Last come the counts of rows with "no data", wind before sound. They take in the whole log, leave

@@ -121,7 +121,8 @@ Times need a zone, as in `2026-03-01T22:00:00Z` or `2026-03-01 23:00:00+01:00`.
   missing. The turbine is unknown between those two events, and the report has a caution. Where a
   state was logged repeatedly, only the time from the last repeat is lost.
 - Nothing is known after the event log's latest row, unless `--events-until TIME` says how far the
-  log is complete.
+  log is complete. Events from that time on count for just one thing. A turbine's first event from then
+  on can still show a missing restart or stop, however late it comes.
 - In the other logs, a missing row or a blank value is a gap. A gap in the rain log isn't dry
   weather. Rows that overlap in time are refused, even if one is blank.
 - A `direction` column that's blank throughout is ignored, and pairs go by speed alone.
@@ -195,8 +196,8 @@ These rules are proved:
   be running.
 - **Missing events.** No reading is used from between a named turbine's `stopped` and a `slowing` that
   comes next, or its `running` and a `starting` that comes next. Exactly those stretches are picked for a
-  caution, except any that starts at conflicting events. Events at or after `--events-until` don't count,
-  so a stretch that ends at one of those can still be used, with no caution.
+  caution, except any that starts at conflicting events, or at or after `--events-until`. A stretch that
+  only ends at or after that time is treated like any other.
 - **No data.** No level of 0 dB or less is used, and no speed of 99 m/s or more. It's only tested that
   such a row leaves a gap and is counted for its caution, and that `--wind-height` doesn't turn it into
   a lower speed.

@@ -7,7 +7,8 @@ pub type State = running | slowing | stopped | starting | unknown
 
 pub data Event { time: Moment, turbine: Text, state: State }
 
-// The events may be in any order. Nothing is known from `end` on.
+// The events may be in any order. Nothing is known from `end` on, though an event from then on may
+// still show a lapse that started earlier.
 pub data EventLog { events: List<Event>, end: Moment }
 
 // The relevant turbines. With none, every period would count as both still and running.
@@ -28,7 +29,7 @@ table skips_a_change(from: State, to: State) -> Bool {
 // end it reported `to`, and perhaps other states too.
 spec fn is_lapse(log: EventLog, turbine: Text, lapse: Lapse) -> Bool {
   skips_a_change(lapse.from, lapse.to)
-    and lapse.span.end < log.end
+    and lapse.span.start < log.end
     and log.events.has(Event { time: lapse.span.start, turbine, state: lapse.from })
     and log.events.has(Event { time: lapse.span.end, turbine, state: lapse.to })
     and every event in log.events {
@@ -89,8 +90,9 @@ pub fn EventLog.periods_of(self, turbine: Text, state: State) -> List<Span> {
     if is_known(self, turbine, state, span) { spans.encloses(result, span) }
   }
 
-  events = @events_of(turbine)
-  lapses = @lapses_among(turbine, events)
+  all_events = @events_of(turbine)
+  events = @before_end(all_events)
+  lapses = @lapses_among(turbine, all_events)
   lapse_starts = Set.of(lapses.map(lapse => lapse.span.start))
   prove every lapse in lapses { lapse_starts.has(lapse.span.start) }
   prove are_lapse_starts(self, turbine, lapse_starts)
@@ -163,7 +165,8 @@ pub fn EventLog.periods_of_all(self, turbines: Turbines, state: State) -> List<S
 
 // Returns, in order, the instants at which a turbine is logged in more than one state.
 pub fn EventLog.conflicts(self, turbine: Text) -> List<Moment> {
-  events = @events_of(turbine)
+  all_events = @events_of(turbine)
+  events = @before_end(all_events)
   var times = List<Moment>()
   for at in 1..events.size {
     (earlier, event) = (events[at - 1], events[at])
@@ -196,7 +199,7 @@ fn EventLog.lapses_among(self, turbine: Text, events: [Event]) -> List<Lapse> {
   instants = events.chunks_by(event => event.time)
   proof instants_are_whole(events)
   prove every event in @events {
-    if event.turbine == turbine and event.time < @end {
+    if event.turbine == turbine {
       any at in 0..instants.size { instants[at].has(event) }
     }
   }
@@ -212,7 +215,7 @@ fn EventLog.lapses_among(self, turbine: Text, events: [Event]) -> List<Lapse> {
     }
 
     first = instants[at - 1][0]
-    if instants[at - 1].any(event => event.state != first.state) { continue }
+    if first.time >= @end or instants[at - 1].any(event => event.state != first.state) { continue }
     next = instants[at].first_where(event => skips_a_change(first.state, event.state)) else continue
     span = Span { start: first.time, end: next.time }
     lapses.push(Lapse { span, from: first.state, to: next.state })
@@ -222,7 +225,10 @@ fn EventLog.lapses_among(self, turbine: Text, events: [Event]) -> List<Lapse> {
 }
 
 fn EventLog.events_of(self, turbine: Text) -> List<Event> {
-  @events
-    .filter(event => event.turbine == turbine and event.time < @end)
-    .sorted_by(event => event.time)
+  @events.filter(event => event.turbine == turbine).sorted_by(event => event.time)
+}
+
+// The events have to be in order.
+fn EventLog.before_end(self, events: [Event]) -> [Event] {
+  events[..events.partition_point(event => event.time < @end)]
 }

@@ -82,8 +82,23 @@ test "no lapse starts at a conflict" {
   expect log.lapses("A").is_empty()
 }
 
-test "an event from the end of the log on shows no lapse" {
-  log = event_log(20, [(0, "A", :stopped), (each(20, 21), "A", :slowing)])
+test "an event from the end of the log on shows a lapse, however late it comes" {
+  (from, to) = each<(State, State)>((:stopped, :slowing), (:running, :starting))
+  at = each(20, 21, 1_000_000)
+  log = event_log(20, [(0, "A", from), (10, "A", from), (at, "A", to)])
+  expect log.periods_of("A", from) == [minutes(0, 10)]
+  expect log.lapses("A") == [lapse(10, from, at, to)]
+}
+
+test "no lapse or conflict starts from the end of the log on" {
+  at = each(20, 21)
+  log = event_log(20, [
+    (0, "A", :stopped),
+    (at, "A", :stopped),
+    (30, "A", :slowing),
+    (30, "A", :running),
+  ])
+
   expect log.periods_of("A", :stopped) == [minutes(0, 20)]
-  expect log.lapses("A").is_empty()
+  expect log.lapses("A").is_empty() and log.conflicts("A").is_empty()
 }
