@@ -344,3 +344,36 @@ test "an event at --events-until still shows a missing restart" with scenarios {
         """)
   })
 }
+
+test "directions in rows with no speed don't void a log that has no others" with scenarios {
+  var wind = hourly_wind([6, 6, 6, 6, 6], direction: "")
+  wind.push((300, 305, "99.9,999"))
+  wind.push((305, 310, ",240"))
+  sound: List<Stretch> = [
+    (0, 60, "42"),
+    (60, 100, "35"),
+    (100, 180, "42"),
+    (180, 220, "35"),
+    (220, 300, "42"),
+  ]
+
+  scenarios.run(main.main, autostart: false, () => {
+    expect assess(stopping(two_stops), 300, wind, sound, "--turbines T1") == report("""
+      Turbines: T1, with states known until 2026-03-01 05:00:00 UTC
+      Trimmed: 2 min after each change of state, and 1 min before
+      Pairs: dry, at most 60 min apart, with wind within 0.5 m/s (no directions were logged)
+      Caution: no data in 1 row of the wind log
+
+      Turbine contribution by wind speed (levels in dB)
+      m/s  Stops  Pairs  Running  Background  Difference  Turbines
+        6      2     12     42.0        35.0         7.0  41.0
+
+      Stops (2 usable of 2)
+      No.  From (UTC)           To                   Outcome
+        1  2026-03-01 01:00:00  2026-03-01 01:40:00  usable: 6 of 8 readings paired
+                                                       2 trimmed as slowing or starting
+        2  2026-03-01 03:00:00  2026-03-01 03:40:00  usable: 6 of 8 readings paired
+                                                       2 trimmed as slowing or starting
+      """)
+  })
+}
