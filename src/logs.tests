@@ -224,6 +224,33 @@ test "a log is refused if two rows share any time, and else has just its values"
   expect_only_what_was_logged(rows, parse_sound)
 }
 
+// The cells of a row of the wind log. Any direction may be written beside a speed that's missing.
+type WindCells = measured(Speed, Direction?) | blank(Text) | no_data(Text)
+
+fn wind_table(rows: [(Int, WindCells)]) -> Text {
+  var writer = csv.Writer.for_programs(',')
+  writer.write_row(["start", "end", "speed", "direction"])
+  for (at, cells) in rows {
+    (speed, direction): (Text, Text) = match cells {
+      :measured(speed, direction) => (speed.text(), direction.map(degrees => "{degrees}") else "")
+      :blank(direction) => ("", direction)
+      :no_data(direction) => ("99.9", direction)
+    }
+
+    writer.write_row(["{minute(at)}", "{minute(at + 1)}", speed, direction])
+  }
+
+  writer.take_text()
+}
+
+test "a wind row with no measured speed might as well not be logged" (cells: List<WindCells>) {
+  rows = List.filled_by(cells.size, at => (at, cells[at]))
+  whole = parse_wind(wind_table(rows))
+  cut = parse_wind(wind_table(rows.filter(row => row.1 is :measured(_, _))))
+  expect whole.readings.map(reading => (reading.span, reading.value))
+    == cut.readings.map(reading => (reading.span, reading.value))
+}
+
 test "only the marks are counted as no data, and not the blanks" {
   rows = [Row { start: 0, length: 1, cells: :no_data }, Row { start: 1, length: 1, cells: :blank }]
   expect parse_wind(table_of(rows)).no_data_rows == 1

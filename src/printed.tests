@@ -37,11 +37,11 @@ fn events_csv(world: World) -> Text {
 
 fn has_directions(world: World) -> Bool { world.wind.any(row => row.2.direction is not none) }
 
-// Half of the logs with no directions have a blank column for them.
+// Half of the logs with no directions have a column for them, which is blank but for the marks.
 fn wind_csv(world: World) -> Text {
   has_column = has_directions(world) or world.wind.size % 2 == 0
   (column, blank) = if has_column { (",direction", ",") } else { ("", "") }
-  direction = if has_directions(world) { ",0" } else { blank }
+  direction = if has_column { ",0" } else { "" }
   marks = series_rows(world.wind_marks, speed => "{speed}{direction}")
   measured = series_rows(world.wind, mean => {
     if mean.direction is some(degrees) { "{mean.speed},{degrees}" } else { "{mean.speed}{blank}" }
