@@ -71,8 +71,6 @@ None.
 - A row's direction isn't checked if its speed is blank or "no data".
 - A reading has no usable wind if its directions largely cancel out, which is when their mean as unit
   vectors is shorter than 0.5.
-- A direction column that's blank throughout is taken to be absent. If any of its cells is filled, even
-  in a row with no speed, a row with a blank one is a gap.
 - A reading's mean speed is rounded to 0.01 m/s, and its mean direction to a degree. A half goes up,
   or clockwise.
 - Speeds and levels are rounded to 0.01 as they're read, and directions to a degree. After that, a speed

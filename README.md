@@ -125,7 +125,8 @@ Times need a zone, as in `2026-03-01T22:00:00Z` or `2026-03-01 23:00:00+01:00`.
   on can still show a missing restart or stop, however late it comes.
 - In the other logs, a missing row or a blank value is a gap. A gap in the rain log isn't dry
   weather. Rows that overlap in time are refused, even if one is blank.
-- A `direction` column that's blank throughout is ignored, and pairs go by speed alone.
+- A direction counts only in a row that has a measured speed. If no such row has one, pairs go by speed
+  alone. If any does, a row with a blank direction is a gap.
 - A level from -50 to 0 dB, or a speed from 99 to 150 m/s, is a logger's mark for "no data". It acts
   just like a blank value, and a caution counts such rows. Both are rounded to 0.01 first. It's the
   logged speed that counts here, and not what `--wind-height` would make of it.
@@ -199,8 +200,8 @@ These rules are proved:
   caution, except any that starts at conflicting events, or at or after `--events-until`. A stretch that
   only ends at or after that time is treated like any other.
 - **No data.** No level of 0 dB or less is used, and no speed of 99 m/s or more. It's only tested that
-  such a row leaves a gap and is counted for its caution, and that `--wind-height` doesn't turn it into
-  a lower speed.
+  such a row leaves a gap and is counted for its caution, that its direction has no effect, and that
+  `--wind-height` doesn't turn it into a lower speed.
 - **Rain.** Dry rain records cover both readings, and no wet one overlaps either.
 - **Wind.** Wind records cover both readings, and the two mean winds are within the tolerances. A
   mean speed is those records' time-weighted mean, to the nearest 0.01 m/s, and is never outside their

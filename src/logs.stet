@@ -28,15 +28,11 @@ pub fn parse_events(text: Str, until: Moment?) -> EventLog {
   EventLog { events, end: until else (latest + 1us) }
 }
 
-// A blank direction is a gap only if some other row has one, since a mast may have no vane.
+// A blank direction is a gap only if some measured wind has one, since a mast may have no vane.
 // Speeds that were logged at a `height` are converted to 10 m.
 pub fn parse_wind(text: Str, height: Height? = none) -> Series<Wind> {
-  var has_vane = false
-  var rows = parse_rows(text, "speed", ["direction"], row => {
-    if has_direction(row) { has_vane = true }
-    parse_wind_row(row, height)
-  })
-
+  var rows = parse_rows(text, "speed", ["direction"], row => parse_wind_row(row, height))
+  has_vane = rows.any(row => row.value is :measured(Wind { direction: some(_), .. }))
   for edit row in rows {
     if has_vane and row.value is :measured(Wind { direction: none, .. }) { row.value = :blank }
   }

@@ -52,7 +52,9 @@ test "a logger's export with a flag after each value is read" {
 test "a blank value is a gap" {
   expect values(parse_sound("start,end,level\n{first},\n{second},40")) == [40]
   expect values(parse_rain("start,end,mm\n{first}, ")).is_empty()
-  expect values(parse_wind("start,end,speed,direction\n{first},5,\n{second},,90")).is_empty()
+  expect values(parse_wind("start,end,speed,direction\n{first},5,\n{second},6,90"))
+    == [Wind { speed: 6, direction: 90 }]
+  expect values(parse_wind("start,end,speed,direction\n{second},,90")).is_empty()
 }
 
 test "a dry row doesn't paper over a blank one" {
@@ -81,12 +83,12 @@ test "a direction column that's blank throughout is as good as none" {
   expect blank.readings == absent.readings and blank.no_data_rows == absent.no_data_rows
 }
 
-test "one filled direction makes a gap of each blank one, before it or after" {
+test "one direction beside a measured speed makes a gap of each blank one, before it or after" {
   speed = each("6", "", "99.9")
   var rows: List<Text> = ["{first},5,", "{second},{speed},90"]
   if each(false, true) { rows.reverse() }
   log = parse_wind("start,end,speed,direction\n{rows.join("\n")}")
-  expect log.during(minutes(0, 10)).is_empty()
+  expect log.during(minutes(0, 10)).size == Int(speed != "6")
   expect log.during(minutes(10, 20)).size == Int(speed == "6")
 }
 
