@@ -204,6 +204,7 @@ pub fn Survey.samples(self, state: State, trim: Trim, conditions: Conditions) ->
       at > 0 and sample.reading.span.end <= @sound.readings[at - 1].span.end
     }
 
+    // No usable reading has been left out so far.
     invariant every sample: Sample {
       if @sound.readings[..at].has(sample.reading)
           and is_usable(self, state, sample, trim, conditions) {
