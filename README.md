@@ -152,8 +152,9 @@ Times need a zone, as in `2026-03-01T22:00:00Z` or `2026-03-01 23:00:00+01:00`.
 
 Listed stops count as one unless, at some time between them, all the turbines were known to be running,
 however briefly. So a stop that's broken by a failed start, by `unknown` or by conflicting events is
-listed in pieces, but counts once in the Stops figure and in step 5. Each usable piece after the first
-has a line such as `counts as one with stop 1`. `--pairs` gives each piece's own number.
+listed in pieces, but counts once in the Stops figure and in step 5. If several pieces are usable, the
+later ones name the first of them, as in `counts as one with stop 1`. `--pairs` gives each piece's own
+number.
 
 ## Limits that remain
 
