@@ -28,9 +28,7 @@ It exits with 0 after any report, even one that's inconclusive or over the limit
 in a log, with 2 for a bad option or an unreadable file, and with 3 if the output couldn't be written.
 
 A month of one-second sound readings takes about 2 seconds and 300 MB, and a week at ten a second
-about 5 seconds and 700 MB. Pairing can take minutes if the wind too is logged every second,
-`--max-gap` is many hours, and the running readings in reach had the stop's wind speeds but from other
-directions.
+about 5 seconds and 700 MB.
 
 ## Checking a permit
 
@@ -124,7 +122,8 @@ Times need a zone, as in `2026-03-01T22:00:00Z` or `2026-03-01 23:00:00+01:00`.
   log is complete. Events from that time on count for just one thing. A turbine's first event from then
   on can still show a missing restart or stop, however late it comes.
 - In the other logs, a missing row or a blank value is a gap. A gap in the rain log isn't dry
-  weather. Rows that overlap in time are refused, even if one is blank.
+  weather, so a gauge that logs only its tips needs rows of 0 mm for the time between them. Rows that
+  overlap in time are refused, even if one is blank.
 - A direction counts only in a row that has a measured speed. If no such row has one, pairs go by speed
   alone. If any does, a row with a blank direction is a gap.
 - A level from -50 to 0 dB, or a speed from 99 to 150 m/s, is a logger's mark for "no data". It acts
@@ -160,6 +159,9 @@ number.
 
 Each of these can still give a wrong level, with no caution.
 
+- **A turbine whose events end early** keeps its last state until the whole event log ends. If it was
+  last `running`, its later stops are missed, and if it was last `stopped`, its noise can count as
+  background.
 - **A missing event that leaves no trace.** If a log goes from `stopped` to `stopped` with a whole run
   left out, that run counts as background. Only the two sequences above show that an event is missing.
 - **Other marks for "no data".** A speed of 0, a level of 99.9 or a stuck sensor's last value is taken
@@ -176,6 +178,22 @@ Each of these can still give a wrong level, with no caution.
   it. A higher `--min-stops` makes that less likely.
 - **A zone whose rules have changed.** `--zone` goes by a copy of IANA's database that's built into the
   program. After a country changes its clocks' rules, it has to be built with a newer Stet.
+
+These can leave a stop or a level out of the report.
+
+- **A name that differs only by case is another turbine.** Events for `t2` say nothing about `T2`, which
+  keeps its last state. The only sign is a caution that `t2` was taken to be out of earshot.
+- **A stop with no `stopped` row isn't listed.** If `slowing` is followed by `starting`, the report has
+  neither a stop nor a caution.
+- **An early stop can use up a later one's partners.** Each reading takes the closest partner that's
+  free, so a speed may be inconclusive where other partners would have given it a level.
+- **While one named turbine is out of service or unknown, all the stops count as one,** even if they're
+  days apart.
+
+Pairing can also be slow. It can take over a minute even at the default `--max-gap`, if wind is logged
+ten times a second and its direction shifts during the stops. With wind that's logged every second, it
+can take minutes if `--max-gap` is many hours, and either the direction shifts like that or the
+tolerances are very tight.
 
 ## What's proved, and what's tested
 
