@@ -77,6 +77,32 @@ pub fn gradual_stops(stops: [(Int, Int)], from: Int = 0) -> List<(Int, Text, Sta
   events
 }
 
+// The turbine runs from minute 0, and goes straight from running to stopped and back.
+pub fn sudden_stops(stops: [(Int, Int)], turbine: Str = "T1") -> List<(Int, Text, State)> {
+  var events: List<(Int, Text, State)> = [(0, turbine, :running)]
+  for (stop, restart) in stops {
+    events.push((stop, turbine, :stopped))
+    events.push((restart, turbine, :running))
+  }
+
+  events
+}
+
+// Each stretch has a start, an end and the cells that were logged in between, and becomes one row.
+pub fn rows(stretches: [(Int, Int, Text)]) -> List<Row> {
+  stretches.map(((start, end, cells)) => Row { span: minutes(start, end), cells })
+}
+
+// Each stretch becomes a row for every `step` minutes of it.
+pub fn rows_every(step: Int, stretches: [(Int, Int, Text)]) -> List<Row> {
+  var found = List<Row>()
+  for (start, end, cells) in stretches {
+    for at in start..end by step { found.push(Row { span: minutes(at, at + step), cells }) }
+  }
+
+  found
+}
+
 // `cells` gives the cells of the row that starts at a minute.
 pub fn five_minute_rows(start: Int, end: Int, cells: fn(Int) -> Text) -> List<Row> {
   var found = List<Row>()
