@@ -134,6 +134,16 @@ pub fn one_stop_logs() -> Logs {
   }
 }
 
+// Steady wind that's logged every ten minutes, and sound that's quieter in each stop, up to `end`.
+pub fn steady_logs(end: Int, stops: [(Int, Int)]) -> Logs {
+  Logs {
+    events: gradual_stops(stops),
+    until: end,
+    wind: rows_every(10, [(0, end, steady_wind)]),
+    sound: five_minute_rows(0, end, at => quiet_in(stops, at)),
+  }
+}
+
 // Each hour has a wind speed, a running level and a background level. There's a stop every half
 // hour, which holds two readings.
 pub fn hourly_logs(hourly: [(Text, Text, Text)], stop_count: Int) -> Logs {

@@ -1,7 +1,67 @@
 // When a wind speed gets a level, and how its figures are rounded.
 import server/scenarios
 import ./helpers {
-  Logs, Row, assess, report, rows, rows_every, steady_wind, sudden_stops, untrimmed,
+  Logs, Row, assess, expect_refused, report, rows, rows_every, steady_logs, steady_wind,
+  sudden_stops, untrimmed,
+}
+
+test "stops are counted at each wind speed, and after the pairs" with scenarios {
+  logs = Logs {
+    ..steady_logs(120, [(28, 46), (78, 91)]),
+    wind: rows_every(10, [(0, 60, "6.0,240"), (60, 120, "8.0,240")]),
+  }
+
+  expect assess(logs) == report("""
+    Turbines: T1, with states known until 2026-03-01 02:00:00 UTC
+    Trimmed: 2 min after each change of state, and 1 min before
+    Pairs: dry, at most 60 min apart, with wind within 0.5 m/s and 30 degrees
+
+    Turbine contribution by wind speed (levels in dB)
+    m/s  Stops  Pairs  Running  Background  Difference  Turbines
+      6      1      3     40.0        33.0         7.0  inconclusive: fewer than 2 stops
+      8      1      2     40.0        33.0         7.0  inconclusive: fewer than 3 pairs
+
+    Stops (2 usable of 2)
+    No.  From (UTC)           To                   Outcome
+      1  2026-03-01 00:28:00  2026-03-01 00:46:00  usable: 3 of 5 readings paired
+                                                     2 trimmed as slowing or starting
+      2  2026-03-01 01:18:00  2026-03-01 01:31:00  usable: 2 of 4 readings paired
+                                                     2 trimmed as slowing or starting
+    """)
+}
+
+test "stops are counted before the difference is judged" with scenarios {
+  logs = Logs {
+    ..steady_logs(120, [(28, 46), (78, 96)]),
+    sound: rows_every(5, [
+      (0, 30, "40.0"),
+      (30, 45, "39.0"),
+      (45, 80, "40.0"),
+      (80, 95, "39.0"),
+      (95, 120, "40.0"),
+    ]),
+  }
+
+  expect assess(logs, "--min-stops 3") == report("""
+    Turbines: T1, with states known until 2026-03-01 02:00:00 UTC
+    Trimmed: 2 min after each change of state, and 1 min before
+    Pairs: dry, at most 60 min apart, with wind within 0.5 m/s and 30 degrees
+
+    Turbine contribution by wind speed (levels in dB)
+    m/s  Stops  Pairs  Running  Background  Difference  Turbines
+      6      2      6     40.0        39.0         1.0  inconclusive: fewer than 3 stops
+
+    Stops (2 usable of 2)
+    No.  From (UTC)           To                   Outcome
+      1  2026-03-01 00:28:00  2026-03-01 00:46:00  usable: 3 of 5 readings paired
+                                                     2 trimmed as slowing or starting
+      2  2026-03-01 01:18:00  2026-03-01 01:36:00  usable: 3 of 5 readings paired
+                                                     2 trimmed as slowing or starting
+    """)
+}
+
+test "--min-stops has to be at least 1" with scenarios {
+  expect_refused("--min-stops 0", "--min-stops")
 }
 
 // Five hours of steady wind, with two stops of 40 minutes.
