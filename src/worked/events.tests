@@ -29,21 +29,21 @@ test "one stop gives a level if that's allowed, up to the last repeat of its sta
     ..steady_logs(120, [(28, 46), (78, 96)]),
     turbines: "T1,T2",
     events: [
-      (0, "T1", :running),
-      (27, "T1", :slowing),
-      (28, "T1", :stopped),
-      (46, "T1", :stopped),
-      (77, "T1", :slowing),
-      (78, "T1", :stopped),
-      (96, "T1", :starting),
-      (98, "T1", :running),
-      (0, "T2", :running),
-      (27, "T2", :slowing),
-      (28, "T2", :stopped),
-      (46, "T2", :starting),
-      (48, "T2", :running),
-      (96, "T2", :starting),
-      (98, "T2", :running),
+      (0, "T1", "running"),
+      (27, "T1", "slowing"),
+      (28, "T1", "stopped"),
+      (46, "T1", "stopped"),
+      (77, "T1", "slowing"),
+      (78, "T1", "stopped"),
+      (96, "T1", "starting"),
+      (98, "T1", "running"),
+      (0, "T2", "running"),
+      (27, "T2", "slowing"),
+      (28, "T2", "stopped"),
+      (46, "T2", "starting"),
+      (48, "T2", "running"),
+      (96, "T2", "starting"),
+      (98, "T2", "running"),
     ],
   }
 
@@ -69,8 +69,8 @@ test "one stop gives a level if that's allowed, up to the last repeat of its sta
 
 test "an event at --events-until still shows a missing restart" with scenarios {
   var events = sudden_stops([(60, 100)])
-  events.push((180, "T1", :stopped))
-  events.push((240, "T1", :slowing))
+  events.push((180, "T1", "stopped"))
+  events.push((240, "T1", "slowing"))
   logs = Logs {
     events,
     until: 240,
@@ -103,5 +103,48 @@ test "an event at --events-until still shows a missing restart" with scenarios {
     No.  From (UTC)           To                   Outcome
       1  2026-03-01 01:00:00  2026-03-01 01:40:00  usable: 6 of 8 readings paired
                                                      2 trimmed as slowing or starting
+    """)
+}
+
+test "a name in another case is another turbine, but a state's case doesn't matter" with scenarios {
+  var events = sudden_stops([(60, 100), (180, 220)])
+  events += [(80, "T1", "stopped"), (80, "T1", "running"), (81, "T1", "Stopped")]
+  events.push((240, "T1", "running"))
+  events += sudden_stops([(60, 100)], "T2")
+  events += [(180, "t2", "stopped"), (220, "t2", "running")]
+  logs = Logs {
+    turbines: "T1,T2",
+    events,
+    until: none,
+    wind: rows_every(60, [(0, 240, steady_wind)]),
+    sound: rows_every(5, [
+      (0, 60, "42"),
+      (60, 100, "35"),
+      (100, 180, "42"),
+      (180, 220, "35"),
+      (220, 240, "42"),
+    ]),
+  }
+
+  expect assess(logs, "--trim-after 90s") == report("""
+    Turbines: T1, T2, with states known until 2026-03-01 04:00:00 UTC
+    Trimmed: 90 s after each change of state, and 1 min before
+    Pairs: dry, at most 60 min apart, with wind within 0.5 m/s and 30 degrees
+    Caution: in the event log, but taken to be out of earshot: t2
+    Caution: T1 has conflicting events at 2026-03-01 01:20:00, and is unknown until its next
+
+    Turbine contribution by wind speed (levels in dB)
+    m/s  Stops  Pairs  Running  Background  Difference  Turbines
+      6      1      4     42.0        35.0         7.0  inconclusive: fewer than 2 stops
+
+    Stops (2 usable of 3)
+    No.  From (UTC)           To                   Outcome
+      1  2026-03-01 01:00:00  2026-03-01 01:20:00  usable: 2 of 4 readings paired
+                                                     2 trimmed as slowing or starting
+      2  2026-03-01 01:21:00  2026-03-01 01:40:00  usable: 2 of 4 readings paired
+                                                     2 trimmed as slowing or starting
+                                                     counts as one with stop 1
+      3  2026-03-01 03:00:00  2026-03-01 03:40:00  unusable: the turbines weren't all stopped at once
+                                                     T2 kept running
     """)
 }

@@ -1,5 +1,5 @@
 // Blank values, and marks for "no data", in the wind and sound logs.
-import server/scenarios
+import server/scenarios { CommandResult }
 import ./helpers {
   Logs, assess, five_minute_rows, report, rows, rows_every, steady_logs, steady_wind, sudden_stops,
 }
@@ -86,4 +86,17 @@ test "directions in rows with no speed don't void a log that has no others" with
       2  2026-03-01 03:00:00  2026-03-01 03:40:00  usable: 6 of 8 readings paired
                                                      2 trimmed as slowing or starting
     """)
+}
+
+test "a blank row that overlaps a reading is refused" with scenarios {
+  logs = Logs {
+    events: sudden_stops([(20, 40)]),
+    until: 60,
+    wind: rows([(0, 60, steady_wind)]),
+    rain: rows([(0, 60, "0")]),
+    sound: rows_every(5, [(0, 20, "42"), (20, 40, "35"), (40, 60, "42")]) + rows([(22, 23, "")]),
+  }
+
+  expect assess(logs)
+    == CommandResult { exit_code: 1, stderr: "quiet: sound:14: its time overlaps line 6's\n" }
 }

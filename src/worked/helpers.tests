@@ -5,14 +5,16 @@ import server/scenarios { CommandResult, run_command, write_file }
 import ../fixtures { minute, minutes }
 import ../main
 import ../spans { Span }
-import ../turbines { State }
+
+// A minute, a turbine and its state, as they're logged.
+pub type EventRow = (Int, Text, Text)
 
 // A row of the wind, rain or sound log. `cells` is what follows its start and its end.
 pub data Row { span: Span, cells: Text }
 
 pub data Logs {
   turbines: Text = "T1",
-  events: List<(Int, Text, State)>,
+  events: List<EventRow>,
   until: Int?,  // This is --events-until.
   wind: List<Row>,
   wind_columns: Text = "speed,direction",
@@ -30,7 +32,7 @@ pub const pair_header = "stop,speed_bin,background_line,background_start,backgro
 
 // Writes the logs as CSV on a simulated machine, and runs the program on them.
 pub fn assess(logs: Logs, options: Str = "") -> CommandResult {
-  events = logs.events.map(((at, turbine, state)) => "{minute(at)},{turbine},{state.name}\n")
+  events = logs.events.map(((at, turbine, state)) => "{minute(at)},{turbine},{state}\n")
   files = "--events events --wind wind --rain rain --sound sound"
   until = logs.until.map(at => "--events-until {minute(at)}") else ""
   var result = CommandResult {}
@@ -65,24 +67,24 @@ pub fn expect_refused(options: Str, option: Str) {
 }
 
 // T1 runs from `from`. For each stop and restart, it logs a minute of slowing and two of starting.
-pub fn gradual_stops(stops: [(Int, Int)], from: Int = 0) -> List<(Int, Text, State)> {
-  var events: List<(Int, Text, State)> = [(from, "T1", :running)]
+pub fn gradual_stops(stops: [(Int, Int)], from: Int = 0) -> List<EventRow> {
+  var events: List<EventRow> = [(from, "T1", "running")]
   for (stop, restart) in stops {
-    events.push((stop - 1, "T1", :slowing))
-    events.push((stop, "T1", :stopped))
-    events.push((restart, "T1", :starting))
-    events.push((restart + 2, "T1", :running))
+    events.push((stop - 1, "T1", "slowing"))
+    events.push((stop, "T1", "stopped"))
+    events.push((restart, "T1", "starting"))
+    events.push((restart + 2, "T1", "running"))
   }
 
   events
 }
 
 // The turbine runs from minute 0, and goes straight from running to stopped and back.
-pub fn sudden_stops(stops: [(Int, Int)], turbine: Str = "T1") -> List<(Int, Text, State)> {
-  var events: List<(Int, Text, State)> = [(0, turbine, :running)]
+pub fn sudden_stops(stops: [(Int, Int)], turbine: Str = "T1") -> List<EventRow> {
+  var events: List<EventRow> = [(0, turbine, "running")]
   for (stop, restart) in stops {
-    events.push((stop, turbine, :stopped))
-    events.push((restart, turbine, :running))
+    events.push((stop, turbine, "stopped"))
+    events.push((restart, turbine, "running"))
   }
 
   events

@@ -137,8 +137,8 @@ test "a stop that's listed in pieces is left out whole" with scenarios {
   // With just one piece left out, the difference would still be 6 dB.
   sound = rows_every(5, [(0, 60, "42"), (60, 100, "30"), (100, 195, "42"), (220, 300, "42")])
   var logs = two_stop_logs(sound)
-  logs.events.push((80, "T1", :unknown))
-  logs.events.push((81, "T1", :stopped))
+  logs.events.push((80, "T1", "unknown"))
+  logs.events.push((81, "T1", "stopped"))
   expect assess(logs).stdout.contains(
     "  6      2      6     42.0        34.0         8.0  inconclusive: difference rests on one stop"
   )

@@ -114,7 +114,7 @@ test "a height of 10 adds its line, and changes nothing else" with scenarios {
 
 test "the height comes before the hours, the sector and the cautions" with scenarios {
   var logs = hourly_logs([("8.3", "40.0", "33.0")], stop_count: 2)
-  logs.events.push((0, "T9", :running))
+  logs.events.push((0, "T9", "running"))
   permit = "--hours 23:00-07:00 --zone UTC --sector 195-285 --limit 6=38"
   expect assess(logs, "{untrimmed} --wind-height 78.5 {permit}") == report("""
     Turbines: T1, with states known until 2026-03-01 01:05:00 UTC
