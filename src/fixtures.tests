@@ -1,5 +1,5 @@
 // Short ways to write times and logs in tests. Times are minutes after midnight on 1 March 2026.
-import ./pairing { Limits }
+import ./pairing { Rules }
 import ./rain { Rain }
 import ./series { Reading, Series }
 import ./spans { Span }
@@ -45,8 +45,8 @@ pub fn survey_with_stop(stop: Int, restart: Int, log_end: Int = 60) -> Survey {
   }
 }
 
-pub fn limits(max_gap: Duration = 1h, trim: Duration = 0s) -> Limits {
-  Limits {
+pub fn rules(max_gap: Duration = 1h, trim: Duration = 0s) -> Rules {
+  Rules {
     trim: Trim { after_change: trim, before_change: trim },
     max_gap,
     wind: Tolerance { speed: 0.5, angle: 30 },

@@ -7,7 +7,7 @@ import ./heights { Height }
 import ./hours { Hours, Window, ZoneName }
 import ./logs { BadLog }
 import ./pair_list
-import ./pairing { Limits }
+import ./pairing { Rules }
 import ./permits { Permit }
 import ./report
 import ./sectors { Sector }
@@ -53,8 +53,8 @@ fn turbine_names(arguments: [Text]) -> List<Text> {
   Set.of(arguments.flat_map(argument => argument.split(',').map(name => Text(name.trim())))).keys()
 }
 
-fn Options.limits(self) -> Limits {
-  Limits {
+fn Options.rules(self) -> Rules {
+  Rules {
     trim: Trim { after_change: @trim_after, before_change: @trim_before },
     max_gap: @max_gap,
     wind: wind.Tolerance { speed: @speed_tolerance, angle: @direction_tolerance },
@@ -100,14 +100,14 @@ fn read_survey(options: Options) -> Survey {
 }
 
 fn assess(survey: Survey, options: Options) -> Text {
-  limits = options.limits()
-  pairs = pairing.find_pairs(survey, limits)
-  all_stops = stops.find_stops(survey, pairs, limits)
+  rules = options.rules()
+  pairs = pairing.find_pairs(survey, rules)
+  all_stops = stops.find_stops(survey, pairs, rules)
   if options.pairs { return pair_list.to_csv(pairs, all_stops) }
 
   (bins, criteria) = (estimates.bins(pairs, all_stops), options.criteria())
   var sections: List<Text> = [
-    report.basis(survey, limits, options.wind_height),
+    report.basis(survey, rules, options.wind_height),
     report.contribution(bins, criteria),
   ]
 

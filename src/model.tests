@@ -5,7 +5,7 @@ import random
 import ./estimates { Criteria, Doubt, Verdict }
 import ./fixtures { minute }
 import ./hours { Hours, Window }
-import ./pairing { Limits }
+import ./pairing { Rules }
 import ./rain { Rain }
 import ./sectors { Sector }
 import ./spans { Span }
@@ -108,7 +108,7 @@ fn broken_world(seed: u32) -> World {
   world
 }
 
-// The broken survey, with a lull or a tractor during its longest stop, and limits that give it many
+// The broken survey, with a lull or a tractor during its longest stop, and rules that give it many
 // pairs. Their difference is near the least that's allowed.
 fn odd_world(seed: u32) -> World {
   var rng = random.new(seed ^ 3)
@@ -555,10 +555,10 @@ fn World.survey(self) -> Survey {
   }
 }
 
-fn World.limits(self) -> Limits {
+fn World.rules(self) -> Rules {
   trim = Trim { after_change: @trim_after * 1m, before_change: @trim_before * 1m }
   conditions = Conditions { hours: @hours.map(window => Hours.new(window, "UTC")), sector: @sector }
-  Limits { trim, max_gap: @max_gap * 1m, wind: @tolerance, conditions }
+  Rules { trim, max_gap: @max_gap * 1m, wind: @tolerance, conditions }
 }
 
 fn fit_of(sample: Sample) -> Fit {
@@ -568,10 +568,10 @@ fn fit_of(sample: Sample) -> Fit {
 
 test "the pairs and the stops are the model's" (seed: u32) {
   world = each_world(seed)
-  pairs = pairing.find_pairs(world.survey(), world.limits())
+  pairs = pairing.find_pairs(world.survey(), world.rules())
   expect pairs.map(pair => (fit_of(pair.background), fit_of(pair.running))) == world.pairs()
 
-  found = stops.find_stops(world.survey(), pairs, world.limits())
+  found = stops.find_stops(world.survey(), pairs, world.rules())
   running = runs(at => world.is_all(:running, at, at + 1))
   expect found == world.stops().map(((start, end, outcome)) => {
     shutdown = running.count(period => period.0 < start)
@@ -586,8 +586,8 @@ test "the pairs and the stops are the model's" (seed: u32) {
 test "the groups, their mean levels and their verdicts are the model's" (seed: u32) {
   world = each_world(seed)
   groups = world.groups()
-  pairs = pairing.find_pairs(world.survey(), world.limits())
-  bins = estimates.bins(pairs, stops.find_stops(world.survey(), pairs, world.limits()))
+  pairs = pairing.find_pairs(world.survey(), world.rules())
+  bins = estimates.bins(pairs, stops.find_stops(world.survey(), pairs, world.rules()))
   expect bins.map(bin => bin.speed) == groups.map(group => group.speed)
   for at, bin in bins {
     group = groups[at]
@@ -604,11 +604,9 @@ test "the groups, their mean levels and their verdicts are the model's" (seed: u
 
 test "the readings that are kept, and their mean winds, are the model's" (seed: u32) {
   world = each_world(seed)
-  limits = world.limits()
+  rules = world.rules()
   for state in [State.stopped, :running] {
-    expect world.survey()
-        .samples(state, limits.trim, limits.conditions)
-        .map(sample => fit_of(sample))
+    expect world.survey().samples(state, rules.trim, rules.conditions).map(sample => fit_of(sample))
       == world.fit_readings(state)
   }
 }
@@ -628,7 +626,7 @@ test "the readings outside the hours or the sector might as well not be logged" 
 }
 
 fn found_pairs(world: World) -> List<(Fit, Fit)> {
-  pairing.find_pairs(world.survey(), world.limits())
+  pairing.find_pairs(world.survey(), world.rules())
     .map(pair => (fit_of(pair.background), fit_of(pair.running)))
 }
 
@@ -679,7 +677,7 @@ test "the mean of many winds is the model's" (rows: List<(Minutes, Speed, Direct
 
 test "whenever a turbine stops, the report has a stop before it restarts" (seed: u32) {
   world = random_world(seed)
-  found = stops.find_stops(world.survey(), [], world.limits())
+  found = stops.find_stops(world.survey(), [], world.rules())
   for at in 1..found.size { expect found[at - 1].span.end <= found[at].span.start }
   for turbine in world.turbines {
     for (start, end) in World { ..world, turbines: [turbine] }.still_periods() {

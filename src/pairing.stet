@@ -4,23 +4,24 @@ import ./surveys { Conditions, Sample, Survey, Trim, Wait }
 import ./turbines
 import ./wind
 
-// `max_gap` is the most time between the end of one reading of a pair and the start of the other.
-pub data Limits { trim: Trim, max_gap: Wait, wind: wind.Tolerance, conditions: Conditions }
+// Which readings may be paired. `max_gap` is the most time between the end of one reading of a pair
+// and the start of the other.
+pub data Rules { trim: Trim, max_gap: Wait, wind: wind.Tolerance, conditions: Conditions }
 
 pub data Pair { background: Sample, running: Sample }
 
-pub spec fn is_comparable(pair: Pair, limits: Limits) -> Bool {
+pub spec fn is_comparable(pair: Pair, rules: Rules) -> Bool {
   (background, running) = (pair.background.reading.span, pair.running.reading.span)
-  running.start - background.end <= limits.max_gap
-    and background.start - running.end <= limits.max_gap
-    and wind.is_within(pair.background.wind, pair.running.wind, limits.wind)
+  running.start - background.end <= rules.max_gap
+    and background.start - running.end <= rules.max_gap
+    and wind.is_within(pair.background.wind, pair.running.wind, rules.wind)
 }
 
 // The logs allow these two readings to be a pair.
-pub spec fn is_allowed(survey: Survey, pair: Pair, limits: Limits) -> Bool {
-  surveys.is_usable(survey, :stopped, pair.background, limits.trim, limits.conditions)
-    and surveys.is_usable(survey, :running, pair.running, limits.trim, limits.conditions)
-    and is_comparable(pair, limits)
+pub spec fn is_allowed(survey: Survey, pair: Pair, rules: Rules) -> Bool {
+  surveys.is_usable(survey, :stopped, pair.background, rules.trim, rules.conditions)
+    and surveys.is_usable(survey, :running, pair.running, rules.trim, rules.conditions)
+    and is_comparable(pair, rules)
 }
 
 // No two pairs have background readings that share any time, or running readings that do.
@@ -41,10 +42,10 @@ pub spec fn is_no_better(pairs: [Pair], at: Int, other: Sample) -> Bool {
 }
 
 // Returns the survey's pairs, in the order of their background readings.
-pub fn find_pairs(survey: Survey, limits: Limits) -> List<Pair> {
+pub fn find_pairs(survey: Survey, rules: Rules) -> List<Pair> {
   claim every pair in result {
-    surveys.is_settled(survey, :stopped, pair.background.reading.span, limits.trim)
-      and surveys.is_settled(survey, :running, pair.running.reading.span, limits.trim)
+    surveys.is_settled(survey, :stopped, pair.background.reading.span, rules.trim)
+      and surveys.is_settled(survey, :running, pair.running.reading.span, rules.trim)
   }
 
   // No reading is used from a time when a turbine's own events show a missing restart or stop.
@@ -55,12 +56,12 @@ pub fn find_pairs(survey: Survey, limits: Limits) -> List<Pair> {
     }
   } by {
     surveys.settled_time_avoids_missing_events(
-      survey, :stopped, pair.background.reading.span, limits.trim,
+      survey, :stopped, pair.background.reading.span, rules.trim,
     )
 
     // The same reason holds for the running reading.
     surveys.settled_time_avoids_missing_events(
-      survey, :running, pair.running.reading.span, limits.trim,
+      survey, :running, pair.running.reading.span, rules.trim,
     )
   }
 
@@ -69,11 +70,11 @@ pub fn find_pairs(survey: Survey, limits: Limits) -> List<Pair> {
   }
 
   claim every pair in result {
-    surveys.meets(limits.conditions, pair.background)
-      and surveys.meets(limits.conditions, pair.running)
+    surveys.meets(rules.conditions, pair.background)
+      and surveys.meets(rules.conditions, pair.running)
   }
 
-  claim every pair in result { is_comparable(pair, limits) }
+  claim every pair in result { is_comparable(pair, rules) }
   claim shares_nothing(result)
 
   // No stretch of sound is background in one pair and running in another.
@@ -85,7 +86,7 @@ pub fn find_pairs(survey: Survey, limits: Limits) -> List<Pair> {
 
   // Two readings that could have been paired are never both left over.
   claim every possible: Pair {
-    if is_allowed(survey, possible, limits) {
+    if is_allowed(survey, possible, rules) {
       any pair in result {
         pair.background == possible.background or pair.running == possible.running
       }
@@ -96,59 +97,59 @@ pub fn find_pairs(survey: Survey, limits: Limits) -> List<Pair> {
   claim surveys.is_in_order(result.map(pair => pair.background))
   claim every at in 0..result.size {
     every other: Sample {
-      if is_allowed(survey, Pair { background: result[at].background, running: other }, limits) {
+      if is_allowed(survey, Pair { background: result[at].background, running: other }, rules) {
         is_no_better(result, at, other)
       }
     }
   }
 
-  background = survey.samples(:stopped, limits.trim, limits.conditions)
-  running = survey.samples(:running, limits.trim, limits.conditions)
+  background = survey.samples(:stopped, rules.trim, rules.conditions)
+  running = survey.samples(:running, rules.trim, rules.conditions)
   prove every a in background {
     every b in running { not a.reading.span.overlaps(b.reading.span) }
   } by {
-    surveys.states_are_apart(survey, a.reading.span, b.reading.span, limits.trim)
+    surveys.states_are_apart(survey, a.reading.span, b.reading.span, rules.trim)
   }
 
-  pair_up(background, running, limits)
+  pair_up(background, running, rules)
 }
 
 spec fn is_paired_if_possible(
   sample: Sample,
   running: [Sample],
   pairs: [Pair],
-  limits: Limits,
+  rules: Rules,
 ) -> Bool {
   (any pair in pairs { pair.background == sample }) or every other in running {
-    if is_comparable(Pair { background: sample, running: other }, limits) {
+    if is_comparable(Pair { background: sample, running: other }, rules) {
       any pair in pairs { pair.running == other }
     }
   }
 }
 
 // Each background sample in turn takes the closest comparable running sample that's still free.
-fn pair_up(background: [Sample], running: [Sample], limits: Limits) -> List<Pair> {
+fn pair_up(background: [Sample], running: [Sample], rules: Rules) -> List<Pair> {
   proved require surveys.is_in_order(background), surveys.is_in_order(running)
   claim every pair in result {
     background.has(pair.background) and running.has(pair.running)
   }
 
-  claim every pair in result { is_comparable(pair, limits) }
+  claim every pair in result { is_comparable(pair, rules) }
   claim shares_nothing(result)
 
   // Two samples that could have been paired are never both left over.
-  claim every sample in background { is_paired_if_possible(sample, running, result, limits) }
+  claim every sample in background { is_paired_if_possible(sample, running, result, rules) }
 
   claim surveys.is_in_order(result.map(pair => pair.background))
   claim every at in 0..result.size {
     every other in running {
-      if is_comparable(Pair { background: result[at].background, running: other }, limits) {
+      if is_comparable(Pair { background: result[at].background, running: other }, rules) {
         is_no_better(result, at, other)
       }
     }
   }
 
-  var pairs = List<Pair>(), pool = Pool.new(running, limits.wind)
+  var pairs = List<Pair>(), pool = Pool.new(running, rules.wind)
   for done, sample in background {
     invariant every pair in pairs { background[..done].has(pair.background) }
     invariant every pair in pairs {
@@ -161,7 +162,7 @@ fn pair_up(background: [Sample], running: [Sample], limits: Limits) -> List<Pair
       }
     }
 
-    at = pool.find_partner(sample, limits.max_gap) else continue
+    at = pool.find_partner(sample, rules.max_gap) else continue
     pool.use(at)
     pairs.push(Pair { background: sample, running: running[at] })
   }

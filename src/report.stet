@@ -5,30 +5,30 @@ import unicode
 import ./estimates { Bin, Criteria, Doubt }
 import ./heights { Height }
 import ./hours
-import ./pairing { Limits }
+import ./pairing { Rules }
 import ./permits { Conclusion, Judgment, Verdict }
 import ./stops { Holdouts, Loss, Outcome, Stop, Tally }
 import ./surveys { Survey }
 
-// States the limits that were used, and anything in the logs that the assessor might not expect.
-pub fn basis(survey: Survey, limits: Limits, wind_height: Height?) -> Text {
-  (after, before) = (length(limits.trim.after_change), length(limits.trim.before_change))
+// States the rules for pairing, and anything in the logs that the assessor might not expect.
+pub fn basis(survey: Survey, rules: Rules, wind_height: Height?) -> Text {
+  (after, before) = (length(rules.trim.after_change), length(rules.trim.before_change))
   var lines: List<Text> = [
     "Turbines: {survey.turbines.join(", ")}, with states known until {clock(survey.events.end)} UTC",
     "Trimmed: {after} after each change of state, and {before} before",
-    "Pairs: dry, at most {length(limits.max_gap)} apart, with wind within {tolerance(survey, limits)}",
+    "Pairs: dry, at most {length(rules.max_gap)} apart, with wind within {tolerance(survey, rules)}",
   ]
 
   if wind_height is some(height) {
     lines.push("Wind: logged at {height} m, and converted to 10 m")
   }
 
-  if limits.conditions.hours is some(chosen) {
+  if rules.conditions.hours is some(chosen) {
     (from, to) = (hours.clock_text(chosen.window.from), hours.clock_text(chosen.window.to))
     lines.push("Hours: {from} to {to} in {chosen.zone_name}")
   }
 
-  if limits.conditions.sector is some(sector) {
+  if rules.conditions.sector is some(sector) {
     lines.push("Sector: wind from {sector.from} to {sector.to} degrees")
   }
 
@@ -39,10 +39,10 @@ fn join_lines(lines: [Text]) -> Text {
   lines.map(line => "{printf.replace_control_chars(line)}\n").join("")
 }
 
-fn tolerance(survey: Survey, limits: Limits) -> Text {
-  speed = "{limits.wind.speed.text().without_trailing_zeros()} m/s"
+fn tolerance(survey: Survey, rules: Rules) -> Text {
+  speed = "{rules.wind.speed.text().without_trailing_zeros()} m/s"
   if survey.has_directions() {
-    "{speed} and {limits.wind.angle} degrees"
+    "{speed} and {rules.wind.angle} degrees"
   } else {
     "{speed} (no directions were logged)"
   }

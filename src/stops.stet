@@ -1,7 +1,7 @@
 // Lists every stop, and explains what became of it. Nothing here changes which readings are paired.
 part proofs/stops
 
-import ./pairing { Limits, Pair }
+import ./pairing { Rules, Pair }
 import ./pools { Pool }
 import ./series { Reading }
 import ./spans { Span }
@@ -32,7 +32,7 @@ type Comparison {
   running_periods: List<Span>,
   running_samples: List<Sample>,
   paired_starts: Set<Moment>,
-  limits: Limits,
+  rules: Rules,
 }
   claim surveys.is_in_order(@running_samples)
 
@@ -104,7 +104,7 @@ pub spec fn are_in_order(stops: [Stop]) -> Bool {
 }
 
 // Returns the stops in order. They don't overlap.
-pub fn find_stops(survey: Survey, pairs: [Pair], limits: Limits) -> List<Stop> {
+pub fn find_stops(survey: Survey, pairs: [Pair], rules: Rules) -> List<Stop> {
   proved require every pair in pairs { survey.sound.readings.has(pair.background.reading) }
   claim are_in_order(result)
 
@@ -133,7 +133,7 @@ pub fn find_stops(survey: Survey, pairs: [Pair], limits: Limits) -> List<Stop> {
     }
   }
 
-  claim every stop in result { is_accounted_for(survey, pairs, limits.trim, stop) }
+  claim every stop in result { is_accounted_for(survey, pairs, rules.trim, stop) }
 
   // Two stops count as one unless all the turbines ran between them.
   claim every j in 0..result.size {
@@ -145,9 +145,9 @@ pub fn find_stops(survey: Survey, pairs: [Pair], limits: Limits) -> List<Stop> {
 
   comparison = Comparison {
     running_periods: survey.periods(:running),
-    running_samples: survey.samples(:running, limits.trim, limits.conditions),
+    running_samples: survey.samples(:running, rules.trim, rules.conditions),
     paired_starts: Set.of(pairs.map(pair => pair.background.reading.span.start)),
-    limits,
+    rules,
   }
 
   still = survey.periods(:stopped)
@@ -291,20 +291,20 @@ fn Comparison.outcome(self, survey: Survey, still: Span) -> Outcome {
   spec during = survey.sound.during(still)
   claim match result {
     :partial(_) => false
-    :too_short => still.end - still.start <= @limits.trim.after_change + @limits.trim.before_change
+    :too_short => still.end - still.start <= @rules.trim.after_change + @rules.trim.before_change
     :no_sound => during.size == 0
     :measured(tally) => during.size > 0
       and tally.paired == during.count(reading => @paired_starts.has(reading.span.start))
       and tally.paired + tally.lost.values().sum() == during.size
   }
 
-  if still.length() <= @limits.trim.after_change + @limits.trim.before_change { return :too_short }
+  if still.length() <= @rules.trim.after_change + @rules.trim.before_change { return :too_short }
   readings = survey.sound.during(still)
   if readings.is_empty() { return :no_sound }
 
   // Nothing in this pool is used, so it shows what each reading could have had.
-  (from, to) = pools.find_nearby(@running_samples, still, @limits.max_gap)
-  var pool = Pool.new(@running_samples[from..to], @limits.wind)
+  (from, to) = pools.find_nearby(@running_samples, still, @rules.max_gap)
+  var pool = Pool.new(@running_samples[from..to], @rules.wind)
   var tally = Tally {}
   for at, reading in readings {
     invariant tally.paired == readings[..at].count(done => @paired_starts.has(done.span.start))
@@ -332,18 +332,18 @@ fn Comparison.loss(
   claim (result is none) == @paired_starts.has(reading.span.start)
 
   if @paired_starts.has(reading.span.start) { return none }
-  match survey.screen(reading, [still], @limits.trim, @limits.conditions) {
+  match survey.screen(reading, [still], @rules.trim, @rules.conditions) {
     :rejected(rejection) => :rejected(rejection)
     :usable(sample) => :unpaired(@miss(sample, edit pool))
   }
 }
 
 fn Comparison.miss(self, sample: Sample, edit pool: Pool) -> Miss {
-  if pool.find_partner(sample, @limits.max_gap) is not none { return :running_taken }
+  if pool.find_partner(sample, @rules.max_gap) is not none { return :running_taken }
 
   span = sample.reading.span
-  (from, to) = pools.find_nearby(pool.samples, span, @limits.max_gap)
+  (from, to) = pools.find_nearby(pool.samples, span, @rules.max_gap)
   if from < to { return :wind_differs }
-  if not spans.is_any_near(@running_periods, span, @limits.max_gap) { return :nothing_running }
+  if not spans.is_any_near(@running_periods, span, @rules.max_gap) { return :nothing_running }
   :running_unusable
 }

@@ -1,8 +1,8 @@
-import ./fixtures { event_log, limits, minutes, series_of, survey_with_stop, wind_log }
+import ./fixtures { event_log, rules, minutes, series_of, survey_with_stop, wind_log }
 import ./rain { Rain }
 import ./turbines { State }
 
-fn stops_of(survey: Survey, chosen: Limits = limits()) -> List<Stop> {
+fn stops_of(survey: Survey, chosen: Rules = rules()) -> List<Stop> {
   find_stops(survey, pairing.find_pairs(survey, chosen), chosen)
 }
 
@@ -33,12 +33,12 @@ test "each reading of a stop is paired or has a reason" {
     (:unpaired(:wind_differs), 1),
   ]
 
-  expect stops_of(survey, limits(trim: 1m))
+  expect stops_of(survey, rules(trim: 1m))
     == [Stop { span: minutes(10, 20), shutdown: 1, outcome: measured(4, lost) }]
 }
 
 test "a stop that trimming leaves nothing of is too short" {
-  expect stops_of(survey_with_stop(10, 14), limits(trim: 2m))[0].outcome == :too_short
+  expect stops_of(survey_with_stop(10, 14), rules(trim: 2m))[0].outcome == :too_short
 }
 
 test "a stop while the meter was off has no sound" {
@@ -48,7 +48,7 @@ test "a stop while the meter was off has no sound" {
 }
 
 test "a long stop runs out of running readings, and then out of reach of them" {
-  expect stops_of(survey_with_stop(2, 60), limits(max_gap: 10m))[0].outcome
+  expect stops_of(survey_with_stop(2, 60), rules(max_gap: 10m))[0].outcome
     == measured(2, [(:unpaired(:running_taken), 9), (:unpaired(:nothing_running), 47)])
 }
 
@@ -60,7 +60,7 @@ test "rain on both sides of a dry stop leaves nothing to compare with" {
 
 test "a reading that rain kept from pairing at exactly the limit isn't called too far" {
   var survey = survey_with_stop(10, 30)
-  chosen = limits(max_gap: 2m)
+  chosen = rules(max_gap: 2m)
   expect stops_of(survey, chosen)[0].outcome is :measured(dry) and dry.paired == 5
 
   // Three readings at each end are within 2 minutes of a running one.
