@@ -17,7 +17,8 @@ pub data Criteria { min_difference: MinDifference, min_pairs: MinPairs, min_stop
 
 pub type Doubt = too_few_pairs | too_few_stops | small_difference | scattered | rests_on_one_stop
 
-pub type Verdict = separated(decibels: F64) | inconclusive(Doubt)
+// The turbines' own level at one wind speed, or why there isn't one.
+pub type Estimate = separated(decibels: F64) | inconclusive(Doubt)
 
 // In dB, to the tenth that the report prints.
 pub type Figure = Decimal(1)
@@ -28,7 +29,7 @@ pub data Bin { speed: Int, pairs: List<Pair>, shares: Map<Int, Share> }
 
 // How many of a bin's pairs are from one shutdown, and the sum of their differences, in hundredths
 // of a dB.
-pub data Share { pair_count: Int = 0, excess: Int = 0 }
+pub data Share { pair_count: Int = 0, total_difference: Int = 0 }
 
 pub fn Bin.stop_count(self) -> Int { @shares.size }
 
@@ -50,7 +51,9 @@ spec fn are_shares(shares: Map<Int, Share>, pairs: [Pair], all_stops: [Stop]) ->
   every shutdown: Int {
     own = pairs.filter(pair => stops.is_from(all_stops, shutdown, pair))
     match shares.get(shutdown) {
-      some(share) => own.size > 0 and share.pair_count == own.size and share.excess == excess(own)
+      some(share) => own.size > 0
+        and share.pair_count == own.size
+        and share.total_difference == total_difference(own)
       none => own.size == 0
     }
   }
@@ -64,7 +67,7 @@ spec fn stands_without(
   criteria: Criteria,
 ) -> Bool {
   others = pairs.filter(pair => not stops.is_from(all_stops, shutdown, pair))
-  others.size > 0 and excess(others) >= criteria.min_difference.units * others.size
+  others.size > 0 and total_difference(others) >= criteria.min_difference.units * others.size
 }
 
 // Returns the bins that have pairs, slowest first.
@@ -97,7 +100,7 @@ pub fn bins(pairs: [Pair], all_stops: [Stop]) -> List<Bin> {
   // pieces.
   claim every bin in result {
     every criteria: Criteria {
-      if criteria.min_stops > 1 and bin.verdict(criteria) is :separated(_) {
+      if criteria.min_stops > 1 and bin.estimate(criteria) is :separated(_) {
         every shutdown: Int { stands_without(shutdown, bin.pairs, all_stops, criteria) }
       }
     }
@@ -108,7 +111,7 @@ pub fn bins(pairs: [Pair], all_stops: [Stop]) -> List<Bin> {
   // Nor is a level refused for resting on one stop unless it does.
   claim every bin in result {
     every criteria: Criteria {
-      if bin.verdict(criteria) is :inconclusive(:rests_on_one_stop) {
+      if bin.estimate(criteria) is :inconclusive(:rests_on_one_stop) {
         any shutdown: Int { not stands_without(shutdown, bin.pairs, all_stops, criteria) }
       }
     }
@@ -136,7 +139,7 @@ fn shares_of(pairs: [Pair], all_stops: [Stop]) -> Map<Int, Share> {
 
     edit share = shares.get_or_insert(stops.shutdown_of(all_stops, pair), Share {})
     share.pair_count += 1
-    share.excess += difference(pair).units
+    share.total_difference += difference(pair).units
   }
 
   shares
@@ -175,7 +178,7 @@ pub fn Bin.background_figure(self) -> Figure {
 }
 
 pub fn Bin.difference_figure(self) -> Figure {
-  claim is_rounded_mean(result, excess(@pairs), @pairs.size)
+  claim is_rounded_mean(result, total_difference(@pairs), @pairs.size)
 
   round_mean(@pairs.sum(pair => difference(pair).units), @pairs.size)
 }
@@ -189,13 +192,14 @@ pub fn to_figure(decibels: F64) -> Figure {
   Figure.units((10.0 * decibels).round().to_int() else panic("a level is finite"))
 }
 
+// How much louder a pair's running reading is than its background one.
 fn difference(pair: Pair) -> Decibels { pair.running.reading.value - pair.background.reading.value }
 
-pub fn Bin.verdict(self, criteria: Criteria) -> Verdict {
+pub fn Bin.estimate(self, criteria: Criteria) -> Estimate {
   claim if result is :separated(_) {
     @pairs.size >= criteria.min_pairs
       and @stop_count() >= criteria.min_stops
-      and excess(@pairs) >= criteria.min_difference.units * @pairs.size
+      and total_difference(@pairs) >= criteria.min_difference.units * @pairs.size
       and not is_within_scatter(@pairs)
       and (criteria.min_stops == 1
         or every _, share in @shares { leaves_enough(@pairs, share, criteria) })
@@ -207,28 +211,29 @@ pub fn Bin.verdict(self, criteria: Criteria) -> Verdict {
   }
 
   // Nor are they blamed on the strength of one pair, however loud.
-  claim if @pairs.count(pair => rise(pair) > 0) <= 1 { result is :inconclusive(_) }
+  claim if @pairs.count(pair => spec_difference(pair) > 0) <= 1 { result is :inconclusive(_) }
 
   // No reason is given unless it's true, so a group that passes every check gets a level.
   claim (result is :inconclusive(:too_few_pairs)) == (@pairs.size < criteria.min_pairs)
   claim (result is :inconclusive(:too_few_stops))
     == (@pairs.size >= criteria.min_pairs and @stop_count() < criteria.min_stops)
   claim if result is :inconclusive(:small_difference) {
-    excess(@pairs) < criteria.min_difference.units * @pairs.size
+    total_difference(@pairs) < criteria.min_difference.units * @pairs.size
   }
 
   claim if result is :inconclusive(:scattered) {
-    excess(@pairs) >= criteria.min_difference.units * @pairs.size and is_within_scatter(@pairs)
+    total_difference(@pairs) >= criteria.min_difference.units * @pairs.size
+      and is_within_scatter(@pairs)
   }
 
   claim if result is :inconclusive(:rests_on_one_stop) {
     criteria.min_stops > 1
-      and excess(@pairs) >= criteria.min_difference.units * @pairs.size
+      and total_difference(@pairs) >= criteria.min_difference.units * @pairs.size
       and not is_within_scatter(@pairs)
       and any _, share in @shares { not leaves_enough(@pairs, share, criteria) }
   }
 
-  proof lone_rise_is_within_scatter(@pairs)
+  proof lone_difference_is_within_scatter(@pairs)
   if @pairs.size < criteria.min_pairs { return :inconclusive(:too_few_pairs) }
   if @stop_count() < criteria.min_stops { return :inconclusive(:too_few_stops) }
 
@@ -236,7 +241,7 @@ pub fn Bin.verdict(self, criteria: Criteria) -> Verdict {
   if not criteria.is_enough(total, @pairs.size) { return :inconclusive(:small_difference) }
   if is_lost_in_scatter(@pairs) { return :inconclusive(:scattered) }
   if criteria.min_stops > 1 and @shares.any((_, share) => {
-    not criteria.is_enough(total - share.excess, @pairs.size - share.pair_count)
+    not criteria.is_enough(total - share.total_difference, @pairs.size - share.pair_count)
   }) {
     return :inconclusive(:rests_on_one_stop)
   }
@@ -249,8 +254,8 @@ fn Criteria.is_enough(self, total: Int, pair_count: Int) -> Bool {
   pair_count > 0 and total >= @min_difference.units * pair_count
 }
 
-// How much louder the running readings are than the background ones, in all, in hundredths of a dB.
-spec fn excess(pairs: [Pair]) -> Int {
+// The sum of the pairs' differences, in hundredths of a dB.
+spec fn total_difference(pairs: [Pair]) -> Int {
   pairs.sum(pair => pair.running.reading.value.units)
     - pairs.sum(pair => pair.background.reading.value.units)
 }
@@ -258,23 +263,27 @@ spec fn excess(pairs: [Pair]) -> Int {
 // Taking the share away leaves some pairs, and a mean difference that's large enough.
 spec fn leaves_enough(pairs: [Pair], share: Share, criteria: Criteria) -> Bool {
   left = pairs.size - share.pair_count
-  left > 0 and excess(pairs) - share.excess >= criteria.min_difference.units * left
+  left > 0
+    and total_difference(pairs) - share.total_difference >= criteria.min_difference.units * left
 }
 
-// How much louder a pair's running reading is, in hundredths of a dB.
-spec fn rise(pair: Pair) -> Int {
+// A pair's difference, in hundredths of a dB. The claims go by this and not by the code's own
+// `difference`, so that a slip there can't change them too.
+spec fn spec_difference(pair: Pair) -> Int {
   pair.running.reading.value.units - pair.background.reading.value.units
 }
 
-// The sum of the squares of how far each pair's rise is from `total / count`, times count².
+// The sum of the squares of how far each pair's difference is from `total / count`, times count².
 spec fn spread(pairs: [Pair], total: Int, count: Int) -> Int {
-  pairs.sum(pair => (count * rise(pair) - total) * (count * rise(pair) - total))
+  pairs.sum(
+    pair => (count * spec_difference(pair) - total) * (count * spec_difference(pair) - total)
+  )
 }
 
-// The mean rise is no further from 0 than twice its standard error. For n pairs, the mean is
-// excess / n, and the square of its standard error is spread / (n³ × (n − 1)).
+// The mean difference is no further from 0 than twice its standard error. For n pairs, the mean is
+// total / n, and the square of its standard error is spread / (n³ × (n − 1)).
 spec fn is_within_scatter(pairs: [Pair]) -> Bool {
-  (total, count) = (excess(pairs), pairs.size)
+  (total, count) = (total_difference(pairs), pairs.size)
   total * total * count * (count - 1) <= 4 * spread(pairs, total, count)
 }
 
@@ -287,7 +296,11 @@ fn is_lost_in_scatter(pairs: [Pair]) -> Bool {
   sum = i128(pairs.sum(pair => difference(pair).units))
   squares = i128(pairs.sum(pair => difference(pair).units.pow(2)))
   prove squares == square_sum(pairs) by {
-    sum_same(pairs, pair => difference(pair).units.pow(2), pair => rise(pair) * rise(pair))
+    sum_same(
+      pairs,
+      pair => difference(pair).units.pow(2),
+      pair => spec_difference(pair) * spec_difference(pair),
+    )
   }
 
   // This is mean² <= 4 × variance / count, multiplied out so that nothing is rounded.

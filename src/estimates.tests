@@ -26,7 +26,7 @@ pub fn bin_of(levels: [(Level, Level)], stop_count: Int = 2) -> Bin {
 }
 
 fn turbine_level(levels: [(Level, Level)]) -> Text? {
-  if bin_of(levels).verdict(criteria) is :separated(level) { level.to_fixed(2) } else { none }
+  if bin_of(levels).estimate(criteria) is :separated(level) { level.to_fixed(2) } else { none }
 }
 
 test "the background's energy is subtracted" {
@@ -36,44 +36,44 @@ test "the background's energy is subtracted" {
 
 test "a difference of exactly the minimum is enough, and any less isn't" {
   expect turbine_level([(43.1, 40.1), (43.2, 40.2), (43.3, 40.3)]) == "40.18"
-  expect bin_of([(43.1, 40.1), (43.2, 40.2), (43.29, 40.3)]).verdict(criteria)
+  expect bin_of([(43.1, 40.1), (43.2, 40.2), (43.29, 40.3)]).estimate(criteria)
     == :inconclusive(:small_difference)
 }
 
 test "a background that's louder than the turbines is inconclusive" {
-  expect bin_of([(40, 50), (40, 50), (40, 50)]).verdict(criteria)
+  expect bin_of([(40, 50), (40, 50), (40, 50)]).estimate(criteria)
     == :inconclusive(:small_difference)
 }
 
 test "too few pairs are inconclusive, however large the difference" {
-  expect bin_of([(60, 30), (60, 30)]).verdict(criteria) == :inconclusive(:too_few_pairs)
+  expect bin_of([(60, 30), (60, 30)]).estimate(criteria) == :inconclusive(:too_few_pairs)
 }
 
 test "too few stops are inconclusive, after the pairs are counted and before the difference" {
   levels = List.filled<(Level, Level)>(3, (60, each<Level>(30, 60)))
-  expect bin_of(levels, stop_count: 1).verdict(criteria) == :inconclusive(:too_few_stops)
-  expect bin_of(levels[..2], stop_count: 1).verdict(criteria) == :inconclusive(:too_few_pairs)
+  expect bin_of(levels, stop_count: 1).estimate(criteria) == :inconclusive(:too_few_stops)
+  expect bin_of(levels[..2], stop_count: 1).estimate(criteria) == :inconclusive(:too_few_pairs)
 }
 
 test "one loud reading isn't taken for the turbines" {
-  expect bin_of([(40, 40), (40, 40), (40, 40), (75, 40)]).verdict(criteria)
+  expect bin_of([(40, 40), (40, 40), (40, 40), (75, 40)]).estimate(criteria)
     == :inconclusive(:scattered)
 }
 
 test "the difference has to be more than twice its standard error" {
   // Differences of 2 and 6 have a mean of 4 and a standard error of 2.
   two_pairs = Criteria { ..criteria, min_pairs: 2, min_stops: 1 }
-  expect bin_of([(42, 40), (46, 40)]).verdict(two_pairs) == :inconclusive(:scattered)
-  expect bin_of([(42.01, 40), (46, 40)]).verdict(two_pairs) is :separated(_)
+  expect bin_of([(42, 40), (46, 40)]).estimate(two_pairs) == :inconclusive(:scattered)
+  expect bin_of([(42.01, 40), (46, 40)]).estimate(two_pairs) is :separated(_)
 }
 
 test "the difference has to hold with any one stop left out, unless one stop is enough" {
   // The third stop has differences of 9, and the others have 3, but for one that's given here.
   (last, holds) = each<(Level, Bool)>((43, true), (42.99, false))
   bin = bin_of([(43, 40), (43, 40), (49, 40), (43, 40), (last, 40), (49, 40)], stop_count: 3)
-  level = bin.verdict(Criteria { ..criteria, min_stops: 1 })
+  level = bin.estimate(Criteria { ..criteria, min_stops: 1 })
   expect level is :separated(_)
-  expect bin.verdict(Criteria { ..criteria, min_stops: each(2, 3) })
+  expect bin.estimate(Criteria { ..criteria, min_stops: each(2, 3) })
     == if holds { level } else { :inconclusive(:rests_on_one_stop) }
 }
 
@@ -93,7 +93,7 @@ test "the same means give the same figures and level, from any number of pairs" 
   expect many.running_figure() == few.running_figure()
   expect many.background_figure() == few.background_figure()
   expect many.difference_figure() == few.difference_figure()
-  expect many.verdict(criteria) == few.verdict(criteria)
+  expect many.estimate(criteria) == few.estimate(criteria)
 }
 
 test "a figure is rounded as a float would be printed, at every half hundredth" {

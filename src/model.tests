@@ -2,7 +2,7 @@
 // time, on random surveys. The model follows README.md's words, and calls none of the program's
 // logic.
 import random
-import ./estimates { Criteria, Doubt, Verdict }
+import ./estimates { Criteria, Doubt, Estimate }
 import ./fixtures { minute }
 import ./hours { Hours, Window }
 import ./pairing { Rules }
@@ -115,11 +115,11 @@ fn odd_world(seed: u32) -> World {
   world = broken_world(seed)
   (from, to) =
     random_world(seed).still_periods().max_by(still => still.1 - still.0) else return world
-  (rise, change) = (rng.between(100, 500), rng.between(-900, 300))
+  (difference, change) = (rng.between(100, 500), rng.between(-900, 300))
   World {
     ..world,
     sound: world.sound.map(((start, end, _)) => {
-      steady = if world.state("A", start) == :running { 4_000 + rise } else { 4_000 }
+      steady = if world.state("A", start) == :running { 4_000 + difference } else { 4_000 }
       odd = if from <= start < to { change } else { 0 }
       (start, end, Level(Decibels.units(steady + odd + rng.below(50))))
     }),
@@ -167,10 +167,10 @@ fn random_sector(edit rng: random.Rng, world: World) -> Sector? {
 // It's usually louder while turbine A runs. The noise may be absent, or may drown that difference.
 fn random_sound(edit rng: random.Rng, world: World) -> List<(Int, Int, Decibels)> {
   background = 100 * rng.between(-5, 60)
-  rise = 50 * rng.between(-2, 16)
+  difference = 50 * rng.between(-2, 16)
   noise = [0, 100, 1500][rng.below(3)]
   random_spans(edit rng, 3).map(((start, end)) => {
-    steady = if world.state("A", start) == :running { background + rise } else { background }
+    steady = if world.state("A", start) == :running { background + difference } else { background }
     (start, end, Decibels.units(steady + rng.between(-noise, noise)))
   })
 }
@@ -459,16 +459,17 @@ pub fn World.groups(self) -> List<Group> {
 
 fn average(numbers: [F64]) -> F64 { numbers.sum() / F64(numbers.size) }
 
-pub fn Group.verdict(self, criteria: Criteria) -> Verdict {
+pub fn Group.estimate(self, criteria: Criteria) -> Estimate {
   if @pairs.size < criteria.min_pairs { return :inconclusive(:too_few_pairs) }
   if @by_stop.size < criteria.min_stops { return :inconclusive(:too_few_stops) }
-  rise = @running - @background
-  if rise < F64(criteria.min_difference) - tie { return :inconclusive(:small_difference) }
+  difference = @running - @background
+  if difference < F64(criteria.min_difference) - tie { return :inconclusive(:small_difference) }
 
-  deviations = @pairs.map(((background, running)) => F64(running.level - background.level) - rise)
+  deviations =
+    @pairs.map(((background, running)) => F64(running.level - background.level) - difference)
   variance = deviations.sum(deviation => deviation * deviation) / F64(@pairs.size - 1)
   standard_error = (variance / F64(@pairs.size)).sqrt()
-  if rise <= 2.0 * standard_error + tie { return :inconclusive(:scattered) }
+  if difference <= 2.0 * standard_error + tie { return :inconclusive(:scattered) }
   if criteria.min_stops != 1 {
     for left_out in @by_stop {
       others = @pairs.filter(pair => not left_out.has(pair))
@@ -583,7 +584,7 @@ test "the pairs and the stops are the model's" (seed: u32) {
   }
 }
 
-test "the groups, their mean levels and their verdicts are the model's" (seed: u32) {
+test "the groups, their mean levels and their estimates are the model's" (seed: u32) {
   world = each_world(seed)
   groups = world.groups()
   pairs = pairing.find_pairs(world.survey(), world.rules())
@@ -595,7 +596,7 @@ test "the groups, their mean levels and their verdicts are the model's" (seed: u
     expect bin.stop_count() == group.by_stop.size
     expect (bin.background_level() - group.background).abs() <= tie
     expect (bin.running_level() - group.running).abs() <= tie
-    match (bin.verdict(world.criteria), group.verdict(world.criteria)) {
+    match (bin.estimate(world.criteria), group.estimate(world.criteria)) {
       (:separated(found), :separated(expected)) => expect (found - expected).abs() <= tie
       (found, expected) => expect found == expected
     }
@@ -755,19 +756,19 @@ test "the broken surveys often pair readings from two pieces of one stop" {
   expect in_pieces >= 10
 }
 
-test "the random surveys reach every verdict" {
+test "the random surveys reach every kind of estimate" {
   var counts = Map<Doubt?, Int>(), on_one_stop = 0
   for seed in 0..100 {
     world = random_world(u32(seed))
     for group in world.groups() {
       counts.increment(
-        if group.verdict(world.criteria) is :inconclusive(doubt) { doubt } else { none }
+        if group.estimate(world.criteria) is :inconclusive(doubt) { doubt } else { none }
       )
     }
 
     odd = odd_world(u32(seed))
     on_one_stop += odd.groups().count(group => {
-      group.verdict(odd.criteria) is :inconclusive(:rests_on_one_stop)
+      group.estimate(odd.criteria) is :inconclusive(:rests_on_one_stop)
     })
   }
 

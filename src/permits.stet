@@ -93,7 +93,7 @@ pub fn Permit.judge(self, bins: [Bin], criteria: Criteria) -> Judgment {
     every bin in bins {
       if bin.speed == finding.term.speed {
         limit = finding.term.limit
-        if bin.verdict(criteria) is :separated(decibels) {
+        if bin.estimate(criteria) is :separated(decibels) {
           level = estimates.to_figure(decibels)
           match finding.verdict {
             :exceeds(margin) => margin > 0 and level.units == limit.units + margin.units
@@ -118,7 +118,7 @@ pub fn Permit.judge(self, bins: [Bin], criteria: Criteria) -> Judgment {
         any bin in bins {
           term.speed == speed
             and bin.speed == speed
-            and bin.verdict(criteria) is :separated(decibels)
+            and bin.estimate(criteria) is :separated(decibels)
             and estimates.to_figure(decibels) > term.limit
         }
       }
@@ -129,7 +129,7 @@ pub fn Permit.judge(self, bins: [Bin], criteria: Criteria) -> Judgment {
   claim if result.conclusion is :met {
     every term in @terms {
       any bin in bins {
-        bin.speed == term.speed and has_enough(bin, criteria) and match bin.verdict(criteria) {
+        bin.speed == term.speed and has_enough(bin, criteria) and match bin.estimate(criteria) {
           :separated(decibels) => estimates.to_figure(decibels) <= term.limit
           :inconclusive(_) => bin.running_figure() <= term.limit
         }
@@ -143,7 +143,7 @@ pub fn Permit.judge(self, bins: [Bin], criteria: Criteria) -> Judgment {
 
 fn judge_term(term: Term, bins: [Bin], criteria: Criteria) -> Verdict {
   bin = bins.first_where(bin => bin.speed == term.speed) else return :no_pairs
-  match bin.verdict(criteria) {
+  match bin.estimate(criteria) {
     :separated(decibels) => {
       level = estimates.to_figure(decibels)
       if level > term.limit { :exceeds(level - term.limit) } else { :meets(term.limit - level) }

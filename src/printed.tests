@@ -172,7 +172,7 @@ fn expect_row(row: Str, group: Group, criteria: Criteria) {
   expect words[5] == rounded(group.running - group.background)
 
   last = words[6..].join(" ")
-  match group.verdict(criteria) {
+  match group.estimate(criteria) {
     :separated(level) => expect last == rounded(level)
     :inconclusive(:too_few_pairs) =>
       expect last == "inconclusive: fewer than {criteria.min_pairs} pairs"

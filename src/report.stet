@@ -107,7 +107,7 @@ pub fn contribution(bins: [Bin], criteria: Criteria) -> Text {
 }
 
 fn turbine_level(bin: Bin, criteria: Criteria) -> Text {
-  match bin.verdict(criteria) {
+  match bin.estimate(criteria) {
     :separated(decibels) => estimates.to_figure(decibels).text()
     :inconclusive(doubt) => "inconclusive: {describe_doubt(doubt, criteria)}"
   }

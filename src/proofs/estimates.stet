@@ -1,41 +1,43 @@
 // The algebra behind the claims about scatter, and about leaving a stop out.
 part of estimates
 
-spec fn square_sum(pairs: [Pair]) -> Int { pairs.sum(pair => rise(pair) * rise(pair)) }
+spec fn square_sum(pairs: [Pair]) -> Int {
+  pairs.sum(pair => spec_difference(pair) * spec_difference(pair))
+}
 
 proof fn spread_from_sums(pairs: [Pair], total: Int, count: Int) {
   claim spread(pairs, total, count)
     == count * count * square_sum(pairs)
-      - 2 * count * total * excess(pairs)
+      - 2 * count * total * total_difference(pairs)
       + pairs.size * total * total
 }
 
 // The code works from a sum and a sum of squares, and not from each pair's distance from the mean.
 proof fn scatter_from_sums(pairs: [Pair]) {
-  spec total = excess(pairs)
+  spec total = total_difference(pairs)
   claim is_within_scatter(pairs)
     == (total * total * (pairs.size - 1) <= 4 * (pairs.size * square_sum(pairs) - total * total))
 
   spread_from_sums(pairs, total, pairs.size)
 }
 
-proof fn lone_rise_is_within_scatter(pairs: [Pair]) {
-  claim if pairs.count(pair => rise(pair) > 0) <= 1 and excess(pairs) > 0 {
+proof fn lone_difference_is_within_scatter(pairs: [Pair]) {
+  claim if pairs.count(pair => spec_difference(pair) > 0) <= 1 and total_difference(pairs) > 0 {
     is_within_scatter(pairs)
   }
 
-  lone_rise_is_bounded(pairs)
+  lone_difference_is_bounded(pairs)
   scatter_from_sums(pairs)
 }
 
-proof fn lone_rise_is_bounded(pairs: [Pair]) {
+proof fn lone_difference_is_bounded(pairs: [Pair]) {
   claim square_sum(pairs) >= 0
-  claim if pairs.count(pair => rise(pair) > 0) == 0 { excess(pairs) <= 0 }
-  claim if pairs.count(pair => rise(pair) > 0) <= 1 and excess(pairs) > 0 {
-    excess(pairs) * excess(pairs) <= square_sum(pairs)
+  claim if pairs.count(pair => spec_difference(pair) > 0) == 0 { total_difference(pairs) <= 0 }
+  claim if pairs.count(pair => spec_difference(pair) > 0) <= 1 and total_difference(pairs) > 0 {
+    total_difference(pairs) * total_difference(pairs) <= square_sum(pairs)
   }
 
-  if pairs.size > 0 { lone_rise_is_bounded(pairs[..pairs.size - 1]) }
+  if pairs.size > 0 { lone_difference_is_bounded(pairs[..pairs.size - 1]) }
 }
 
 // The code takes a shutdown's share from the totals, and doesn't add up the other pairs again.
@@ -52,7 +54,8 @@ proof fn shares_show_what_stands(bin: Bin, all_stops: [Stop], criteria: Criteria
 proof fn parts_add_up(pairs: [Pair], all_stops: [Stop], shutdown: Int) {
   spec own = pairs.filter(pair => stops.is_from(all_stops, shutdown, pair))
   spec others = pairs.filter(pair => not stops.is_from(all_stops, shutdown, pair))
-  claim own.size + others.size == pairs.size and excess(own) + excess(others) == excess(pairs)
+  claim own.size + others.size == pairs.size
+    and total_difference(own) + total_difference(others) == total_difference(pairs)
 
   if pairs.size > 0 { parts_add_up(pairs[..pairs.size - 1], all_stops, shutdown) }
 }
