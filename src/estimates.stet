@@ -205,12 +205,8 @@ pub fn Bin.estimate(self, criteria: Criteria) -> Estimate {
         or every _, share in @shares { leaves_enough(@pairs, share, criteria) })
   }
 
-  // Turbines are never blamed for a sound that was at least as loud without them.
-  claim if every pair in @pairs { pair.running.reading.value <= pair.background.reading.value } {
-    result is :inconclusive(_)
-  }
-
-  // Nor are they blamed on the strength of one pair, however loud.
+  // Turbines are never blamed for a sound that was at least as loud without them, nor on the
+  // strength of one pair, however loud.
   claim if @pairs.count(pair => spec_difference(pair) > 0) <= 1 { result is :inconclusive(_) }
 
   // No reason is given unless it's true, so a group that passes every check gets a level.
