@@ -20,9 +20,6 @@ pub type Doubt = too_few_pairs | too_few_stops | small_difference | scattered | 
 // The turbines' own level at one wind speed, or why there isn't one.
 pub type Estimate = separated(decibels: F64) | inconclusive(Doubt)
 
-// In dB, to the tenth that the report prints.
-pub type Figure = Decimal(1)
-
 // The pairs whose wind speed is nearest to a whole number of meters per second, and the share of
 // each shutdown that they're from.
 pub data Bin { speed: Int, pairs: List<Pair>, shares: Map<Int, Share> }
@@ -139,12 +136,13 @@ fn shares_of(pairs: [Pair], all_stops: [Stop]) -> Map<Int, Share> {
 
     edit share = shares.get_or_insert(stops.shutdown_of(all_stops, pair), Share {})
     share.pair_count += 1
-    share.total_difference += difference(pair).units
+    share.total_difference += pair.difference().units
   }
 
   shares
 }
 
+// The turbines' level comes from these unrounded means, and not from the figures that are printed.
 // Levels are averaged as decibels and not as energy, so that one passing tractor doesn't take over.
 pub fn Bin.running_level(self) -> F64 { mean(@pairs, pair => pair.running.reading.value) }
 
@@ -154,46 +152,6 @@ pub fn Bin.background_level(self) -> F64 { mean(@pairs, pair => pair.background.
 fn mean(pairs: [Pair], level: fn(Pair) -> Decibels) -> F64 {
   F64(pairs.sum(pair => level(pair).units)) / F64(100 * pairs.size)
 }
-
-// The figure is the tenth that's nearest to `total / count` hundredths, or the higher of two.
-spec fn is_rounded_mean(figure: Figure, total: Int, count: Int) -> Bool {
-  (10 * figure.units - 5) * count <= total < (10 * figure.units + 5) * count
-}
-
-// The table of levels and the verdicts against a limit both go by this, so they always agree.
-pub fn Bin.running_figure(self) -> Figure {
-  claim is_rounded_mean(result, @pairs.sum(pair => pair.running.reading.value.units), @pairs.size)
-
-  round_mean(@pairs.sum(pair => pair.running.reading.value.units), @pairs.size)
-}
-
-pub fn Bin.background_figure(self) -> Figure {
-  claim is_rounded_mean(
-    result,
-    @pairs.sum(pair => pair.background.reading.value.units),
-    @pairs.size,
-  )
-
-  round_mean(@pairs.sum(pair => pair.background.reading.value.units), @pairs.size)
-}
-
-pub fn Bin.difference_figure(self) -> Figure {
-  claim is_rounded_mean(result, total_difference(@pairs), @pairs.size)
-
-  round_mean(@pairs.sum(pair => difference(pair).units), @pairs.size)
-}
-
-fn round_mean(hundredths: Int, count: Int) -> Figure {
-  Figure.units((hundredths + 5 * count).floor_div(10 * count))
-}
-
-// The table and the verdicts both round the turbines' level by this, so they always agree.
-pub fn to_figure(decibels: F64) -> Figure {
-  Figure.units((10.0 * decibels).round().to_int() else panic("a level is finite"))
-}
-
-// How much louder a pair's running reading is than its background one.
-fn difference(pair: Pair) -> Decibels { pair.running.reading.value - pair.background.reading.value }
 
 pub fn Bin.estimate(self, criteria: Criteria) -> Estimate {
   claim if result is :separated(_) {
@@ -233,7 +191,7 @@ pub fn Bin.estimate(self, criteria: Criteria) -> Estimate {
   if @pairs.size < criteria.min_pairs { return :inconclusive(:too_few_pairs) }
   if @stop_count() < criteria.min_stops { return :inconclusive(:too_few_stops) }
 
-  total = @pairs.sum(pair => difference(pair).units)
+  total = @pairs.sum(pair => pair.difference().units)
   if not criteria.is_enough(total, @pairs.size) { return :inconclusive(:small_difference) }
   if is_lost_in_scatter(@pairs) { return :inconclusive(:scattered) }
   if criteria.min_stops > 1 and @shares.any((_, share) => {
@@ -251,7 +209,7 @@ fn Criteria.is_enough(self, total: Int, pair_count: Int) -> Bool {
 }
 
 // The sum of the pairs' differences, in hundredths of a dB.
-spec fn total_difference(pairs: [Pair]) -> Int {
+pub spec fn total_difference(pairs: [Pair]) -> Int {
   pairs.sum(pair => pair.running.reading.value.units)
     - pairs.sum(pair => pair.background.reading.value.units)
 }
@@ -263,8 +221,8 @@ spec fn leaves_enough(pairs: [Pair], share: Share, criteria: Criteria) -> Bool {
     and total_difference(pairs) - share.total_difference >= criteria.min_difference.units * left
 }
 
-// A pair's difference, in hundredths of a dB. The claims go by this and not by the code's own
-// `difference`, so that a slip there can't change them too.
+// A pair's difference, in hundredths of a dB. The claims go by this and not by
+// Pair.difference, so that a slip there can't change them too.
 spec fn spec_difference(pair: Pair) -> Int {
   pair.running.reading.value.units - pair.background.reading.value.units
 }
@@ -289,12 +247,12 @@ fn is_lost_in_scatter(pairs: [Pair]) -> Bool {
 
   proof scatter_from_sums(pairs)
   count = i128(pairs.size)
-  sum = i128(pairs.sum(pair => difference(pair).units))
-  squares = i128(pairs.sum(pair => difference(pair).units.pow(2)))
+  sum = i128(pairs.sum(pair => pair.difference().units))
+  squares = i128(pairs.sum(pair => pair.difference().units.pow(2)))
   prove squares == square_sum(pairs) by {
     sum_same(
       pairs,
-      pair => difference(pair).units.pow(2),
+      pair => pair.difference().units.pow(2),
       pair => spec_difference(pair) * spec_difference(pair),
     )
   }

@@ -84,21 +84,11 @@ test "pairs are binned by the nearest whole speed" {
     == [(0, 1), (5, 1), (6, 2), (8, 1)]
 }
 
-test "the same means give the same figures and level, from any number of pairs" (
+test "the same means give the same level, from any number of pairs" (
   running: Level,
   background: Level,
 ) {
   few = bin_of(List.filled(3, (running, background)))
   many = bin_of(List.filled(each(4..=12), (running, background)))
-  expect many.running_figure() == few.running_figure()
-  expect many.background_figure() == few.background_figure()
-  expect many.difference_figure() == few.difference_figure()
   expect many.estimate(criteria) == few.estimate(criteria)
-}
-
-test "a figure is rounded as a float would be printed, at every half hundredth" {
-  for units in -40_000..=40_000 {
-    decibels = F64(units) / 200.0
-    expect to_figure(decibels).text() == decibels.round_to(1).to_fixed(1)
-  }
 }

@@ -1,6 +1,6 @@
 // Pairs each background sample with a comparable running one.
 import ./pools { Pool }
-import ./surveys { Conditions, Sample, Survey, Trim, Wait }
+import ./surveys { Conditions, Decibels, Sample, Survey, Trim, Wait }
 import ./turbines
 import ./wind
 
@@ -9,6 +9,9 @@ import ./wind
 pub data Rules { trim: Trim, max_gap: Wait, wind: wind.Tolerance, conditions: Conditions }
 
 pub data Pair { background: Sample, running: Sample }
+
+// How much louder the running reading is than the background one.
+pub fn Pair.difference(self) -> Decibels { @running.reading.value - @background.reading.value }
 
 pub spec fn is_comparable(pair: Pair, rules: Rules) -> Bool {
   (background, running) = (pair.background.reading.span, pair.running.reading.span)

@@ -1,6 +1,7 @@
 // A permit's noise limit at each wind speed, and whether the turbines meet it.
 import ./decimals
-import ./estimates { Bin, Criteria, Figure }
+import ./estimates { Bin, Criteria }
+import ./figures { Figure }
 
 // In meters per second.
 pub type WholeSpeed = Int where 0 <= it <= 99
@@ -94,13 +95,13 @@ pub fn Permit.judge(self, bins: [Bin], criteria: Criteria) -> Judgment {
       if bin.speed == finding.term.speed {
         limit = finding.term.limit
         if bin.estimate(criteria) is :separated(decibels) {
-          level = estimates.to_figure(decibels)
+          level = figures.turbine_level(decibels)
           match finding.verdict {
             :exceeds(margin) => margin > 0 and level.units == limit.units + margin.units
             :meets(margin) => margin >= 0 and level.units == limit.units - margin.units
             else => false
           }
-        } else if has_enough(bin, criteria) and bin.running_figure() <= limit {
+        } else if has_enough(bin, criteria) and figures.running(bin) <= limit {
           finding.verdict is :meets_with_background
         } else {
           finding.verdict is :undecided
@@ -119,7 +120,7 @@ pub fn Permit.judge(self, bins: [Bin], criteria: Criteria) -> Judgment {
           term.speed == speed
             and bin.speed == speed
             and bin.estimate(criteria) is :separated(decibels)
-            and estimates.to_figure(decibels) > term.limit
+            and figures.turbine_level(decibels) > term.limit
         }
       }
     }
@@ -130,8 +131,8 @@ pub fn Permit.judge(self, bins: [Bin], criteria: Criteria) -> Judgment {
     every term in @terms {
       any bin in bins {
         bin.speed == term.speed and has_enough(bin, criteria) and match bin.estimate(criteria) {
-          :separated(decibels) => estimates.to_figure(decibels) <= term.limit
-          :inconclusive(_) => bin.running_figure() <= term.limit
+          :separated(decibels) => figures.turbine_level(decibels) <= term.limit
+          :inconclusive(_) => figures.running(bin) <= term.limit
         }
       }
     }
@@ -145,14 +146,14 @@ fn judge_term(term: Term, bins: [Bin], criteria: Criteria) -> Verdict {
   bin = bins.first_where(bin => bin.speed == term.speed) else return :no_pairs
   match bin.estimate(criteria) {
     :separated(decibels) => {
-      level = estimates.to_figure(decibels)
+      level = figures.turbine_level(decibels)
       if level > term.limit { :exceeds(level - term.limit) } else { :meets(term.limit - level) }
     }
     :inconclusive(:too_few_pairs | :too_few_stops) => :undecided
 
     // The turbines alone can't be louder than they are with the background.
     :inconclusive(:small_difference | :scattered | :rests_on_one_stop) => {
-      if bin.running_figure() <= term.limit { :meets_with_background } else { :undecided }
+      if figures.running(bin) <= term.limit { :meets_with_background } else { :undecided }
     }
   }
 }

@@ -3,6 +3,7 @@ import printf
 import time
 import unicode
 import ./estimates { Bin, Criteria, Doubt }
+import ./figures
 import ./heights { Height }
 import ./hours
 import ./pairing { Rules }
@@ -96,19 +97,19 @@ pub fn contribution(bins: [Bin], criteria: Criteria) -> Text {
       "{bin.speed}",
       "{bin.stop_count()}",
       bin.pairs.size.with_commas(),
-      bin.running_figure().text(),
-      bin.background_figure().text(),
-      bin.difference_figure().text(),
-      turbine_level(bin, criteria),
+      figures.running(bin).text(),
+      figures.background(bin).text(),
+      figures.difference(bin).text(),
+      describe_estimate(bin, criteria),
     ])
   }
 
   title + unicode.format_table(rows, [:right, :right, :right, :right, :right, :right])
 }
 
-fn turbine_level(bin: Bin, criteria: Criteria) -> Text {
+fn describe_estimate(bin: Bin, criteria: Criteria) -> Text {
   match bin.estimate(criteria) {
-    :separated(decibels) => estimates.to_figure(decibels).text()
+    :separated(decibels) => figures.turbine_level(decibels).text()
     :inconclusive(doubt) => "inconclusive: {describe_doubt(doubt, criteria)}"
   }
 }
