@@ -1,7 +1,7 @@
 // Rounds a bin's levels to the figures that the report prints. The table of levels and the verdicts
 // against a limit both go by these, so they always agree. Nothing else does: whether a bin gets a
 // level, and what that level is, go by the unrounded means.
-import ./estimates { Bin }
+import ./binning { Bin }
 
 // In dB, to a tenth.
 pub type Figure = Decimal(1)
@@ -21,7 +21,7 @@ pub fn background(bin: Bin) -> Figure {
 }
 
 pub fn difference(bin: Bin) -> Figure {
-  claim is_rounded_mean(result, estimates.total_difference(bin.pairs), bin.pairs.size)
+  claim is_rounded_mean(result, binning.total_difference(bin.pairs), bin.pairs.size)
 
   round_mean(bin.pairs.sum(pair => pair.difference().units), bin.pairs.size)
 }

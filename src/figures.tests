@@ -1,4 +1,4 @@
-import ./estimates { bin_of }
+import ./binning { bin_of }
 import ./surveys { Level }
 
 test "the same means give the same figures, from any number of pairs" (levels: (Level, Level)) {

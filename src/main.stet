@@ -2,6 +2,7 @@
 import cli
 import io
 import system
+import ./binning
 import ./estimates { Criteria }
 import ./heights { Height }
 import ./hours { Hours, Window, ZoneName }
@@ -105,7 +106,7 @@ fn assess(survey: Survey, options: Options) -> Text {
   all_stops = stops.find_stops(survey, pairs, rules)
   if options.pairs { return pair_list.to_csv(pairs, all_stops) }
 
-  (bins, criteria) = (estimates.bins(pairs, all_stops), options.criteria())
+  (bins, criteria) = (binning.bins(pairs, all_stops), options.criteria())
   var sections: List<Text> = [
     report.basis(survey, rules, options.wind_height),
     report.contribution(bins, criteria),

@@ -2,6 +2,7 @@
 // time, on random surveys. The model follows README.md's words, and calls none of the program's
 // logic.
 import random
+import ./binning
 import ./estimates { Criteria, Doubt, Estimate }
 import ./fixtures { minute }
 import ./hours { Hours, Window }
@@ -588,15 +589,15 @@ test "the groups, their mean levels and their estimates are the model's" (seed: 
   world = each_world(seed)
   groups = world.groups()
   pairs = pairing.find_pairs(world.survey(), world.rules())
-  bins = estimates.bins(pairs, stops.find_stops(world.survey(), pairs, world.rules()))
+  bins = binning.bins(pairs, stops.find_stops(world.survey(), pairs, world.rules()))
   expect bins.map(bin => bin.speed) == groups.map(group => group.speed)
   for at, bin in bins {
     group = groups[at]
     expect bin.pairs.map(pair => (fit_of(pair.background), fit_of(pair.running))) == group.pairs
     expect bin.stop_count() == group.by_stop.size
-    expect (bin.background_level() - group.background).abs() <= tie
-    expect (bin.running_level() - group.running).abs() <= tie
-    match (bin.estimate(world.criteria), group.estimate(world.criteria)) {
+    expect (estimates.mean_background(bin) - group.background).abs() <= tie
+    expect (estimates.mean_running(bin) - group.running).abs() <= tie
+    match (estimates.estimate(bin, world.criteria), group.estimate(world.criteria)) {
       (:separated(found), :separated(expected)) => expect (found - expected).abs() <= tie
       (found, expected) => expect found == expected
     }

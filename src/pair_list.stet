@@ -1,7 +1,7 @@
 // Lists the pairs as CSV, so that an assessor can trace each one back to the sound log.
 import csv
 import time
-import ./estimates
+import ./binning
 import ./pairing { Pair }
 import ./stops { Stop }
 import ./surveys { Sample }
@@ -17,7 +17,7 @@ pub fn to_csv(pairs: [Pair], all_stops: [Stop]) -> Text {
 
   writer.write_row(header)
   for pair in pairs {
-    place: List<Text> = ["{stops.stop_number(all_stops, pair)}", "{estimates.bin_speed(pair)}"]
+    place: List<Text> = ["{stops.stop_number(all_stops, pair)}", "{binning.bin_speed(pair)}"]
     writer.write_row(place + cells(pair.background) + cells(pair.running))
   }
 

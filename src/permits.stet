@@ -1,6 +1,7 @@
 // A permit's noise limit at each wind speed, and whether the turbines meet it.
 import ./decimals
-import ./estimates { Bin, Criteria }
+import ./binning { Bin }
+import ./estimates { Criteria }
 import ./figures { Figure }
 
 // In meters per second.
@@ -94,7 +95,7 @@ pub fn Permit.judge(self, bins: [Bin], criteria: Criteria) -> Judgment {
     every bin in bins {
       if bin.speed == finding.term.speed {
         limit = finding.term.limit
-        if bin.estimate(criteria) is :separated(decibels) {
+        if estimates.estimate(bin, criteria) is :separated(decibels) {
           level = figures.turbine_level(decibels)
           match finding.verdict {
             :exceeds(margin) => margin > 0 and level.units == limit.units + margin.units
@@ -119,7 +120,7 @@ pub fn Permit.judge(self, bins: [Bin], criteria: Criteria) -> Judgment {
         any bin in bins {
           term.speed == speed
             and bin.speed == speed
-            and bin.estimate(criteria) is :separated(decibels)
+            and estimates.estimate(bin, criteria) is :separated(decibels)
             and figures.turbine_level(decibels) > term.limit
         }
       }
@@ -130,10 +131,12 @@ pub fn Permit.judge(self, bins: [Bin], criteria: Criteria) -> Judgment {
   claim if result.conclusion is :met {
     every term in @terms {
       any bin in bins {
-        bin.speed == term.speed and has_enough(bin, criteria) and match bin.estimate(criteria) {
-          :separated(decibels) => figures.turbine_level(decibels) <= term.limit
-          :inconclusive(_) => figures.running(bin) <= term.limit
-        }
+        bin.speed == term.speed
+          and has_enough(bin, criteria)
+          and match estimates.estimate(bin, criteria) {
+            :separated(decibels) => figures.turbine_level(decibels) <= term.limit
+            :inconclusive(_) => figures.running(bin) <= term.limit
+          }
       }
     }
   }
@@ -144,7 +147,7 @@ pub fn Permit.judge(self, bins: [Bin], criteria: Criteria) -> Judgment {
 
 fn judge_term(term: Term, bins: [Bin], criteria: Criteria) -> Verdict {
   bin = bins.first_where(bin => bin.speed == term.speed) else return :no_pairs
-  match bin.estimate(criteria) {
+  match estimates.estimate(bin, criteria) {
     :separated(decibels) => {
       level = figures.turbine_level(decibels)
       if level > term.limit { :exceeds(level - term.limit) } else { :meets(term.limit - level) }

@@ -1,4 +1,5 @@
-import ./estimates { bin_of, criteria }
+import ./binning { bin_of }
+import ./estimates { criteria }
 import ./surveys { Level }
 
 fn permit(text: Str) -> Permit { Permit.read(text) else panic("that's a permit") }

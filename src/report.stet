@@ -2,7 +2,8 @@
 import printf
 import time
 import unicode
-import ./estimates { Bin, Criteria, Doubt }
+import ./binning { Bin }
+import ./estimates { Criteria, Doubt }
 import ./figures
 import ./heights { Height }
 import ./hours
@@ -108,7 +109,7 @@ pub fn contribution(bins: [Bin], criteria: Criteria) -> Text {
 }
 
 fn describe_estimate(bin: Bin, criteria: Criteria) -> Text {
-  match bin.estimate(criteria) {
+  match estimates.estimate(bin, criteria) {
     :separated(decibels) => figures.turbine_level(decibels).text()
     :inconclusive(doubt) => "inconclusive: {describe_doubt(doubt, criteria)}"
   }
