@@ -1,16 +1,17 @@
 // Groups the pairs into bins by their wind speed. Each bin is a row of the table of levels.
 import ./pairing { Pair }
+import ./shutdowns { Shutdown }
 import ./stops { Stop }
 
 // The pairs whose wind speed is nearest to a whole number of meters per second, and the share of
 // each shutdown that they're from.
-pub data Bin { speed: Int, pairs: List<Pair>, shares: Map<Int, Share> }
+pub data Bin { speed: Int, pairs: List<Pair>, shares: Map<Shutdown, Share> }
 
 // How many of a bin's pairs are from one shutdown, and the sum of their differences, in hundredths
 // of a dB.
 pub data Share { pair_count: Int = 0, total_difference: Int = 0 }
 
-pub fn Bin.stop_count(self) -> Int { @shares.size }
+pub fn Bin.shutdown_count(self) -> Int { @shares.size }
 
 pub fn bin_speed(pair: Pair) -> Int {
   claim is_nearest(result, pair)
@@ -51,15 +52,15 @@ pub fn bins(pairs: [Pair], all_stops: [Stop]) -> List<Bin> {
   })
 }
 
-fn shares_of(pairs: [Pair], all_stops: [Stop]) -> Map<Int, Share> {
+fn shares_of(pairs: [Pair], all_stops: [Stop]) -> Map<Shutdown, Share> {
   proved require stops.are_in_order(all_stops)
   claim are_shares(result, pairs, all_stops)
 
-  var shares = Map<Int, Share>()
+  var shares = Map<Shutdown, Share>()
   for at, pair in pairs {
     invariant are_shares(shares, pairs[..at], all_stops)
 
-    edit share = shares.get_or_insert(stops.shutdown_of(all_stops, pair), Share {})
+    edit share = shares.get_or_insert(shutdowns.of_pair(all_stops, pair), Share {})
     share.pair_count += 1
     share.total_difference += pair.difference().units
   }
@@ -77,9 +78,9 @@ spec fn is_nearest(speed: Int, pair: Pair) -> Bool {
 }
 
 // Each shutdown that any of the pairs are from has its share of them, and no other has one.
-pub spec fn are_shares(shares: Map<Int, Share>, pairs: [Pair], all_stops: [Stop]) -> Bool {
-  every shutdown: Int {
-    own = pairs.filter(pair => stops.is_from(all_stops, shutdown, pair))
+pub spec fn are_shares(shares: Map<Shutdown, Share>, pairs: [Pair], all_stops: [Stop]) -> Bool {
+  every shutdown: Shutdown {
+    own = pairs.filter(pair => shutdowns.is_from(all_stops, shutdown, pair))
     match shares.get(shutdown) {
       some(share) => own.size > 0
         and share.pair_count == own.size

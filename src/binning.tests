@@ -10,17 +10,18 @@ fn sample(level: Level, speed: Speed, at: Int = 0) -> Sample {
   }
 }
 
-fn stop_at(at: Int, shutdown: Int) -> Stop {
+fn stop_at(at: Int, runs_before: Int) -> Stop {
+  shutdown = Shutdown { runs_before }
   Stop { span: minutes(at, at + 1), shutdown, outcome: :measured(stops.Tally { paired: 1 }) }
 }
 
 // Each row has a running level and a background level. They're dealt to the shutdowns in turn.
-pub fn bin_of(levels: [(Level, Level)], stop_count: Int = 2) -> Bin {
+pub fn bin_of(levels: [(Level, Level)], shutdown_count: Int = 2) -> Bin {
   pairs = List.filled_by(levels.size, at => {
     Pair { running: sample(levels[at].0, 6), background: sample(levels[at].1, 6, at) }
   })
 
-  bins(pairs, List.filled_by(levels.size, at => stop_at(at, at % stop_count)))[0]
+  bins(pairs, List.filled_by(levels.size, at => stop_at(at, at % shutdown_count)))[0]
 }
 
 test "pairs are binned by the nearest whole speed" {

@@ -4,6 +4,7 @@ part proofs/estimates
 
 import ./binning { Bin, Share, are_shares, total_difference }
 import ./pairing { Pair }
+import ./shutdowns { Shutdown }
 import ./stops { Stop }
 import ./surveys { Decibels }
 
@@ -12,12 +13,22 @@ pub type MinDifference = Decibels where 0 < it <= 100
 // It takes two pairs to see any scatter.
 pub type MinPairs = Int where it >= 2
 
-pub type MinStops = Int where it >= 1
+// This is --min-stops, since stops that count as one are counted once.
+pub type MinShutdowns = Int where it >= 1
 
 // What it takes to separate the turbines from the background.
-pub data Criteria { min_difference: MinDifference, min_pairs: MinPairs, min_stops: MinStops }
+pub data Criteria {
+  min_difference: MinDifference,
+  min_pairs: MinPairs,
+  min_shutdowns: MinShutdowns,
+}
 
-pub type Doubt = too_few_pairs | too_few_stops | small_difference | scattered | rests_on_one_stop
+pub type Doubt =
+  | too_few_pairs
+  | too_few_shutdowns
+  | small_difference
+  | scattered
+  | rests_on_one_shutdown
 
 // The turbines' own level at one wind speed, or why there isn't one.
 pub type Estimate = separated(decibels: F64) | inconclusive(Doubt)
@@ -25,10 +36,10 @@ pub type Estimate = separated(decibels: F64) | inconclusive(Doubt)
 pub fn estimate(bin: Bin, criteria: Criteria) -> Estimate {
   claim if result is :separated(_) {
     bin.pairs.size >= criteria.min_pairs
-      and bin.stop_count() >= criteria.min_stops
+      and bin.shutdown_count() >= criteria.min_shutdowns
       and total_difference(bin.pairs) >= criteria.min_difference.units * bin.pairs.size
       and not is_within_scatter(bin.pairs)
-      and (criteria.min_stops == 1
+      and (criteria.min_shutdowns == 1
         or every _, share in bin.shares { leaves_enough(bin.pairs, share, criteria) })
   }
 
@@ -38,8 +49,8 @@ pub fn estimate(bin: Bin, criteria: Criteria) -> Estimate {
 
   // No reason is given unless it's true, so a bin that passes every check gets a level.
   claim (result is :inconclusive(:too_few_pairs)) == (bin.pairs.size < criteria.min_pairs)
-  claim (result is :inconclusive(:too_few_stops))
-    == (bin.pairs.size >= criteria.min_pairs and bin.stop_count() < criteria.min_stops)
+  claim (result is :inconclusive(:too_few_shutdowns))
+    == (bin.pairs.size >= criteria.min_pairs and bin.shutdown_count() < criteria.min_shutdowns)
   claim if result is :inconclusive(:small_difference) {
     total_difference(bin.pairs) < criteria.min_difference.units * bin.pairs.size
   }
@@ -49,8 +60,8 @@ pub fn estimate(bin: Bin, criteria: Criteria) -> Estimate {
       and is_within_scatter(bin.pairs)
   }
 
-  claim if result is :inconclusive(:rests_on_one_stop) {
-    criteria.min_stops > 1
+  claim if result is :inconclusive(:rests_on_one_shutdown) {
+    criteria.min_shutdowns > 1
       and total_difference(bin.pairs) >= criteria.min_difference.units * bin.pairs.size
       and not is_within_scatter(bin.pairs)
       and any _, share in bin.shares { not leaves_enough(bin.pairs, share, criteria) }
@@ -58,15 +69,15 @@ pub fn estimate(bin: Bin, criteria: Criteria) -> Estimate {
 
   proof lone_difference_is_within_scatter(bin.pairs)
   if bin.pairs.size < criteria.min_pairs { return :inconclusive(:too_few_pairs) }
-  if bin.stop_count() < criteria.min_stops { return :inconclusive(:too_few_stops) }
+  if bin.shutdown_count() < criteria.min_shutdowns { return :inconclusive(:too_few_shutdowns) }
 
   total = bin.pairs.sum(pair => pair.difference().units)
   if not criteria.is_enough(total, bin.pairs.size) { return :inconclusive(:small_difference) }
   if is_lost_in_scatter(bin.pairs) { return :inconclusive(:scattered) }
-  if criteria.min_stops > 1 and bin.shares.any((_, share) => {
+  if criteria.min_shutdowns > 1 and bin.shares.any((_, share) => {
     not criteria.is_enough(total - share.total_difference, bin.pairs.size - share.pair_count)
   }) {
-    return :inconclusive(:rests_on_one_stop)
+    return :inconclusive(:rests_on_one_shutdown)
   }
 
   :separated(subtract_energy(mean_running(bin), mean_background(bin)))
@@ -74,25 +85,29 @@ pub fn estimate(bin: Bin, criteria: Criteria) -> Estimate {
 
 // These claims are about binning and estimating together, so they go by the pairs and not the
 // shares.
-pub proof fn levels_stand_without_any_stop(pairs: [Pair], all_stops: [Stop], criteria: Criteria) {
+pub proof fn levels_stand_without_any_shutdown(
+  pairs: [Pair],
+  all_stops: [Stop],
+  criteria: Criteria,
+) {
   require stops.are_in_order(all_stops), binning.bins(pairs, all_stops) returns _
 
   spec bins = binning.bins(pairs, all_stops)
 
-  // Unless one stop is allowed to be enough, no level depends on one, even if it's listed in
-  // pieces.
+  // Unless one shutdown is allowed to be enough, no level depends on one, even if it's listed as
+  // several stops.
   claim every bin in bins {
-    if criteria.min_stops > 1 and estimate(bin, criteria) returns :separated(_) {
-      every shutdown: Int { stands_without(shutdown, bin.pairs, all_stops, criteria) }
+    if criteria.min_shutdowns > 1 and estimate(bin, criteria) returns :separated(_) {
+      every shutdown: Shutdown { stands_without(shutdown, bin.pairs, all_stops, criteria) }
     }
   } by {
     shares_show_what_stands(bin, all_stops, criteria)
   }
 
-  // Nor is a level refused for resting on one stop unless it does.
+  // Nor is a level refused for resting on one shutdown unless it does.
   claim every bin in bins {
-    if estimate(bin, criteria) returns :inconclusive(:rests_on_one_stop) {
-      any shutdown: Int { not stands_without(shutdown, bin.pairs, all_stops, criteria) }
+    if estimate(bin, criteria) returns :inconclusive(:rests_on_one_shutdown) {
+      any shutdown: Shutdown { not stands_without(shutdown, bin.pairs, all_stops, criteria) }
     }
   } by {
     shares_show_what_stands(bin, all_stops, criteria)
@@ -147,12 +162,12 @@ fn subtract_energy(total: F64, background: F64) -> F64 {
 
 // Some of the pairs are from other shutdowns, and their mean difference is large enough by itself.
 spec fn stands_without(
-  shutdown: Int,
+  shutdown: Shutdown,
   pairs: [Pair],
   all_stops: [Stop],
   criteria: Criteria,
 ) -> Bool {
-  others = pairs.filter(pair => not stops.is_from(all_stops, shutdown, pair))
+  others = pairs.filter(pair => not shutdowns.is_from(all_stops, shutdown, pair))
   others.size > 0 and total_difference(others) >= criteria.min_difference.units * others.size
 }
 

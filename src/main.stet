@@ -34,7 +34,7 @@ data Options {
   direction_tolerance: wind.Angle = 30,  // most difference in wind direction, in degrees
   min_difference: estimates.MinDifference = 3,  // least difference that can be separated, in dB
   min_pairs: estimates.MinPairs = 3,  // fewest pairs for an estimate at one wind speed
-  min_stops: estimates.MinStops = 2,  // fewest stops that those pairs may come from
+  min_stops: estimates.MinShutdowns = 2,  // fewest stops that those pairs may come from
   hours: Window?,  // keep only these hours, as in 23:00-07:00
   zone: ZoneName?,  // whose clock --hours goes by, as in Europe/London
   sector: Sector?,  // keep only wind from these bearings, clockwise, as in 330-30
@@ -66,7 +66,7 @@ fn Options.rules(self) -> Rules {
 fn Options.local_hours(self) -> Hours? { Hours.new(try @hours, try @zone) }
 
 fn Options.criteria(self) -> Criteria {
-  Criteria { min_difference: @min_difference, min_pairs: @min_pairs, min_stops: @min_stops }
+  Criteria { min_difference: @min_difference, min_pairs: @min_pairs, min_shutdowns: @min_stops }
 }
 
 fn read_log<T: Owned>(file: cli.File, parse: fn(Str) -> T fails BadLog) -> T {

@@ -9,6 +9,7 @@ import ./hours { Hours, Window }
 import ./pairing { Rules }
 import ./rain { Rain }
 import ./sectors { Sector }
+import ./shutdowns { Shutdown }
 import ./spans { Span }
 import ./stops { Holdouts, Loss, Outcome, Stop, Tally }
 import ./surveys { Conditions, Decibels, Level, Sample, Survey, Trim }
@@ -63,7 +64,7 @@ pub fn random_world(seed: u32) -> World {
     criteria: Criteria {
       min_difference: Decibels.units(50 * rng.between(1, 8)),
       min_pairs: rng.between(2, 4),
-      min_stops: [1, 1, 2, 3][rng.below(4)],
+      min_shutdowns: [1, 1, 2, 3][rng.below(4)],
     },
   }
 
@@ -126,7 +127,7 @@ fn odd_world(seed: u32) -> World {
     }),
     max_gap: length,
     tolerance: Tolerance { speed: 2, angle: 180 },
-    criteria: Criteria { min_difference: 3, min_pairs: 3, min_stops: 2 },
+    criteria: Criteria { min_difference: 3, min_pairs: 3, min_shutdowns: 2 },
   }
 }
 
@@ -421,8 +422,8 @@ pub fn World.has_run(self, start: Int, end: Int) -> Bool {
   false
 }
 
-// Pairs are from one stop until the turbines have all run again, however that stop is listed.
-fn World.split_by_stop(self, pairs: [(Fit, Fit)]) -> List<List<(Fit, Fit)>> {
+// Pairs are from one shutdown until the turbines have all run again, however its stops are listed.
+fn World.split_by_shutdown(self, pairs: [(Fit, Fit)]) -> List<List<(Fit, Fit)>> {
   var found = List<List<(Fit, Fit)>>()
   for at, pair in pairs {
     if at == 0 or @has_run(pairs[at - 1].0.end, pair.0.start) { found.push([]) }
@@ -432,11 +433,11 @@ fn World.split_by_stop(self, pairs: [(Fit, Fit)]) -> List<List<(Fit, Fit)>> {
   found
 }
 
-// The pairs at one wind speed, all together and by their stops, and their mean levels.
+// The pairs at one wind speed, all together and by their shutdowns, and their mean levels.
 pub data Group {
   speed: Int,
   pairs: List<(Fit, Fit)>,
-  by_stop: List<List<(Fit, Fit)>>,
+  by_shutdown: List<List<(Fit, Fit)>>,
   background: F64,
   running: F64,
 }
@@ -452,7 +453,7 @@ pub fn World.groups(self) -> List<Group> {
     if pairs.is_empty() { continue }
     background = average(pairs.map(pair => F64(pair.0.level)))
     running = average(pairs.map(pair => F64(pair.1.level)))
-    groups.push(Group { speed, pairs, by_stop: @split_by_stop(pairs), background, running })
+    groups.push(Group { speed, pairs, by_shutdown: @split_by_shutdown(pairs), background, running })
   }
 
   groups
@@ -462,7 +463,7 @@ fn average(numbers: [F64]) -> F64 { numbers.sum() / F64(numbers.size) }
 
 pub fn Group.estimate(self, criteria: Criteria) -> Estimate {
   if @pairs.size < criteria.min_pairs { return :inconclusive(:too_few_pairs) }
-  if @by_stop.size < criteria.min_stops { return :inconclusive(:too_few_stops) }
+  if @by_shutdown.size < criteria.min_shutdowns { return :inconclusive(:too_few_shutdowns) }
   difference = @running - @background
   if difference < F64(criteria.min_difference) - tie { return :inconclusive(:small_difference) }
 
@@ -471,11 +472,11 @@ pub fn Group.estimate(self, criteria: Criteria) -> Estimate {
   variance = deviations.sum(deviation => deviation * deviation) / F64(@pairs.size - 1)
   standard_error = (variance / F64(@pairs.size)).sqrt()
   if difference <= 2.0 * standard_error + tie { return :inconclusive(:scattered) }
-  if criteria.min_stops != 1 {
-    for left_out in @by_stop {
+  if criteria.min_shutdowns != 1 {
+    for left_out in @by_shutdown {
       others = @pairs.filter(pair => not left_out.has(pair))
       left = average(others.map(((background, running)) => F64(running.level - background.level)))
-      if left < F64(criteria.min_difference) - tie { return :inconclusive(:rests_on_one_stop) }
+      if left < F64(criteria.min_difference) - tie { return :inconclusive(:rests_on_one_shutdown) }
     }
   }
 
@@ -576,7 +577,7 @@ test "the pairs and the stops are the model's" (seed: u32) {
   found = stops.find_stops(world.survey(), pairs, world.rules())
   running = runs(at => world.is_all(:running, at, at + 1))
   expect found == world.stops().map(((start, end, outcome)) => {
-    shutdown = running.count(period => period.0 < start)
+    shutdown = Shutdown { runs_before: running.count(period => period.0 < start) }
     Stop { span: fixtures.minutes(start, end), shutdown, outcome }
   })
 
@@ -594,7 +595,7 @@ test "the groups, their mean levels and their estimates are the model's" (seed: 
   for at, bin in bins {
     group = groups[at]
     expect bin.pairs.map(pair => (fit_of(pair.background), fit_of(pair.running))) == group.pairs
-    expect bin.stop_count() == group.by_stop.size
+    expect bin.shutdown_count() == group.by_shutdown.size
     expect (estimates.mean_background(bin) - group.background).abs() <= tie
     expect (estimates.mean_running(bin) - group.running).abs() <= tie
     match (estimates.estimate(bin, world.criteria), group.estimate(world.criteria)) {
@@ -749,7 +750,7 @@ test "the broken surveys often pair readings from two pieces of one stop" {
   var in_pieces = 0
   for seed in 0..100 {
     world = broken_world(u32(seed))
-    for pairs in world.groups().flat_map(group => group.by_stop) {
+    for pairs in world.groups().flat_map(group => group.by_shutdown) {
       in_pieces += Int(not world.is_all(:stopped, pairs[0].0.start, pairs[pairs.size - 1].0.end))
     }
   }
@@ -758,7 +759,7 @@ test "the broken surveys often pair readings from two pieces of one stop" {
 }
 
 test "the random surveys reach every kind of estimate" {
-  var counts = Map<Doubt?, Int>(), on_one_stop = 0
+  var counts = Map<Doubt?, Int>(), on_one_shutdown = 0
   for seed in 0..100 {
     world = random_world(u32(seed))
     for group in world.groups() {
@@ -768,15 +769,15 @@ test "the random surveys reach every kind of estimate" {
     }
 
     odd = odd_world(u32(seed))
-    on_one_stop += odd.groups().count(group => {
-      group.estimate(odd.criteria) is :inconclusive(:rests_on_one_stop)
+    on_one_shutdown += odd.groups().count(group => {
+      group.estimate(odd.criteria) is :inconclusive(:rests_on_one_shutdown)
     })
   }
 
   // It's left to the odd surveys to rest on one stop often.
   expect counts.size == 6
-  expect counts.all((doubt, count) => count >= 3 or doubt == Doubt.rests_on_one_stop)
-  expect on_one_stop >= 10
+  expect counts.all((doubt, count) => count >= 3 or doubt == Doubt.rests_on_one_shutdown)
+  expect on_one_shutdown >= 10
 }
 
 test "the random surveys reach every kind of partial stop" {

@@ -77,7 +77,7 @@ fn parse_speed(text: Str) -> WholeSpeed? { WholeSpeed.of(try text.parse_digits(1
 fn parse_limit(text: Str) -> Limit? { Limit.of(try decimals.parse_plain<Figure>(text)) }
 
 spec fn has_enough(bin: Bin, criteria: Criteria) -> Bool {
-  bin.pairs.size >= criteria.min_pairs and bin.stop_count() >= criteria.min_stops
+  bin.pairs.size >= criteria.min_pairs and bin.shutdown_count() >= criteria.min_shutdowns
 }
 
 // `bins` are the rows of the table of levels.
@@ -152,10 +152,10 @@ fn judge_term(term: Term, bins: [Bin], criteria: Criteria) -> Verdict {
       level = figures.turbine_level(decibels)
       if level > term.limit { :exceeds(level - term.limit) } else { :meets(term.limit - level) }
     }
-    :inconclusive(:too_few_pairs | :too_few_stops) => :undecided
+    :inconclusive(:too_few_pairs | :too_few_shutdowns) => :undecided
 
     // The turbines alone can't be louder than they are with the background.
-    :inconclusive(:small_difference | :scattered | :rests_on_one_stop) => {
+    :inconclusive(:small_difference | :scattered | :rests_on_one_shutdown) => {
       if figures.running(bin) <= term.limit { :meets_with_background } else { :undecided }
     }
   }

@@ -48,7 +48,7 @@ test "a permit is read as it was written" (limits: Map<WholeSpeed, Limit>) {
   }
 }
 
-// Three pairs from two stops, which are just enough.
+// Three pairs from two shutdowns, which are just enough.
 fn steady(running: Level, background: Level, speed: Int = 6) -> Bin {
   Bin { ..bin_of(List.filled(3, (running, background))), speed }
 }
@@ -84,9 +84,9 @@ test "with no level, a running figure up to the limit meets it, and a higher one
   expect verdict(scattered, "48.9") == :undecided
 }
 
-test "too few pairs or stops decide nothing, however quiet or loud" {
+test "too few pairs or shutdowns decide nothing, however quiet or loud" {
   levels = List.filled<(Level, Level)>(3, (each<Level>(20, 90), 20))
-  expect verdict(each(bin_of(levels[..2]), bin_of(levels, stop_count: 1)), "40") == :undecided
+  expect verdict(each(bin_of(levels[..2]), bin_of(levels, shutdown_count: 1)), "40") == :undecided
 }
 
 test "the conclusion goes by the speeds named: exceeded first, then undecided, and then met" {

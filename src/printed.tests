@@ -66,7 +66,7 @@ fn printed(world: World, extra_option: Str = "") -> CommandResult {
     "--trim-after {world.trim_after}m --trim-before {world.trim_before}m",
     "--speed-tolerance {world.tolerance.speed} --direction-tolerance {world.tolerance.angle}",
     "--min-difference {world.criteria.min_difference} --min-pairs {world.criteria.min_pairs}",
-    "--min-stops {world.criteria.min_stops}",
+    "--min-stops {world.criteria.min_shutdowns}",
     world.hours.map(window => "--hours {in_berlin(window.from)}-{in_berlin(window.to)}") else "",
     if world.hours is none { "" } else { "--zone Europe/Berlin" },
     world.sector.map(sector => "--sector {sector.from}-{sector.to}") else "",
@@ -166,7 +166,7 @@ fn rounded(level: F64) -> Text { ((10.0 * level + 0.5 + 1e-9).floor() / 10.0).to
 
 fn expect_row(row: Str, group: Group, criteria: Criteria) {
   words = row.words().list()
-  expect words[..3].join(" ") == "{group.speed} {group.by_stop.size} {group.pairs.size}"
+  expect words[..3].join(" ") == "{group.speed} {group.by_shutdown.size} {group.pairs.size}"
   expect words[3] == rounded(group.running)
   expect words[4] == rounded(group.background)
   expect words[5] == rounded(group.running - group.background)
@@ -176,12 +176,13 @@ fn expect_row(row: Str, group: Group, criteria: Criteria) {
     :separated(level) => expect last == rounded(level)
     :inconclusive(:too_few_pairs) =>
       expect last == "inconclusive: fewer than {criteria.min_pairs} pairs"
-    :inconclusive(:too_few_stops) =>
-      expect last == "inconclusive: fewer than {criteria.min_stops} stops"
+    :inconclusive(:too_few_shutdowns) =>
+      expect last == "inconclusive: fewer than {criteria.min_shutdowns} stops"
     :inconclusive(:small_difference) =>
       expect last == "inconclusive: difference under {F64(criteria.min_difference)} dB"
     :inconclusive(:scattered) => expect last == "inconclusive: difference lost in the scatter"
-    :inconclusive(:rests_on_one_stop) => expect last == "inconclusive: difference rests on one stop"
+    :inconclusive(:rests_on_one_shutdown) =>
+      expect last == "inconclusive: difference rests on one stop"
   }
 }
 
@@ -315,7 +316,7 @@ fn expected_verdict(row: [Str], limit: Int, criteria: Criteria) -> Text {
   }
 
   has_enough = row[1].to_int() is some(stops)
-    and stops >= criteria.min_stops
+    and stops >= criteria.min_shutdowns
     and row[2].to_int() is some(pairs)
     and pairs >= criteria.min_pairs
   if has_enough and figure(row[3]) <= limit {

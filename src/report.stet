@@ -9,6 +9,7 @@ import ./heights { Height }
 import ./hours
 import ./pairing { Rules }
 import ./permits { Conclusion, Judgment, Verdict }
+import ./shutdowns { Shutdown }
 import ./stops { Holdouts, Loss, Outcome, Stop, Tally }
 import ./surveys { Survey }
 
@@ -96,7 +97,7 @@ pub fn contribution(bins: [Bin], criteria: Criteria) -> Text {
   for bin in bins {
     rows.push([
       "{bin.speed}",
-      "{bin.stop_count()}",
+      "{bin.shutdown_count()}",
       bin.pairs.size.with_commas(),
       figures.running(bin).text(),
       figures.background(bin).text(),
@@ -118,11 +119,11 @@ fn describe_estimate(bin: Bin, criteria: Criteria) -> Text {
 fn describe_doubt(doubt: Doubt, criteria: Criteria) -> Text {
   match doubt {
     :too_few_pairs => "fewer than {criteria.min_pairs} pairs"
-    :too_few_stops => "fewer than {criteria.min_stops} stops"
+    :too_few_shutdowns => "fewer than {criteria.min_shutdowns} stops"
     :small_difference =>
       "difference under {criteria.min_difference.text().without_trailing_zeros()} dB"
     :scattered => "difference lost in the scatter"
-    :rests_on_one_stop => "difference rests on one stop"
+    :rests_on_one_shutdown => "difference rests on one stop"
   }
 }
 
@@ -168,7 +169,7 @@ pub fn stop_list(all_stops: [Stop], log_end: Moment) -> Text {
   }
 
   var rows: List<List<Text>> = [["No.", "From (UTC)", "To", "Outcome"]]
-  var first_usable = Map<Int, Int>()  // Each shutdown's first usable stop, by its number.
+  var first_usable = Map<Shutdown, Int>()  // Each shutdown's first usable stop, by its number.
   for at, stop in all_stops {
     var lines = describe_outcome(stop.outcome)
     if is_usable(stop) {

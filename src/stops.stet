@@ -4,14 +4,13 @@ part proofs/stops
 import ./pairing { Rules, Pair }
 import ./pools { Pool }
 import ./series { Reading }
+import ./shutdowns { Shutdown }
 import ./spans { Span }
 import ./surveys { Level, Rejection, Sample, Survey, Trim }
 import ./turbines
 
-// A shutdown lasts until all the turbines are known to have run again, so a failed start or a loss
-// of contact may leave it listed as several stops. They have the same number here, and count as
-// one.
-pub data Stop { span: Span, shutdown: Int, outcome: Outcome }
+// One entry in the report's list of stops. Those that have the same shutdown count as one.
+pub data Stop { span: Span, shutdown: Shutdown, outcome: Outcome }
 
 pub type Outcome = partial(Holdouts) | too_short | no_sound | measured(Tally)
 
@@ -163,21 +162,13 @@ pub fn find_stops(survey: Survey, pairs: [Pair], rules: Rules) -> List<Stop> {
   running = comparison.running_periods
   complete = still.map(span => Stop {
     span,
-    shutdown: runs_before(running, span),
+    shutdown: shutdowns.during(span, running),
     outcome: comparison.outcome(survey, span),
   })
 
   found = (complete + partial_stops(survey, still, running)).sorted_by(stop => stop.span.start)
   proof shutdowns_are_apart(survey, running, found)
   found
-}
-
-// Returns how many of the running periods were over by the start of the span.
-fn runs_before(running: [Span], span: Span) -> Int {
-  proved require spans.are_apart(running)
-  claim are_over(running, result, span)
-
-  running.partition_point(period => period.end <= span.start)
 }
 
 // Returns the number, from 1, of the stop that a pair's background reading is from.
@@ -187,20 +178,6 @@ pub fn stop_number(stops: [Stop], pair: Pair) -> Int {
   (from, to) = spans.find_overlapping(stops, pair.background.reading.span, stop => stop.span)
   if to != from + 1 { panic("a background reading is inside exactly one stop") }
   from + 1
-}
-
-// The pair's background reading is from one of the shutdown's stops.
-pub spec fn is_from(stops: [Stop], shutdown: Int, pair: Pair) -> Bool {
-  any stop in stops {
-    stop.shutdown == shutdown and stop.span.overlaps(pair.background.reading.span)
-  }
-}
-
-pub fn shutdown_of(stops: [Stop], pair: Pair) -> Int {
-  proved require are_in_order(stops)
-  claim every shutdown: Int { is_from(stops, shutdown, pair) == (shutdown == result) }
-
-  stops[stop_number(stops, pair) - 1].shutdown
 }
 
 type History { turbine: Text, stopped: List<Span>, running: List<Span> }
@@ -222,7 +199,7 @@ fn partial_stops(survey: Survey, still: [Span], running: [Span]) -> List<Stop> {
   }
 
   claim every stop in result { is_partial(survey, stop.span) }
-  claim every stop in result { are_over(running, stop.shutdown, stop.span) }
+  claim every stop in result { shutdowns.is_during(stop.shutdown, stop.span, running) }
   claim every stop in result {
     stop.outcome is :partial(named) and are_holdouts(survey, stop.span, named)
   }
@@ -250,7 +227,7 @@ fn partial_stops(survey: Survey, still: [Span], running: [Span]) -> List<Stop> {
 
   joined.map(span => Stop {
     span,
-    shutdown: runs_before(running, span),
+    shutdown: shutdowns.during(span, running),
     outcome: :partial(holdouts(histories, span)),
   })
 }

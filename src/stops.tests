@@ -33,8 +33,13 @@ test "each reading of a stop is paired or has a reason" {
     (:unpaired(:wind_differs), 1),
   ]
 
-  expect stops_of(survey, rules(trim: 1m))
-    == [Stop { span: minutes(10, 20), shutdown: 1, outcome: measured(4, lost) }]
+  expect stops_of(survey, rules(trim: 1m)) == [
+    Stop {
+      span: minutes(10, 20),
+      shutdown: Shutdown { runs_before: 1 },
+      outcome: measured(4, lost),
+    },
+  ]
 }
 
 test "a stop that trimming leaves nothing of is too short" {
@@ -72,7 +77,8 @@ test "a reading that rain kept from pairing at exactly the limit isn't called to
 test "a partial stop names the turbines that weren't known to stop" {
   survey = farm([(10, "A", :stopped), (12, "C", :unknown), (20, "A", :running)])
   outcome: Outcome = :partial(Holdouts { running: ["B"], unconfirmed: ["C"] })
-  expect stops_of(survey) == [Stop { span: minutes(10, 20), shutdown: 1, outcome }]
+  expect stops_of(survey)
+    == [Stop { span: minutes(10, 20), shutdown: Shutdown { runs_before: 1 }, outcome }]
 }
 
 test "turbines that stop in turn make one partial stop" {
@@ -85,8 +91,13 @@ test "turbines that stop in turn make one partial stop" {
     (30, "C", :running),
   ])
 
-  expect stops_of(survey)
-    == [Stop { span: minutes(10, 30), shutdown: 1, outcome: :partial(Holdouts {}) }]
+  expect stops_of(survey) == [
+    Stop {
+      span: minutes(10, 30),
+      shutdown: Shutdown { runs_before: 1 },
+      outcome: :partial(Holdouts {}),
+    },
+  ]
 }
 
 test "one turbine's long outage doesn't hide the other stops during it" {

@@ -1,4 +1,4 @@
-// The algebra behind the claims about scatter, and about leaving a stop out.
+// The algebra behind the claims about scatter, and about leaving a shutdown out.
 part of estimates
 
 spec fn square_sum(pairs: [Pair]) -> Int {
@@ -43,7 +43,7 @@ proof fn lone_difference_is_bounded(pairs: [Pair]) {
 // The code takes a shutdown's share from the totals, and doesn't add up the other pairs again.
 proof fn shares_show_what_stands(bin: Bin, all_stops: [Stop], criteria: Criteria) {
   require are_shares(bin.shares, bin.pairs, all_stops)
-  claim every shutdown: Int {
+  claim every shutdown: Shutdown {
     stands_without(shutdown, bin.pairs, all_stops, criteria)
       == leaves_enough(bin.pairs, bin.shares.get(shutdown) else Share {}, criteria)
   } by {
@@ -51,9 +51,9 @@ proof fn shares_show_what_stands(bin: Bin, all_stops: [Stop], criteria: Criteria
   }
 }
 
-proof fn parts_add_up(pairs: [Pair], all_stops: [Stop], shutdown: Int) {
-  spec own = pairs.filter(pair => stops.is_from(all_stops, shutdown, pair))
-  spec others = pairs.filter(pair => not stops.is_from(all_stops, shutdown, pair))
+proof fn parts_add_up(pairs: [Pair], all_stops: [Stop], shutdown: Shutdown) {
+  spec own = pairs.filter(pair => shutdowns.is_from(all_stops, shutdown, pair))
+  spec others = pairs.filter(pair => not shutdowns.is_from(all_stops, shutdown, pair))
   claim own.size + others.size == pairs.size
     and total_difference(own) + total_difference(others) == total_difference(pairs)
 

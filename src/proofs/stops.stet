@@ -73,17 +73,11 @@ proof fn holdouts_are_true(survey: Survey, histories: [History], span: Span) {
   }
 }
 
-// Just the first `count` of the periods were over by the start of the span.
-spec fn are_over(periods: [Span], count: Int, span: Span) -> Bool {
-  0 <= count <= periods.size
-    and every at in 0..periods.size { (at < count) == (periods[at].end <= span.start) }
-}
-
 proof fn shutdowns_are_apart(survey: Survey, running: [Span], stops: [Stop]) {
   require are_in_order(stops)
   require every span: Span { is_running(survey, span) == spans.encloses(running, span) }
   require every stop in stops { is_still(survey, stop.span) or is_partial(survey, stop.span) }
-  require every stop in stops { are_over(running, stop.shutdown, stop.span) }
+  require every stop in stops { shutdowns.is_during(stop.shutdown, stop.span, running) }
   claim every j in 0..stops.size {
     every i in 0..j {
       (stops[i].shutdown != stops[j].shutdown) == runs_between(survey, stops[i].span, stops[j].span)
@@ -99,8 +93,8 @@ proof fn run_divides_shutdowns(survey: Survey, running: [Span], earlier: Stop, l
   require every span: Span { is_running(survey, span) == spans.encloses(running, span) }
   require is_still(survey, earlier.span) or is_partial(survey, earlier.span)
   require is_still(survey, later.span) or is_partial(survey, later.span)
-  require are_over(running, earlier.shutdown, earlier.span)
-  require are_over(running, later.shutdown, later.span)
+  require shutdowns.is_during(earlier.shutdown, earlier.span, running)
+  require shutdowns.is_during(later.shutdown, later.span, running)
   claim (earlier.shutdown != later.shutdown) == runs_between(survey, earlier.span, later.span)
 
   prove every period in running { is_running(survey, period) }
@@ -108,9 +102,9 @@ proof fn run_divides_shutdowns(survey: Survey, running: [Span], earlier: Stop, l
     not period.overlaps(earlier.span) and not period.overlaps(later.span)
   }
 
-  prove earlier.shutdown <= later.shutdown
-  prove if earlier.shutdown < later.shutdown {
-    between = running[earlier.shutdown]
+  prove earlier.shutdown.runs_before <= later.shutdown.runs_before
+  prove if earlier.shutdown.runs_before < later.shutdown.runs_before {
+    between = running[earlier.shutdown.runs_before]
     earlier.span.end <= between.start
       and between.end <= later.span.start
       and is_running(survey, between)
