@@ -9,7 +9,7 @@ import ./heights { Height }
 import ./hours
 import ./pairing { Rules }
 import ./permits { Conclusion, Judgment, Verdict }
-import ./shutdowns { Shutdown }
+import ./shutdowns
 import ./stops { Holdouts, Loss, Outcome, Stop, Tally }
 import ./surveys { Survey }
 
@@ -169,13 +169,10 @@ pub fn stop_list(all_stops: [Stop], log_end: Moment) -> Text {
   }
 
   var rows: List<List<Text>> = [["No.", "From (UTC)", "To", "Outcome"]]
-  var first_usable = Map<Shutdown, Int>()  // Each shutdown's first usable stop, by its number.
+  counted_with = shutdowns.counted_with(all_stops)
   for at, stop in all_stops {
     var lines = describe_outcome(stop.outcome)
-    if is_usable(stop) {
-      first = first_usable.get_or_insert(stop.shutdown, at + 1)
-      if first != at + 1 { lines.push("counts as one with stop {first}") }
-    }
+    if counted_with[at] is some(first) { lines.push("counts as one with stop {first}") }
 
     end = if stop.span.end == log_end { "the end of the log" } else { clock(stop.span.end) }
     for line_number, line in lines {
@@ -189,11 +186,9 @@ pub fn stop_list(all_stops: [Stop], log_end: Moment) -> Text {
     }
   }
 
-  usable = all_stops.count(is_usable)
+  usable = all_stops.count(stop => stop.is_usable())
   "Stops ({usable} usable of {all_stops.size})\n{unicode.format_table(rows, [:right])}"
 }
-
-fn is_usable(stop: Stop) -> Bool { stop.outcome is :measured(tally) and tally.paired > 0 }
 
 // Returns a headline, and then any details.
 fn describe_outcome(outcome: Outcome) -> List<Text> {

@@ -26,6 +26,22 @@ pub fn of_pair(all_stops: [Stop], pair: Pair) -> Shutdown {
   all_stops[stops.stop_number(all_stops, pair) - 1].shutdown
 }
 
+// Returns an item for each stop. If the stop is usable, and so is an earlier one in its shutdown,
+// that's the number of the first of those.
+pub fn counted_with(all_stops: [Stop]) -> List<Int?> {
+  var found = List<Int?>(), first_usable = Map<Shutdown, Int>()
+  for at, stop in all_stops {
+    if stop.is_usable() {
+      found.push(first_usable.get(stop.shutdown))
+      _ = first_usable.get_or_insert(stop.shutdown, at + 1)
+    } else {
+      found.push(none)
+    }
+  }
+
+  found
+}
+
 // The spec functions below define the claims' terms.
 
 // Just the first `runs_before` of the running periods were over by the start of the span.

@@ -14,6 +14,8 @@ pub data Stop { span: Span, shutdown: Shutdown, outcome: Outcome }
 
 pub type Outcome = partial(Holdouts) | too_short | no_sound | measured(Tally)
 
+pub fn Stop.is_usable(self) -> Bool { @outcome is :measured(tally) and tally.paired > 0 }
+
 // The turbines that kept a stop from being complete. With none in either list, each turbine
 // stopped, but never all at once.
 pub data Holdouts { running: List<Text> = [], unconfirmed: List<Text> = [] }
