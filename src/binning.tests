@@ -1,4 +1,5 @@
 import ./fixtures { minutes }
+import ./losses { Tally }
 import ./series { Reading }
 import ./surveys { Level, Sample }
 import ./wind { Speed, Wind }
@@ -12,7 +13,7 @@ fn sample(level: Level, speed: Speed, at: Int = 0) -> Sample {
 
 fn stop_at(at: Int, runs_before: Int) -> Stop {
   shutdown = Shutdown { runs_before }
-  Stop { span: minutes(at, at + 1), shutdown, outcome: :measured(stops.Tally { paired: 1 }) }
+  Stop { span: minutes(at, at + 1), shutdown, outcome: :measured(Tally { paired: 1 }) }
 }
 
 // Each row has a running level and a background level. They're dealt to the shutdowns in turn.

@@ -6,12 +6,13 @@ import ./binning
 import ./estimates { Criteria, Doubt, Estimate }
 import ./fixtures { minute }
 import ./hours { Hours, Window }
+import ./losses { Loss, Tally }
 import ./pairing { Rules }
 import ./rain { Rain }
 import ./sectors { Sector }
 import ./shutdowns { Shutdown }
 import ./spans { Span }
-import ./stops { Holdouts, Loss, Outcome, Stop, Tally }
+import ./stops { Holdouts, Outcome, Stop }
 import ./surveys { Conditions, Decibels, Level, Sample, Survey, Trim }
 import ./turbines { State }
 import ./wind { Direction, MetersPerSecond, Speed, Tolerance, Wind }
@@ -691,18 +692,18 @@ test "whenever a turbine stops, the report has a stop before it restarts" (seed:
 
 test "the random surveys reach every fate" {
   (is_restricted, seeds, reasons) = each((false, 100, 8), (true, 200, 10))
-  var pair_count = 0, losses = Set<Loss>()
+  var pair_count = 0, reached = Set<Loss>()
   for seed in 0..seeds {
     world = if is_restricted { restricted_world(u32(seed)) } else { random_world(u32(seed)) }
     for _, fate in world.fates() {
       match fate {
         :paired(_) => pair_count += 1
-        :lost(loss) => losses.add(loss)
+        :lost(loss) => reached.add(loss)
       }
     }
   }
 
-  expect pair_count >= 100 and losses.size == reasons
+  expect pair_count >= 100 and reached.size == reasons
 }
 
 test "the random surveys pair winds across north, and lose some pairs to direction alone" {

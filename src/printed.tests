@@ -3,9 +3,10 @@
 import random
 import server/scenarios { CommandResult, run_command }
 import ./estimates { Criteria }
+import ./losses { Loss }
 import ./main
 import ./model { Fit, Group, World }
-import ./stops { Loss, Outcome }
+import ./stops { Outcome }
 
 // Minute 0 is 22:30 UTC, so a survey runs past midnight.
 fn clock(minute: Int) -> Text {

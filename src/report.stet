@@ -7,10 +7,11 @@ import ./estimates { Criteria, Doubt }
 import ./figures
 import ./heights { Height }
 import ./hours
+import ./losses { Loss, Tally }
 import ./pairing { Rules }
 import ./permits { Conclusion, Judgment, Verdict }
 import ./shutdowns
-import ./stops { Holdouts, Loss, Outcome, Stop, Tally }
+import ./stops { Holdouts, Outcome, Stop }
 import ./surveys { Survey }
 
 // States the rules for pairing, and anything in the logs that the assessor might not expect.

@@ -1,12 +1,12 @@
 // Lists every stop, and explains what became of it. Nothing here changes which readings are paired.
 part proofs/stops
 
-import ./pairing { Rules, Pair }
-import ./pools { Pool }
+import ./losses { Comparison, Tally }
+import ./pairing { Pair, Rules }
 import ./series { Reading }
 import ./shutdowns { Shutdown }
 import ./spans { Span }
-import ./surveys { Level, Rejection, Sample, Survey, Trim }
+import ./surveys { Level, Survey, Trim }
 import ./turbines
 
 // One entry in the report's list of stops. Those that have the same shutdown count as one.
@@ -19,23 +19,6 @@ pub fn Stop.is_usable(self) -> Bool { @outcome is :measured(tally) and tally.pai
 // The turbines that kept a stop from being complete. With none in either list, each turbine
 // stopped, but never all at once.
 pub data Holdouts { running: List<Text> = [], unconfirmed: List<Text> = [] }
-
-// What became of the sound readings during a stop.
-pub data Tally { paired: Int = 0, lost: Map<Loss, Int> = Map() }
-
-pub type Loss = rejected(Rejection) | unpaired(Miss)
-
-// Why a usable background reading found no partner.
-pub type Miss = nothing_running | running_unusable | wind_differs | running_taken
-
-// What a still period's readings had to choose from, and which of them were paired.
-type Comparison {
-  running_periods: List<Span>,
-  running_samples: List<Sample>,
-  paired_starts: Set<Moment>,
-  rules: Rules,
-}
-  claim surveys.is_in_order(@running_samples)
 
 spec fn is_still(survey: Survey, span: Span) -> Bool {
   every turbine in survey.turbines { turbines.is_known(survey.events, turbine, :stopped, span) }
@@ -144,14 +127,9 @@ pub fn find_stops(survey: Survey, pairs: [Pair], rules: Rules) -> List<Stop> {
     }
   }
 
-  comparison = Comparison {
-    running_periods: survey.periods(:running),
-    running_samples: survey.samples(:running, rules.trim, rules.conditions),
-    paired_starts: Set.of(pairs.map(pair => pair.background.reading.span.start)),
-    rules,
-  }
-
+  running = survey.periods(:running)
   still = survey.periods(:stopped)
+  comparison = Comparison.new(survey, running, pairs, rules)
   prove every reading in survey.sound.readings {
     comparison.paired_starts.has(reading.span.start) == is_paired(pairs, reading)
   }
@@ -161,11 +139,10 @@ pub fn find_stops(survey: Survey, pairs: [Pair], rules: Rules) -> List<Stop> {
       == survey.sound.during(span).count(reading => is_paired(pairs, reading))
   }
 
-  running = comparison.running_periods
   complete = still.map(span => Stop {
     span,
     shutdown: shutdowns.during(span, running),
-    outcome: comparison.outcome(survey, span),
+    outcome: still_outcome(survey, span, rules.trim, comparison),
   })
 
   found = (complete + partial_stops(survey, still, running)).sorted_by(stop => stop.span.start)
@@ -266,63 +243,18 @@ fn holdouts(histories: [History], span: Span) -> Holdouts {
   found
 }
 
-fn Comparison.outcome(self, survey: Survey, still: Span) -> Outcome {
+fn still_outcome(survey: Survey, still: Span, trim: Trim, comparison: Comparison) -> Outcome {
   spec during = survey.sound.during(still)
   claim match result {
     :partial(_) => false
-    :too_short => still.end - still.start <= @rules.trim.after_change + @rules.trim.before_change
+    :too_short => still.end - still.start <= trim.after_change + trim.before_change
     :no_sound => during.size == 0
     :measured(tally) => during.size > 0
-      and tally.paired == during.count(reading => @paired_starts.has(reading.span.start))
+      and tally.paired == during.count(reading => comparison.paired_starts.has(reading.span.start))
       and tally.paired + tally.lost.values().sum() == during.size
   }
 
-  if still.length() <= @rules.trim.after_change + @rules.trim.before_change { return :too_short }
-  readings = survey.sound.during(still)
-  if readings.is_empty() { return :no_sound }
-
-  // Nothing in this pool is used, so it shows what each reading could have had.
-  (from, to) = pools.find_nearby(@running_samples, still, @rules.max_gap)
-  var pool = Pool.new(@running_samples[from..to], @rules.wind)
-  var tally = Tally {}
-  for at, reading in readings {
-    invariant tally.paired == readings[..at].count(done => @paired_starts.has(done.span.start))
-    invariant tally.paired + tally.lost.values().sum() == at
-    invariant every _, count in tally.lost { 0 < count <= at }
-
-    if @loss(survey, reading, still, edit pool) is some(loss) {
-      tally.lost.increment(loss)
-    } else {
-      tally.paired += 1
-    }
-  }
-
-  :measured(tally)
-}
-
-// Returns none if the reading is in a pair.
-fn Comparison.loss(
-  self,
-  survey: Survey,
-  reading: Reading<Level>,
-  still: Span,
-  edit pool: Pool,
-) -> Loss? {
-  claim (result is none) == @paired_starts.has(reading.span.start)
-
-  if @paired_starts.has(reading.span.start) { return none }
-  match survey.screen(reading, [still], @rules.trim, @rules.conditions) {
-    :rejected(rejection) => :rejected(rejection)
-    :usable(sample) => :unpaired(@miss(sample, edit pool))
-  }
-}
-
-fn Comparison.miss(self, sample: Sample, edit pool: Pool) -> Miss {
-  if pool.find_partner(sample, @rules.max_gap) is not none { return :running_taken }
-
-  span = sample.reading.span
-  (from, to) = pools.find_nearby(pool.samples, span, @rules.max_gap)
-  if from < to { return :wind_differs }
-  if not spans.is_any_near(@running_periods, span, @rules.max_gap) { return :nothing_running }
-  :running_unusable
+  if still.length() <= trim.after_change + trim.before_change { return :too_short }
+  if survey.sound.during(still).is_empty() { return :no_sound }
+  :measured(comparison.tally(survey, still))
 }
