@@ -8,11 +8,12 @@ import ./fixtures { minute }
 import ./hours { Hours, Window }
 import ./losses { Loss, Tally }
 import ./pairing { Rules }
+import ./partial_stops { Holdouts }
 import ./rain { Rain }
 import ./sectors { Sector }
 import ./shutdowns { Shutdown }
 import ./spans { Span }
-import ./stops { Holdouts, Outcome, Stop }
+import ./stops { Outcome, Stop }
 import ./surveys { Conditions, Decibels, Level, Sample, Survey, Trim }
 import ./turbines { State }
 import ./wind { Direction, MetersPerSecond, Speed, Tolerance, Wind }

@@ -9,9 +9,10 @@ import ./heights { Height }
 import ./hours
 import ./losses { Loss, Tally }
 import ./pairing { Rules }
+import ./partial_stops { Holdouts }
 import ./permits { Conclusion, Judgment, Verdict }
 import ./shutdowns
-import ./stops { Holdouts, Outcome, Stop }
+import ./stops { Outcome, Stop }
 import ./surveys { Survey }
 
 // States the rules for pairing, and anything in the logs that the assessor might not expect.

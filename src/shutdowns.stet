@@ -3,9 +3,13 @@
 //
 // The report and the options say "stop" for both. It's shutdowns that the Stops figure and
 // --min-stops count, and a whole shutdown that's left out to see whether a level rests on it.
+part proofs/shutdowns
+
 import ./pairing { Pair }
+import ./partial_stops { is_partial }
 import ./spans { Span }
 import ./stops { Stop }
+import ./surveys { Survey, is_running, is_still }
 
 // A shutdown is known by how many periods with all the turbines running were over before it.
 pub data Shutdown { runs_before: Int }
@@ -55,5 +59,12 @@ pub spec fn is_during(shutdown: Shutdown, span: Span, running: [Span]) -> Bool {
 pub spec fn is_from(all_stops: [Stop], shutdown: Shutdown, pair: Pair) -> Bool {
   any stop in all_stops {
     stop.shutdown == shutdown and stop.span.overlaps(pair.background.reading.span)
+  }
+}
+
+// At some time after one span and before the other, all the turbines are known to be running.
+pub spec fn runs_between(survey: Survey, earlier: Span, later: Span) -> Bool {
+  any span: Span {
+    earlier.end <= span.start and span.end <= later.start and is_running(survey, span)
   }
 }

@@ -43,6 +43,16 @@ pub fn Trim.around(self, span: Span) -> Span {
   Span { start: span.start - @after_change, end: span.end + @before_change }
 }
 
+// Every relevant turbine is known to be stopped throughout the span.
+pub spec fn is_still(survey: Survey, span: Span) -> Bool {
+  every turbine in survey.turbines { turbines.is_known(survey.events, turbine, :stopped, span) }
+}
+
+// Every relevant turbine is known to be running throughout the span.
+pub spec fn is_running(survey: Survey, span: Span) -> Bool {
+  every turbine in survey.turbines { turbines.is_known(survey.events, turbine, :running, span) }
+}
+
 // Every relevant turbine is known to be in the state throughout the span, and for the trimmed time
 // on each side of it.
 pub spec fn is_settled(survey: Survey, state: State, span: Span, trim: Trim) -> Bool {

@@ -1,5 +1,5 @@
-// The steps from each turbine's periods to what the event log says of a partial stop or a shutdown.
-part of stops
+// The steps from each turbine's periods to what the event log says of a partial stop.
+part of partial_stops
 
 spec fn are_histories(survey: Survey, histories: [History]) -> Bool {
   histories.size == survey.turbines.size and every at, history in histories {
@@ -70,43 +70,5 @@ proof fn holdouts_are_true(survey: Survey, histories: [History], span: Span) {
   require are_histories(survey, histories)
   claim every named: Holdouts {
     if follow_histories(named, histories, span) { are_holdouts(survey, span, named) }
-  }
-}
-
-proof fn shutdowns_are_apart(survey: Survey, running: [Span], stops: [Stop]) {
-  require are_in_order(stops)
-  require every span: Span { is_running(survey, span) == spans.encloses(running, span) }
-  require every stop in stops { is_still(survey, stop.span) or is_partial(survey, stop.span) }
-  require every stop in stops { shutdowns.is_during(stop.shutdown, stop.span, running) }
-  claim every j in 0..stops.size {
-    every i in 0..j {
-      (stops[i].shutdown != stops[j].shutdown) == runs_between(survey, stops[i].span, stops[j].span)
-    }
-  } by {
-    run_divides_shutdowns(survey, running, stops[i], stops[j])
-  }
-}
-
-// No running period overlaps a stop, so one that ends between two stops' starts lies between them.
-proof fn run_divides_shutdowns(survey: Survey, running: [Span], earlier: Stop, later: Stop) {
-  require earlier.span.end <= later.span.start
-  require every span: Span { is_running(survey, span) == spans.encloses(running, span) }
-  require is_still(survey, earlier.span) or is_partial(survey, earlier.span)
-  require is_still(survey, later.span) or is_partial(survey, later.span)
-  require shutdowns.is_during(earlier.shutdown, earlier.span, running)
-  require shutdowns.is_during(later.shutdown, later.span, running)
-  claim (earlier.shutdown != later.shutdown) == runs_between(survey, earlier.span, later.span)
-
-  prove every period in running { is_running(survey, period) }
-  prove every period in running {
-    not period.overlaps(earlier.span) and not period.overlaps(later.span)
-  }
-
-  prove earlier.shutdown.runs_before <= later.shutdown.runs_before
-  prove if earlier.shutdown.runs_before < later.shutdown.runs_before {
-    between = running[earlier.shutdown.runs_before]
-    earlier.span.end <= between.start
-      and between.end <= later.span.start
-      and is_running(survey, between)
   }
 }
