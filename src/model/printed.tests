@@ -2,11 +2,12 @@
 // model. This covers the way in and the way out, which no claim does.
 import random
 import server/scenarios { CommandResult, run_command }
-import ./estimates { Criteria }
-import ./losses { Loss }
-import ./main
+import ../estimates { Criteria }
+import ../losses { Loss }
+import ../main
+import ../stops { Outcome }
 import ./model { Fit, Group, World }
-import ./stops { Outcome }
+import ./random_surveys { each_logged_world, each_world, names }
 
 // Minute 0 is 22:30 UTC, so a survey runs past midnight.
 fn clock(minute: Int) -> Text {
@@ -33,7 +34,7 @@ fn series_rows<T>(rows: [(Int, Int, T)], cells: fn(T) -> Text) -> List<Text> {
 // A turbine with no events is refused, so each also has one from before the survey.
 fn events_csv(world: World) -> Text {
   logged = world.events.map(((at, turbine, state)) => "{stamp(at)},{turbine},{state.name}")
-  csv_text("time,turbine,state", logged + model.names.map(name => "{stamp(-1)},{name},unknown"))
+  csv_text("time,turbine,state", logged + names.map(name => "{stamp(-1)},{name},unknown"))
 }
 
 fn has_directions(world: World) -> Bool { world.wind.any(row => row.2.direction is not none) }
@@ -121,7 +122,7 @@ fn expected_basis(world: World) -> List<Text> {
 }
 
 fn expected_cautions(world: World) -> List<Text> {
-  ignored = model.names[world.turbines.size..]
+  ignored = names[world.turbines.size..]
   var lines: List<Text> = [
     "Caution: in the event log, but taken to be out of earshot: {ignored.join(", ")}",
   ]
@@ -251,7 +252,7 @@ fn expected_stops(world: World) -> List<Text> {
 }
 
 test "the printed report is the model's" (seed: u32) with scenarios {
-  world = model.each_logged_world(seed)
+  world = each_logged_world(seed)
   scenarios.run(main.main, autostart: false, () => {
     result = printed(world)
     expect result.stderr == ""
@@ -278,7 +279,7 @@ fn expected_cells(fit: Fit, sound: Str) -> Text {
 }
 
 test "the printed pairs, and the cautions beside them, are the model's" (seed: u32) with scenarios {
-  world = model.each_logged_world(seed)
+  world = each_logged_world(seed)
   (all_stops, groups, sound) = (world.stops(), world.groups(), sound_csv(world))
   expected = world.pairs().map(((background, running)) => {
     group = groups.first_where(group => group.pairs.has((background, running)))
@@ -295,7 +296,7 @@ test "the printed pairs, and the cautions beside them, are the model's" (seed: u
 
 test "a height of 10 adds its line to the report, and changes nothing else" (seed: u32)
     with scenarios {
-  world = model.each_world(seed)
+  world = each_world(seed)
   scenarios.run(main.main, autostart: false, () => {
     var lines = printed(world, "--wind-height 10").stdout.lines().map(line => Text(line))
     expect lines.remove(3) == "Wind: logged at 10 m, and converted to 10 m"
@@ -339,7 +340,7 @@ fn expected_result(verdicts: [(Int, Text)]) -> Text {
 // Each limit is within a tenth of the figure that decides it. A few speeds have no pairs.
 test "--limit adds just the verdicts that a reader would work out from the table" (seed: u32)
     with scenarios {
-  world = model.each_logged_world(seed)
+  world = each_logged_world(seed)
   scenarios.run(main.main, autostart: false, () => {
     plain = printed(world).stdout
     lines = section(plain, 1)
