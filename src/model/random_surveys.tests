@@ -12,7 +12,21 @@ import ./model { World, length }
 // A survey names the first few of these, so the last is always out of earshot.
 pub const names: List<Text> = ["A", "B", "C", "D"]
 
-// A restricted or a broken survey has fewer pairs to check, so a test runs on the whole one too.
+// Each variation starts from the survey that the seed itself gives. It needs random numbers of its
+// own, since with the same seed its choices would repeat those that made the survey. Any masks will
+// do, so long as they differ and none is 0.
+table Variation | mask: u32 {
+  height        | 1
+  broken        | 2
+  odd           | 3
+  restricted    | 0xffff_ffff
+}
+
+fn Variation.rng(self, seed: u32) -> random.Rng { random.new(seed ^ @mask) }
+
+// A test runs on four surveys for each seed. The plain one is among them because the restricted and
+// the broken ones have fewer pairs to check. The odd one is there to give a difference that rests
+// on one shutdown, which the others seldom do.
 pub fn each_world(seed: u32) -> World {
   match each(0..4) {
     0 => random_world(seed)
@@ -24,7 +38,7 @@ pub fn each_world(seed: u32) -> World {
 
 // Each of those, with no height and with one. It's main that converts speeds, as it reads the log.
 pub fn each_logged_world(seed: u32) -> World {
-  var rng = random.new(seed ^ 1), world = each_world(seed)
+  var rng = Variation.height.rng(seed), world = each_world(seed)
   if each(false, true) {
     world.wind_height = [100, 10 * rng.between(10, 300), rng.between(100, 3_000)][rng.below(3)]
   }
@@ -74,7 +88,7 @@ pub fn random_world(seed: u32) -> World {
 
 // The same survey, with a permit's hours, its sector or both.
 pub fn restricted_world(seed: u32) -> World {
-  var rng = random.new(~seed), world = random_world(seed)
+  var rng = Variation.restricted.rng(seed), world = random_world(seed)
   if rng.chance(0.7) { world.sector = random_sector(edit rng, world) }
   if world.sector is none or rng.chance(0.5) { world.hours = random_hours(edit rng) }
   world
@@ -83,7 +97,7 @@ pub fn restricted_world(seed: u32) -> World {
 // The same survey, with its longer still periods broken for a minute. One turbine or all of them
 // leave `stopped`, for any other state or for a conflict.
 pub fn broken_world(seed: u32) -> World {
-  var rng = random.new(seed ^ 2), world = random_world(seed)
+  var rng = Variation.broken.rng(seed), world = random_world(seed)
   for (start, end) in world.still_periods() {
     if end - start < 8 { continue }
     (at, state) = ((start + end) / 2, [State.starting, :unknown, :running, :slowing][rng.below(4)])
@@ -98,10 +112,10 @@ pub fn broken_world(seed: u32) -> World {
   world
 }
 
-// The broken survey, with a lull or a tractor during its longest stop, and rules that give it many
-// pairs. Their difference is near the least that's allowed.
+// The broken survey, with a lull or a tractor during its longest stop, and options that give it
+// many pairs. Their difference is near the least that's allowed.
 pub fn odd_world(seed: u32) -> World {
-  var rng = random.new(seed ^ 3)
+  var rng = Variation.odd.rng(seed)
   world = broken_world(seed)
   (from, to) =
     random_world(seed).still_periods().max_by(still => still.1 - still.0) else return world
