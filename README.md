@@ -116,8 +116,8 @@ Times need a zone, as in `2026-03-01T22:00:00Z` or `2026-03-01 23:00:00+01:00`.
 
 - A turbine keeps its state until its next event. Log `unknown` where contact with it was lost.
 - If `stopped` is followed next by `slowing`, or `running` by `starting`, a restart or a stop is
-  missing. The turbine is unknown between those two events, and the report has a caution. Where a
-  state was logged repeatedly, only the time from the last repeat is lost.
+  missing. The time between those two events is called a lapse. The turbine is unknown throughout it,
+  and the report has a caution. Where a state was logged repeatedly, the lapse starts at the last repeat.
 - Nothing is known after the event log's latest row, unless `--events-until TIME` says how far the
   log is complete. Events from that time on count for just one thing. A turbine's first event from then
   on can still show a missing restart or stop, however late it comes.
@@ -214,10 +214,10 @@ These rules are proved:
 - **States.** During a pair's background reading, and the trimmed time around it, every named turbine
   is known to be stopped. During its running reading, and likewise around it, every one is known to
   be running.
-- **Missing events.** No reading is used from between a named turbine's `stopped` and a `slowing` that
-  comes next, or its `running` and a `starting` that comes next. Exactly those stretches are picked for a
-  caution, except any that starts at conflicting events, or at or after `--events-until`. A stretch that
-  only ends at or after that time is treated like any other.
+- **Lapses.** No reading is used from between a named turbine's `stopped` and a `slowing` that comes
+  next, or its `running` and a `starting` that comes next. Exactly those lapses are picked for a caution,
+  except any that starts at conflicting events, or at or after `--events-until`. A lapse that only ends
+  at or after that time is treated like any other.
 - **No data.** No level of 0 dB or less is used, and no speed of 99 m/s or more. It's only tested that
   such a row leaves a gap and is counted for its caution, that its direction has no effect, and that
   `--wind-height` doesn't turn it into a lower speed.

@@ -25,8 +25,9 @@ table skips_a_change(from: State, to: State) -> Bool {
   _        | _         => false
 }
 
-// The turbine's only report from the start of the lapse to its end is `from`, at the start. At the
-// end it reported `to`, and perhaps other states too.
+// The exact rule for a lapse, which the periods and the cautions are proved to follow. The
+// turbine's only report from the start of the lapse to its end is `from`, at the start. At the end
+// it reported `to`, and perhaps other states too.
 spec fn is_lapse(log: EventLog, turbine: Text, lapse: Lapse) -> Bool {
   skips_a_change(lapse.from, lapse.to)
     and lapse.span.start < log.end
@@ -71,6 +72,10 @@ pub spec fn avoids_missing_events(log: EventLog, turbine: Text, span: Span) -> B
 
 // A turbine has nothing between these two events, though it can't go straight from one to the next.
 // Where the log is said to end has no bearing on that.
+//
+// This states the harm that lapses are there to prevent, so don't merge it with is_lapse. That
+// shares skips_a_change with the code, and has exceptions for conflicts and for the end of the log.
+// This has neither, so a proof fails if a slip in one of those would let such time be used.
 spec fn shows_missing_event(log: EventLog, first: Event, next: Event) -> Bool {
   first.turbine == next.turbine
     and first.time < next.time

@@ -45,22 +45,22 @@ fn World.logged_state(self, turbine: Str, at: Int) -> State {
   if is_disputed or at >= @log_end { :unknown } else { latest.2 }
 }
 
-// Returns the turbine's first event after a minute, if that shows that a restart or stop is
-// missing.
-pub fn World.surprise_after(self, turbine: Str, at: Int) -> (Int, State)? {
+// If a minute is in one of the turbine's lapses, returns the event that ends it, which is the one
+// that shows a restart or a stop to be missing.
+pub fn World.lapse_end(self, turbine: Str, at: Int) -> (Int, State)? {
   later = @events.filter(event => event.1 == turbine and at < event.0)
   next = try later.map(event => event.0).min()
-  surprise: State = match @logged_state(turbine, at) {
+  ending: State = match @logged_state(turbine, at) {
     :stopped => :slowing
     :running => :starting
     else => return none
   }
 
-  if later.any(event => event.0 == next and event.2 == surprise) { (next, surprise) } else { none }
+  if later.any(event => event.0 == next and event.2 == ending) { (next, ending) } else { none }
 }
 
 pub fn World.state(self, turbine: Str, at: Int) -> State {
-  if @surprise_after(turbine, at) is none { @logged_state(turbine, at) } else { :unknown }
+  if @lapse_end(turbine, at) is none { @logged_state(turbine, at) } else { :unknown }
 }
 
 pub fn World.is_all(self, state: State, start: Int, end: Int) -> Bool {

@@ -141,7 +141,7 @@ fn expected_cautions(world: World) -> List<Text> {
   for turbine in world.turbines {
     for at in 0..world.log_end {
       event = world.events.first_where(event => event.0 == at and event.1 == turbine) else continue
-      (next, state) = world.surprise_after(turbine, at) else continue
+      (next, state) = world.lapse_end(turbine, at) else continue
       lines.push(
         "Caution: {turbine} is unknown between {event.2.name} at {clock(at)} and {state.name} at {clock(next)}"
       )

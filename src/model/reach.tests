@@ -49,19 +49,19 @@ test "in the random surveys, a height changes which readings are paired" {
   expect changed >= 10
 }
 
-test "the random surveys miss both restarts and stops" {
-  var surprises = List<State>()
+test "the random surveys have lapses from both missing restarts and missing stops" {
+  var lapse_ends = List<State>()
   for seed in 0..100 {
     world = random_world(u32(seed))
     for (at, turbine, _) in world.events {
-      if world.turbines.has(turbine) and world.surprise_after(turbine, at) is some((_, state)) {
-        surprises.push(state)
+      if world.turbines.has(turbine) and world.lapse_end(turbine, at) is some((_, state)) {
+        lapse_ends.push(state)
       }
     }
   }
 
-  expect surprises.count(state => state == :slowing) >= 10
-  expect surprises.count(state => state == :starting) >= 10
+  expect lapse_ends.count(state => state == :slowing) >= 10
+  expect lapse_ends.count(state => state == :starting) >= 10
 }
 
 test "the broken surveys often pair readings from two pieces of one stop" {
