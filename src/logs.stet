@@ -63,15 +63,14 @@ fn parse_wind_row(row: NamedRow, height: Height?) -> Entry<Wind> {
   // This comes before converting, which would make a mark for "no data" look like a speed.
   measured = Speed.of(logged) else return :no_data
   speed = if height is some(logged_at) { logged_at.to_ten_meters(number) } else { measured }
-  if not has_direction(row) { return :measured(Wind { speed, direction: none }) }
-
-  degrees = parse_number(row, "direction") else panic("the direction isn't blank")
-  direction = round_direction(degrees) else fail invalid(row, "direction", "from 0 to 360 degrees")
-  :measured(Wind { speed, direction })
+  :measured(Wind { speed, direction: parse_direction(row) })
 }
 
-fn has_direction(row: NamedRow) -> Bool {
-  row.names.has("direction") and not cell(row, "direction").is_empty()
+// Returns none if the cell is blank, or the log has no such column.
+fn parse_direction(row: NamedRow) -> Direction? {
+  if not row.names.has("direction") { return none }
+  degrees = try parse_number(row, "direction")
+  round_direction(degrees) else fail invalid(row, "direction", "from 0 to 360 degrees")
 }
 
 fn parse_rain_row(row: NamedRow) -> Entry<Rain> {
