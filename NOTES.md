@@ -56,8 +56,6 @@ None.
 - A reading's mean speed is rounded to 0.01 m/s, and its mean direction to a degree. A half goes up, or
   clockwise. It has no usable wind if its directions largely cancel out, which is when their mean as
   unit vectors is shorter than 0.5.
-- A stop is a period when all the named turbines were stopped. A turbine's stop that includes no such
-  period is listed as unusable, joined with any others like it that it overlaps or touches.
 - A reading that's unusable for several reasons is counted under the first of: trimming, the hours,
   rain, no rain record, no wind, the sector, no partner.
 - A background reading is "too far from any time when all turbines ran" only if every running period,

@@ -1,15 +1,26 @@
 # When the Turbines Fell Quiet
 
-`quiet` finds the usable stops in a wind farm's logs. It pairs each sound reading from a stop with a
-nearby one from when the turbines ran, and estimates the turbines' own level at each wind speed. It
-also says why each other stop was unusable, and can judge the levels against a permit's limit.
+This is `quiet`, a command for assessing the noise from a wind farm. A sound meter near the farm hears
+the wind as well as the turbines, so an assessor has to compare the sound while the turbines run with the
+background sound while they're all stopped.
+
+`quiet` makes that comparison from four logs: the turbines' events, the wind, the rain and the sound. It
+pairs each usable sound reading from a stop with a nearby one from when the turbines ran in a similar
+wind, and estimates the turbines' own level at each wind speed. It says why any other stop was unusable,
+and it can judge the levels against a permit's limit.
+
+Many of its rules are proved for any logs, such as which readings may be paired and when a result is
+inconclusive. Reading the logs, working out the turbines' level and printing it are only tested. See
+[What's proved, and what's tested](#whats-proved-and-whats-tested) and
+[Limits that remain](#limits-that-remain) before you rely on a result.
 
 ## Running it
 
-Build it, and try it on the made-up night in example/:
+You need the Stet compiler. From this folder, build the program as tmp/quiet, and then try it on the
+made-up night in example/:
 
-    stet build
-    tmp/main --turbines T1,T2,T3 --events example/events.csv --wind example/wind.csv \
+    stet build -o tmp/quiet
+    tmp/quiet --turbines T1,T2,T3 --events example/events.csv --wind example/wind.csv \
       --rain example/rain.csv --sound example/sound.csv
 
 That prints [example/report.txt](example/report.txt), which includes:
@@ -20,11 +31,17 @@ That prints [example/report.txt](example/report.txt), which includes:
       7      2     10     41.1        35.0         6.1  39.9
      10      2      8     44.4        42.0         2.4  inconclusive: difference under 3 dB
 
-`--turbines` has to name every turbine that can be heard at the meter. Add `--pairs` to print the
-pairs as CSV instead, each with its lines in the sound log. The cautions then go to standard
-error. `--help` lists all the options.
+At 7 m/s, for example, two stops gave ten pairs of readings. The sound averaged 41.1 dB with the turbines
+running and 35.0 dB with them stopped, so the turbines alone were 39.9 dB. At 10 m/s, the two levels were
+too close to separate. The rest of the report lists every stop, and what became of its readings.
 
-It exits with 0 after any report, even one that's inconclusive or over the limit, with 1 for a mistake
+For your own survey, write [the logs](#the-logs) as described below. `--turbines` has to name every
+turbine that can be heard at the meter. The names aren't taken from the event log, since a turbine that
+ran throughout may have no event there. Add `--pairs` to print the pairs as CSV in place of the report,
+each with its lines in the sound log. The report's cautions, which point out oddities in the logs, then go
+to standard error. `--help` lists all the options.
+
+The program exits with 0 after any report, even one that's inconclusive or over the limit, with 1 for a mistake
 in a log, with 2 for a bad option or an unreadable file, and with 3 if the output couldn't be written.
 
 A month of one-second sound readings takes about 2 seconds and 300 MB, and a week at ten a second
@@ -34,7 +51,7 @@ about 5 seconds and 700 MB.
 
 Say that a permit allows 39 dB from 5 to 7 m/s and 45 dB at 10 m/s, at night and downwind:
 
-    tmp/main --turbines T1,T2,T3 --events example/events.csv --wind example/wind.csv \
+    tmp/quiet --turbines T1,T2,T3 --events example/events.csv --wind example/wind.csv \
       --rain example/rain.csv --sound example/sound.csv \
       --hours 23:00-07:00 --zone Europe/London --sector 195-285 --limit 5-7=39,10=45
 
@@ -104,7 +121,7 @@ Without `--wind-height`, speeds are used as they were logged.
 
 ## The logs
 
-Each is a UTF-8 CSV file with a header. Rows may be in any order, and other columns are ignored.
+Each log is a UTF-8 CSV file with a header. Rows may be in any order, and other columns are ignored.
 Times need a zone, as in `2026-03-01T22:00:00Z` or `2026-03-01 23:00:00+01:00`.
 
 | Log | Columns | Values |
@@ -132,8 +149,9 @@ Times need a zone, as in `2026-03-01T22:00:00Z` or `2026-03-01 23:00:00+01:00`.
 
 ## The method
 
-1. It finds the periods when all the turbines were stopped, and those when all were running. It trims
-   2 minutes from the start of each (`--trim-after`) and 1 from the end (`--trim-before`).
+1. The program finds the still periods, when all the turbines were stopped, and the periods when all were
+   running. It trims 2 minutes from the start of each (`--trim-after`) and 1 from the end
+   (`--trim-before`).
 2. It keeps the sound readings that lie wholly inside what's left, were dry, and have wind records
    throughout. A reading's wind is the mean of those records, weighted by time. It leaves out those
    from outside `--hours` or `--sector`, whether they're background or running.
@@ -154,6 +172,9 @@ however briefly. So a stop that's broken by a failed start, by `unknown` or by c
 listed in pieces, but counts once in the Stops figure and in step 5. If several pieces are usable, the
 later ones name the first of them, as in `counts as one with stop 1`. `--pairs` gives each piece's own
 number.
+
+A turbine's stop that includes no still period is a partial stop. The report lists it as unusable, joined
+with any others like it that it overlaps or touches.
 
 ## Limits that remain
 
@@ -182,7 +203,8 @@ Each of these can still give a wrong level, with no caution.
 These can leave a stop or a level out of the report.
 
 - **A name that differs only by case is another turbine.** Events for `t2` say nothing about `T2`, which
-  keeps its last state. The only sign is a caution that `t2` was taken to be out of earshot.
+  keeps its last state, so a level can be wrong too. The only sign is a caution that `t2` was taken to be
+  out of earshot.
 - **A stop with no `stopped` row isn't listed.** If `slowing` is followed by `starting`, the report has
   neither a stop nor a caution.
 - **An early stop can use up a later one's partners.** Each reading takes the closest partner that's
@@ -202,8 +224,9 @@ converted, and they end before anything is printed. They take three things on tr
 
 - **The turbines' level.** Working it out and rounding it to a tenth are only tested. So a verdict
   against a limit is proved to follow from that figure, but the figure isn't proved to be right.
-- **A reading's mean direction**, and whether the wind was steady enough to have one. Every rule below
-  about similar winds or the sector goes by the direction that the program calculated.
+- **A reading's mean direction.** Working it out is only tested, and so is deciding whether the wind was
+  steady enough to have one. Every rule below about similar winds or the sector goes by the direction that
+  the program calculated.
 - **The event log.** A turbine is "known" to be in a state when its events say so, by the rules under
   [The logs](#the-logs).
 
@@ -252,27 +275,52 @@ These rules are proved:
 - **A stop's readings.** A stop is called too short, or without sound, only if it is. For any other
   still period, the count of paired readings is right, and the counts of reasons add up to the rest.
 
-Checked on every call, and not proved:
+One rule is checked on every call, and isn't proved. A mean direction lies on the shorter arc between two
+directions that were logged during the reading. If one didn't, the program would crash and print no
+report.
 
-- A mean direction lies on the shorter arc between two directions that were logged during the
-  reading. If one didn't, the program would crash and print no report.
+The rest is only tested, by worked examples and against a slow model on random surveys:
 
-Only tested, by worked examples and against a slow model on random surveys:
-
-- The exact mean direction, and whether the wind was too unsteady to have one.
-- That a reading never goes unpaired for the sake of a later one, and which reason an unpaired
-  reading is counted under.
-- That the pairs are just the same as if the readings from outside the hours or the sector had never
-  been logged. The built program is also compared on a simulated month whose logs were cut by hand.
-- Converting speeds to 10 m, and that the pairs, groups and verdicts go by those. That it never raises
-  a speed is tried at every height, and that a height of 10 changes none is tried at every 0.001 m/s.
-  The built program also has to give the same verdicts for a simulated month's wind at 100 m and at 10 m.
-- Exactly where a partial stop starts and ends.
-- The subtraction that gives the turbines' level, that the same means always give the same one, and that
-  the verdicts go by the figures as printed. The built program also has to find a known level in a
-  simulated month.
-- Reading the logs and the options, and printing the report and the pairs. Each random survey is
-  written as CSV, and what main prints is compared with the model. Its times are whole minutes.
-  Refusing a bad log or option has only examples, and a test that damaged logs cause no crash.
+- **Directions.** Tests check the exact mean direction, and whether the wind was too unsteady to have one.
+- **Unpaired readings.** Tests check that a reading never goes unpaired for the sake of a later one, and
+  which reason an unpaired reading is counted under.
+- **Hours and sector.** Tests check that the pairs are just the same as if the readings from outside them
+  had never been logged. The built program is also compared on a simulated month whose logs were cut by
+  hand.
+- **Hub height.** Tests check the conversion to 10 m, and that the pairs, groups and verdicts go by the
+  converted speeds. They try at every height that it never raises a speed, and at every 0.001 m/s that a
+  height of 10 changes none. The built program also has to give the same verdicts for a simulated month's
+  wind at 100 m and at 10 m.
+- **The list of stops.** Tests check exactly where a partial stop starts and ends, and which stop a
+  `counts as one` line names.
+- **The turbines' level.** Tests check the subtraction that gives it, that the same means always give the
+  same level, and that the verdicts go by the figures as printed. The built program also has to find a
+  known level in a simulated month.
+- **Reading and printing.** Each random survey is written as CSV, and the report and the pairs that the
+  program prints are compared with the model. Those surveys' times are whole minutes. Refusing a bad log
+  or option has only examples, and a test that damaged logs cause no crash.
 
 It isn't proved that the program never crashes, and it hasn't been tried on a real survey's logs.
+
+## Changing the program
+
+[NOTES.md](NOTES.md) has the rules that must always hold, and the smaller ones that this page leaves out.
+Run `stet test` as you work. A change has to pass `stet prove --thorough`, and then
+`stet test --thorough --scripts`.
+
+src/main.stet reads the options, and then calls on these files in src/:
+
+| Files | What they do |
+|-|-|
+| logs, heights | They read the CSV, and convert speeds to 10 m. |
+| turbines, surveys | They find the still and running periods, and the readings that are fit to use. |
+| pairing, pools | They pair background readings with running ones. |
+| stops, partial_stops, losses | They list the stops, and say why a stop or a reading gave no pair. |
+| shutdowns | It decides which stops count as one. The code calls such a set a shutdown. |
+| binning, estimates, figures | They put the pairs in groups, called bins, estimate each one's level, and round it. |
+| permits | It gives the verdicts against a limit. |
+| report, pair_list | They word the report, and the CSV for `--pairs`. |
+
+Each file's own tests are beside it, and the longer proofs are in src/proofs/. The surveys that were worked
+out by hand are in src/worked/, with a file for each subject. The slow model and its random surveys are in
+src/model/. The scripts in test/ run the built program, mostly on large logs.
